@@ -1,0 +1,101 @@
+// The survival chart's arithmetic, which is the Kaplan-Meier estimate. A chair that was still
+// standing when we stopped watching counts as a survivor up to that point, and not at all after it.
+import ./wear { Observation }
+
+// A number of sittings at which some chair broke or was last seen. `at_risk` chairs got that far.
+pub data Row { sittings: Int, at_risk: Int, broke: Int }
+
+spec fn count_reaching(seen: [Observation], sittings: Int) -> Int {
+  seen.count(chair => chair.sittings >= sittings)
+}
+
+spec fn count_breaking(seen: [Observation], sittings: Int) -> Int {
+  seen.count(chair => chair.sittings == sittings and chair.broken is not none)
+}
+
+pub fn risk_table(seen: [Observation]) -> List<Row> {
+  claim every row in result { row.at_risk == count_reaching(seen, row.sittings) }
+
+  claim every row in result { row.broke == count_breaking(seen, row.sittings) }
+
+  claim every chair in seen {
+    any row in result { row.sittings == chair.sittings }
+  }
+
+  claim every i in 1..result.size { result[i - 1].sittings < result[i].sittings }
+
+  ordered = seen.sorted_by(chair => chair.sittings)
+  var rows = List<Row>()
+  for at, chair in ordered {
+    invariant if at == 0 {
+      rows.is_empty()
+    } else {
+      rows.size > 0 and rows[rows.size - 1].sittings == ordered[at - 1].sittings
+    }
+
+    invariant every j in 0..rows.size {
+      every i in 0..j { rows[i].sittings < rows[j].sittings }
+    }
+
+    invariant every row in rows { row.at_risk == count_reaching(ordered, row.sittings) }
+    invariant every row in rows { row.broke == count_breaking(ordered[..at], row.sittings) }
+    invariant every done in ordered[..at] {
+      any row in rows { row.sittings == done.sittings }
+    }
+
+    if rows.is_empty() or rows[rows.size - 1].sittings < chair.sittings {
+      prove count_reaching(ordered[..at], chair.sittings) == 0
+      prove count_reaching(ordered[at..], chair.sittings) == ordered.size - at
+      prove count_breaking(ordered[..at], chair.sittings) == 0
+      rows.push(Row { sittings: chair.sittings, at_risk: ordered.size - at, broke: 0 })
+    }
+
+    if chair.broken is not none { rows[rows.size - 1].broke += 1 }
+  }
+
+  rows
+}
+
+// The share of chairs still standing, from 0 to 1, and the range that it could plausibly be in.
+pub data Estimate { share: F64, low: F64, high: F64 }
+
+// A level stretch of the curve. It drops at `to` if a chair broke there.
+pub data Step { from: Int, to: Int, standing: Estimate }
+
+// `last` is the estimate at `reach`, which is the most sittings that any chair has had.
+pub data Curve { steps: List<Step>, reach: Int, last: Estimate }
+
+pub fn Curve.new(seen: [Observation]) -> Curve {
+  var steps = List<Step>(), reach = 0, share = 1.0, evidence = 0.0
+  for row in risk_table(seen) {
+    // This is Peto's effective sample size, which falls as tests are stopped.
+    evidence = F64(row.at_risk) / share
+    steps.push(Step { from: reach, to: row.sittings, standing: estimate(share, evidence) })
+    share *= F64(row.at_risk - row.broke) / F64(row.at_risk)
+    reach = row.sittings
+  }
+
+  Curve { steps, reach, last: estimate(share, evidence) }
+}
+
+// Past the longest test there's no evidence, so every chair might be broken.
+pub fn Curve.at(self, sittings: Int) -> Estimate {
+  if sittings > @reach { return Estimate { ..@last, low: 0.0 } }
+  @steps.first_where(step => sittings < step.to)?.standing else @last
+}
+
+// This many standard deviations either way make an 80% interval.
+const deviations = 1.2816
+
+// Puts Wilson's interval around a share that was seen in so many chairs.
+fn estimate(share: F64, chairs: F64) -> Estimate {
+  if chairs == 0.0 { return Estimate { share, low: 0.0, high: 1.0 } }
+  doubt = deviations * deviations / chairs
+  middle = (share + doubt / 2.0) / (1.0 + doubt)
+  spread = (doubt * share * (1.0 - share) + doubt * doubt / 4.0).sqrt() / (1.0 + doubt)
+  Estimate {
+    share,
+    low: (middle - spread).clamp(0.0, share),
+    high: (middle + spread).clamp(share, 1.0),
+  }
+}

@@ -1,0 +1,66 @@
+fn broke(sittings: Int) -> Observation { Observation { sittings, broken: :legs } }
+
+fn stopped(sittings: Int) -> Observation { Observation { sittings } }
+
+test "a stopped test counts until it was stopped, and not after" {
+  curve = Curve([broke(300), stopped(200), broke(100), stopped(400)])
+  expect curve.at(99).share == 1.0
+  expect curve.at(100).share == 0.75
+  expect curve.at(299).share == 0.75
+  expect curve.at(300).share == 0.375
+  expect curve.at(400).share == 0.375
+}
+
+test "a test stopped at the sitting that broke another chair survived that sitting" {
+  expect risk_table([stopped(50), broke(50), broke(50)])
+    == [Row { sittings: 50, at_risk: 3, broke: 2 }]
+}
+
+test "nothing is known without tests, or past the longest one" {
+  expect Curve([]).at(1) == Estimate { share: 1.0, low: 0.0, high: 1.0 }
+  curve = Curve(List.filled(4, stopped(500)))
+  expect curve.at(500).low.is_near(0.709, 0.001)
+  expect curve.at(501).low == 0.0
+}
+
+test "the range is Wilson's, and widens when tests are stopped" {
+  half = Curve([broke(1), broke(2), stopped(9), stopped(9)]).at(5)
+  expect half.low.is_near(0.230, 0.001) and half.high.is_near(0.770, 0.001)
+  curve = Curve([stopped(100), stopped(100), stopped(100), stopped(500)])
+  expect curve.at(200).low.is_near(0.378, 0.001)
+}
+
+type FewSittings = Int where 0 <= it <= 8
+
+// Efron's way to the same answer: a stopped test hands its weight to the chairs that outlasted it.
+fn share_by_passing_weight(seen: [Observation], sittings: Int) -> F64 {
+  var weights = List.filled(seen.size, 1.0 / F64(seen.size)), lost = 0.0
+  for now in 0..=sittings {
+    heirs = seen.count(chair => chair.sittings > now)
+    for i, chair in seen {
+      if chair.sittings != now { continue }
+      if chair.broken is not none {
+        lost += weights[i]
+        continue
+      }
+
+      for j, heir in seen {
+        if heir.sittings > now { weights[j] += weights[i] / F64(heirs) }
+      }
+    }
+  }
+
+  1.0 - lost
+}
+
+test "the curve agrees with a slow model" (tests: List<(FewSittings, Bool)>, at: FewSittings) {
+  seen = tests.map(((sittings, is_broken)) => if is_broken {
+    broke(sittings)
+  } else {
+    stopped(sittings)
+  })
+
+  standing = Curve(seen).at(at)
+  expect standing.share.is_near(share_by_passing_weight(seen, at), 1e-9)
+  expect 0.0 <= standing.low <= standing.share <= standing.high <= 1.0
+}
