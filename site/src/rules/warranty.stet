@@ -1,0 +1,116 @@
+// The chairs that have been sold, and what's owed on them.
+import ./calendar { days_a_year }
+import ./wear { Chair, Observation }
+
+pub type Price = Int where 20 <= it <= 300
+pub type Years = Int where 1 <= it <= 10
+pub type DailySittings = Int where it >= 1
+
+pub data Terms { price: Price, years: Years }
+
+// `model` is the position of the chair's model among those launched.
+pub data Receipt { model: Size, sold_on: Int, terms: Terms, sittings_a_day: DailySittings }
+
+// Chairs that were sold on the same day, and have been in use for `age` days. They're kept in the
+// order that they'll break, so those that have been paid for are just the first `refunded`.
+pub type Batch {
+  pub readonly receipt: Receipt,
+  chairs: List<Chair>,
+  pub readonly age: Int = 0,
+  pub readonly refunded: Int = 0,
+}
+  claim @age >= 0 and 0 <= @refunded <= @chairs.size
+  claim every j in 0..@chairs.size {
+    every i in 0..j { @chairs[i].life() <= @chairs[j].life() }
+  }
+  // A chair has been refunded if, and only if, it broke while its warranty ran.
+  claim every i, chair in @chairs {
+    (i < @refunded)
+      == (chair.life() <= @receipt.sittings_a_day * min(@age, @receipt.terms.years * 360))
+  }
+
+pub fn Batch.new(receipt: Receipt, chairs: [Chair]) -> Batch {
+  claim result.receipt == receipt and result.age == 0 and result.refunded == 0
+  claim is_permutation(result.chairs, chairs)
+
+  Batch { receipt, chairs: chairs.sorted_by(chair => chair.life()) }
+}
+
+pub fn Batch.size(self) -> Int { @chairs.size }
+
+pub fn Batch.sales(self) -> Int { @chairs.size * @receipt.terms.price }
+
+pub fn Batch.refunds(self) -> Int { @refunded * @receipt.terms.price }
+
+// Whether a chair that broke tomorrow would still be refunded.
+pub fn Batch.is_covered(self) -> Bool { @age < @receipt.terms.years * days_a_year }
+
+fn Batch.covered_sittings(self) -> Int {
+  @receipt.sittings_a_day * min(@age, @receipt.terms.years * days_a_year)
+}
+
+// Nobody writes in once the warranty is over, so that's the last that the factory sees of a chair.
+pub fn Batch.seen(self) -> List<Observation> {
+  sittings = @covered_sittings()
+  @chairs.map(chair => chair.after(sittings))
+}
+
+// This is the same sale at a later date. Its terms stand, and no refund has been taken back.
+pub spec fn Batch.continues(self, earlier: Batch) -> Bool {
+  @receipt == earlier.receipt and @chairs == earlier.chairs and @refunded >= earlier.refunded
+}
+
+fn Batch.pass_day(edit self) {
+  claim @continues(old self) and @age == old @age + 1
+
+  sittings = @receipt.sittings_a_day * min(@age + 1, @receipt.terms.years * days_a_year)
+  var broken = @refunded
+  while broken < @chairs.size and @chairs[broken].after(sittings).broken is not none { broken += 1 }
+  @age += 1
+  @refunded = broken
+}
+
+// The register of every sale. It keeps the date, so that no chair can age at a rate of its own.
+pub type Register { pub readonly today: Int = 0, pub readonly batches: List<Batch> = [] }
+  claim every batch in @batches { batch.receipt.sold_on + batch.age == @today }
+  claim every method { @continues(old self) }
+
+pub spec fn Register.continues(self, earlier: Register) -> Bool {
+  @batches.size >= earlier.batches.size
+    and every i, batch in earlier.batches { @batches[i].continues(batch) }
+}
+
+pub fn Register.new() -> Register { Register {} }
+
+pub fn Register.sell(
+  edit self,
+  model: Size,
+  terms: Terms,
+  sittings_a_day: DailySittings,
+  chairs: [Chair],
+) {
+  @batches.push(Batch(Receipt { model, sold_on: @today, terms, sittings_a_day }, chairs))
+}
+
+pub fn Register.pass_day(edit self) {
+  claim @today == old @today + 1
+
+  for edit batch in @batches { batch.pass_day() }
+  @today += 1
+}
+
+pub fn Register.sales(self) -> Int { @batches.sum(batch => batch.sales()) }
+
+pub fn Register.refunds(self) -> Int {
+  // However bad the chairs are, the customers never get back more than they paid.
+  claim 0 <= result <= @sales()
+
+  @batches.sum(batch => batch.refunds())
+}
+
+// The number of chairs that could still come back.
+pub fn Batch.outstanding(self) -> Int {
+  if @is_covered() { @chairs.size - @refunded } else { 0 }
+}
+
+pub fn Register.outstanding(self) -> Int { @batches.sum(batch => batch.outstanding()) }
