@@ -1,4 +1,5 @@
 // The chairs that have been sold, and what's owed on them.
+import json { Json }
 import ./calendar { days_a_year }
 import ./wear { Chair, Observation }
 
@@ -7,6 +8,7 @@ pub type Years = Int where 1 <= it <= 10
 pub type DailySittings = Int where it >= 1
 
 pub data Terms { price: Price, years: Years }
+pub Terms is Json
 
 // `model` is the position of the chair's model among those launched.
 pub data Receipt { model: Size, sold_on: Int, terms: Terms, sittings_a_day: DailySittings }

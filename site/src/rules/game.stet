@@ -1,0 +1,184 @@
+// A whole factory. It only changes by `play`, so a seed and a list of moves make a saved game.
+import json { Json }
+import ./books { Books, Costs, overdraft, rent_a_day, rig_price }
+import ./calendar { closing_day, days_a_month, year_of }
+import ./lab { Lab }
+import ./market { Market, Opinion }
+import ./parts { Design, Part, first_design }
+import ./warranty { Register, Terms }
+import ./wear { Chair, Seed }
+
+const first_rigs = 4
+pub const most_rigs = 10
+const months_on_sale = 12
+
+// There's one crew, which either tests or builds. While `winding_up`, the factory has closed and
+// its last warranties are running out.
+pub type Stage = testing | selling | winding_up | retired | bankrupt
+
+pub type Move =
+  | choose(Part)
+  | buy_rig
+  | load(rig: Int)
+  | stop(rig: Int)
+  | launch(Market, Terms)
+  | revise(Terms)
+  | withdraw
+  | pass_day
+
+pub Move is Json
+
+// A design that has been launched. Its `terms` are only for the sales still to come.
+pub data Model { design: Design, opinion: Opinion, launched_on: Int, terms: Terms }
+
+// `history` has the books as they stood at the start of each month.
+pub type Game {
+  pub readonly seed: Seed,
+  pub readonly stage: Stage = :testing,
+  pub readonly design: Design = first_design,
+  pub readonly lab: Lab,
+  pub readonly register: Register,
+  pub readonly models: List<Model> = [],
+  pub readonly history: List<Books>,
+  costs: Costs = Costs {},
+  chairs_built: Int = 0,
+}
+  claim if @stage == :selling { @models.size > 0 }
+  // Nobody gets to retire while a customer still has a warranty.
+  claim if @stage == :retired { @register.outstanding() == 0 }
+  // No move changes the wear model, or the terms of a chair that's been sold.
+  claim every method { @seed == old @seed and @register.continues(old @register) }
+
+pub fn Game.new(seed: Seed) -> Game {
+  Game { seed, lab: Lab(first_rigs), register: Register(), history: [Books {}] }
+}
+
+pub fn Game.today(self) -> Int { @register.today }
+
+pub fn Game.books(self) -> Books {
+  Books { day: @today(), sales: @register.sales(), refunds: @register.refunds(), costs: @costs }
+}
+
+pub fn Game.cash(self) -> Int { @books().cash() }
+
+pub fn Game.is_over(self) -> Bool { @stage is :retired | :bankrupt }
+
+// A model sells for a year, or until the lease ends.
+pub fn months_of_sales(launched_on: Int) -> Int {
+  min(months_on_sale, (closing_day - launched_on) / days_a_month)
+}
+
+// What a market would make of the design on the drawing board, if it were launched today.
+pub fn Game.opinion(self, market: Market) -> Opinion {
+  earlier = @models.filter(model => model.opinion.market == market)
+  repeats =
+    @design.parts().count(part => earlier.any(model => model.design.part(part.slot) == part))
+  sold = @register.batches.sum(batch => batch.size())
+  returned = @register.batches.sum(batch => batch.refunded)
+  Opinion(market, @design, repeats, if sold == 0 { 0 } else { 100 * returned / sold })
+}
+
+pub fn Game.allows(self, move: Move) -> Bool {
+  is_testing = @stage == :testing
+  match move {
+    :choose(part) => is_testing and part.since <= year_of(@today())
+    :buy_rig => is_testing and @lab.rigs.size < most_rigs and @cash() >= rig_price
+    :load(rig) => is_testing and @lab.free_rigs().has(rig) and @cash() >= @design.sample_cost()
+    :stop(rig) => is_testing and @lab.is_busy(rig)
+    :launch(_, _) => is_testing
+    :revise(_) | :withdraw => @stage == :selling
+    :pass_day => not @is_over()
+  }
+}
+
+// Returns false, and changes nothing, if the move isn't allowed.
+pub fn Game.play(edit self, move: Move) -> Bool {
+  claim result == old @allows(move)
+  claim result or identical(self, old self)
+
+  if not @allows(move) { return false }
+  match move {
+    :choose(part) => @design = @design.using(part)
+    :buy_rig => @buy_rig()
+    :load(rig) => @load(rig)
+    :stop(rig) => @lab.clear(rig)
+    :launch(market, terms) => @launch(market, terms)
+    :revise(terms) => @models[@models.size - 1].terms = terms
+    :withdraw => @return_to_lab()
+    :pass_day => @pass_day()
+  }
+
+  true
+}
+
+// Every chair comes from here, whether it's for a rig or for a customer.
+fn Game.build_chair(edit self, design: Design) -> Chair {
+  @chairs_built += 1
+  wear.build(@seed, design, @chairs_built)
+}
+
+fn Game.buy_rig(edit self) {
+  @lab.add_rig()
+  @costs.rigs += rig_price
+}
+
+fn Game.load(edit self, rig: Int) {
+  chair = @build_chair(@design)
+  @lab.load(rig, @design, chair)
+  @costs.samples += @design.sample_cost()
+}
+
+fn Game.launch(edit self, market: Market, terms: Terms) {
+  @lab.clear_all()
+  @models.push(Model { design: @design, opinion: @opinion(market), launched_on: @today(), terms })
+  @stage = :selling
+}
+
+// The factory closes once it's too late to sell anything more.
+fn Game.return_to_lab(edit self) {
+  if months_of_sales(@today()) > 0 {
+    @stage = :testing
+  } else {
+    @lab.clear_all()
+    @stage = :winding_up
+  }
+}
+
+fn Game.pass_day(edit self) {
+  proved require not @is_over()
+
+  @register.pass_day()
+  if @stage != :winding_up { @costs.rent += rent_a_day }
+  match @stage {
+    :testing => {
+      @lab.pass_day()
+      @return_to_lab()
+    }
+    :selling => @ship_if_due()
+    else => {}
+  }
+
+  if @cash() < -overdraft {
+    @stage = :bankrupt
+  } else if @stage == :winding_up and @register.outstanding() == 0 {
+    @stage = :retired
+  }
+
+  if @today() % days_a_month == 0 { @history.push(@books()) }
+}
+
+// Chairs are made to order, and shipped every 30 days from the launch.
+fn Game.ship_if_due(edit self) {
+  proved require @stage == :selling
+
+  latest = @models.size - 1
+  model = @models[latest]
+  days = @today() - model.launched_on
+  if days % days_a_month != 0 { return }
+
+  var chairs = List<Chair>()
+  for _ in 0..model.opinion.monthly_orders(model.terms) { chairs.push(@build_chair(model.design)) }
+  @register.sell(latest, model.terms, model.opinion.market.sittings_a_day, chairs)
+  @costs.materials += chairs.size * model.design.cost()
+  if days / days_a_month == months_of_sales(model.launched_on) { @return_to_lab() }
+}

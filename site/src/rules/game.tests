@@ -1,0 +1,81 @@
+import ./survival { Curve }
+
+pub fn pass_days(edit game: Game, days: Int) {
+  for _ in 0..days { _ = game.play(:pass_day) }
+}
+
+// Cafés order 224 of these a month.
+const offer = Terms { price: 70, years: 3 }
+
+test "rigs, samples and days of testing are all paid for" {
+  var game = Game(1)
+  expect game.play(:buy_rig) and game.play(:load(4))
+  expect not game.play(:load(4)) and not game.play(:load(5)) and not game.play(:stop(-1))
+  pass_days(edit game, 10)
+  expect game.cash() == 40_000 - 2_500 - 260 - 2_000
+}
+
+test "there's room for ten rigs, and nothing is bought on credit" {
+  var game = Game(1)
+  for _ in 0..6 { expect game.play(:buy_rig) }
+  expect not game.play(:buy_rig)
+
+  game = Game(1)
+  pass_days(edit game, 199)
+  expect not game.play(:buy_rig) and not game.play(:load(0))
+}
+
+test "a launch stops the tests, and sells for twelve months" {
+  var game = Game(1)
+  expect game.play(:load(0))
+  pass_days(edit game, 5)
+  expect game.play(:launch(:cafes, offer)) and game.lab.is_idle()
+  pass_days(edit game, 359)
+  expect game.stage == :selling and game.books().sales == 11 * 224 * 70
+  pass_days(edit game, 1)
+  expect game.stage == :testing and game.books().sales == 12 * 224 * 70
+  expect game.costs.materials == 12 * 224 * 26
+  expect game.lab.results(first_design).map(seen => seen.sittings) == [2_000]
+  expect (game.opinion(:cafes).boredom, game.opinion(:homes).boredom) == (18, 0)
+}
+
+test "new terms are only for later sales" {
+  var game = Game(1)
+  expect game.play(:launch(:cafes, offer))
+  pass_days(edit game, 30)
+  expect game.play(:revise(Terms { price: 50, years: 1 }))
+  pass_days(edit game, 30)
+  expect game.register.batches.map(batch => batch.receipt.terms.years) == [3, 1]
+}
+
+expect not Game(1).allows(:choose(:hairpin))
+
+test "the bank closes the factory on the day that it passes the overdraft" {
+  var game = Game(1)
+  pass_days(edit game, 300)
+  expect game.stage == :testing and game.cash() == -20_000
+  pass_days(edit game, 5)
+  expect game.stage == :bankrupt and game.today() == 301
+}
+
+expect months_of_sales(3_240) == 12 and months_of_sales(3_241) == 11 and months_of_sales(3_571) == 0
+
+test "chairs wear out in customers' hands as they did on the rigs" {
+  var game = Game(each(1, 2, 3))
+  game.costs.rent = -1_000_000  // This pays for far more samples than a player could.
+  while game.lab.notebook.size < 200 {
+    for rig in game.lab.free_rigs() { expect game.play(:load(rig)) }
+    _ = game.play(:buy_rig)
+    expect game.play(:pass_day)
+  }
+
+  on_rigs = Curve(game.lab.results(first_design))
+  expect game.play(:launch(:schools, Terms { price: 30, years: 10 }))
+  pass_days(edit game, 30)
+  expect game.play(:withdraw)
+  pass_days(edit game, 1_200)
+  in_schools = Curve(game.register.batches[0].seen())
+  for sittings in 0..30_000 by 1_000 {
+    expect in_schools.at(sittings).share.is_near(on_rigs.at(sittings).share, 0.12)
+  }
+}
