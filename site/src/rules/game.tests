@@ -4,7 +4,7 @@ pub fn pass_days(edit game: Game, days: Int) {
   for _ in 0..days { _ = game.play(:pass_day) }
 }
 
-// Cafés order 224 of these a month.
+// Cafés order 256 of these a month.
 const offer = Terms { price: 70, years: 3 }
 
 test "rigs, samples and days of testing are all paid for" {
@@ -31,10 +31,10 @@ test "a launch stops the tests, and sells for twelve months" {
   pass_days(edit game, 5)
   expect game.play(:launch(:cafes, offer)) and game.lab.is_idle()
   pass_days(edit game, 359)
-  expect game.stage == :selling and game.books().sales == 11 * 224 * 70
+  expect game.stage == :selling and game.books().sales == 11 * 256 * 70
   pass_days(edit game, 1)
-  expect game.stage == :testing and game.books().sales == 12 * 224 * 70
-  expect game.costs.materials == 12 * 224 * 26
+  expect game.stage == :testing and game.books().sales == 12 * 256 * 70
+  expect game.costs.materials == 12 * 256 * 26
   expect game.lab.results(first_design).map(seen => seen.sittings) == [2_000]
   expect (game.opinion(:cafes).boredom, game.opinion(:homes).boredom) == (18, 0)
 }

@@ -6,9 +6,9 @@ import ./warranty { DailySittings, Terms, Years }
 // `buyers` is how many chairs a month could be given away, and `caution` is how much a warranty
 // matters to them, as a percentage.
 pub table Market | label: Str | sittings_a_day: DailySittings | buyers: Int | caution: Int {
-  homes          | "Homes"    | 8                             | 600         | 110
-  cafes          | "Cafés"    | 15                            | 560         | 170
-  schools        | "Schools"  | 25                            | 900         | 240
+  homes          | "Homes"    | 8                             | 600         | 160
+  cafes          | "Cafés"    | 15                            | 560         | 240
+  schools        | "Schools"  | 25                            | 900         | 320
 }
 
 pub Market is Json

@@ -57,21 +57,21 @@ const dud_share = 0.15
 const dud_life = 2_500.0
 
 table usual_life(part: Part) -> F64 {
-  :pine     => 36_000.0
-  :oak      => 75_000.0
-  :steel    => 80_000.0
-  :hairpin  => 48_000.0
-  :tulip    => 70_000.0
-  :glue     => 32_000.0
-  :bolts    => 55_000.0
-  :dovetail => 85_000.0
-  :brass    => 65_000.0
-  :snap     => 50_000.0
-  :plywood  => 58_000.0
-  :cane     => 36_000.0
-  :leather  => 60_000.0
-  :shell    => 75_000.0
-  :bubble   => 30_000.0
+  :pine     => 55_000.0
+  :oak      => 115_000.0
+  :steel    => 125_000.0
+  :hairpin  => 70_000.0
+  :tulip    => 105_000.0
+  :glue     => 45_000.0
+  :bolts    => 85_000.0
+  :dovetail => 135_000.0
+  :brass    => 100_000.0
+  :snap     => 75_000.0
+  :plywood  => 90_000.0
+  :cane     => 52_000.0
+  :leather  => 90_000.0
+  :shell    => 115_000.0
+  :bubble   => 42_000.0
 }
 
 // A heavy seat wears the legs out sooner.
@@ -89,8 +89,8 @@ pub fn quality(seed: Seed, part: Part) -> Quality {
   var rng = random.stream(seed, Int(part))
   life = usual_life(part) * (0.6 + 0.9 * rng.float())
   match rng.below(10) {
-    0..=2 => Quality { typical_life: life * 0.3, flaw: :fatigue }
-    3 => Quality { typical_life: life, flaw: :duds }
+    0..=1 => Quality { typical_life: life * 0.22, flaw: :fatigue }
+    2 => Quality { typical_life: life, flaw: :duds }
     else => Quality { typical_life: life, flaw: :sound }
   }
 }

@@ -1,0 +1,41 @@
+// What an offer stands to win or lose. It goes only by what's been seen, never by the hidden model.
+import ./books { rent_a_day }
+import ./calendar { days_a_month, days_a_year }
+import ./market { Market, Opinion }
+import ./parts { Design }
+import ./survival { Curve }
+import ./warranty { Terms }
+
+pub data Outcome { percent_returned: Int, profit: Int }
+
+// `margin` is the profit, after materials and rent, if nothing comes back.
+pub data Forecast { chairs: Int, margin: Int, lucky: Outcome, as_tested: Outcome, unlucky: Outcome }
+
+pub fn promised_sittings(market: Market, years: Int) -> Int {
+  market.sittings_a_day * days_a_year * years
+}
+
+pub fn Forecast.new(
+  design: Design,
+  opinion: Opinion,
+  terms: Terms,
+  months: Int,
+  curve: Curve,
+) -> Forecast {
+  chairs = months * opinion.monthly_orders(terms)
+  margin = chairs * (terms.price - design.cost()) - months * days_a_month * rent_a_day
+  standing = curve.at(promised_sittings(opinion.market, terms.years))
+  sales = chairs * terms.price
+  Forecast {
+    chairs,
+    margin,
+    lucky: outcome(standing.high, sales, margin),
+    as_tested: outcome(standing.share, sales, margin),
+    unlucky: outcome(standing.low, sales, margin),
+  }
+}
+
+fn outcome(share_standing: F64, sales: Int, margin: Int) -> Outcome {
+  percent_returned = 100 - (100.0 * share_standing).round().to_int_clamped(0, 100)
+  Outcome { percent_returned, profit: margin - sales * percent_returned / 100 }
+}
