@@ -1,0 +1,42 @@
+// The game that this tab is playing, and its copy in the browser's storage.
+import storage
+import ./rules/game { Game, Move }
+import ./rules/save { Save }
+
+live stored = storage.slot("factory", Save(0), on.outside_change: @is_stale = true)
+
+var record = @stored.found else Save(Random.below(1_000_000))
+pub var factory: Game = @record.replay()
+
+// Another tab has played since this one loaded, so a move from here would overwrite its game.
+pub var is_stale = false
+
+pub live today = @factory.today()
+pub live cash = @factory.cash()
+pub live stage = @factory.stage
+pub live design = @factory.design
+
+// Plays those of the moves that are allowed.
+pub fn play_all(moves: [Move]) {
+  if @is_stale { return }
+  for move in moves {
+    if @factory.play(move) { @record.record(move) }
+  }
+
+  @stored.set(@record)
+}
+
+pub fn play(move: Move) { play_all([move]) }
+
+fn open(save: Save) {
+  @record = save
+  @factory = save.replay()
+  @is_stale = false
+}
+
+pub fn catch_up() { open(@stored.found else @record) }
+
+pub fn start_over() {
+  open(Save(Random.below(1_000_000)))
+  @stored.set(@record)
+}
