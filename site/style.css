@@ -14,12 +14,20 @@
   --mustard: #f2bb2e;
   --tomato: #c13d24;
   --radius: 8px;
+  --margin: max(0.75rem, (100% - 80rem) / 2);
   --font-heading: Rockwell, "Rockwell Nova", "Roboto Slab", Georgia, "DejaVu Serif", serif;
   --font-sans: "Avenir Next", Avenir, "Segoe UI", "Liberation Sans", system-ui, sans-serif;
 }
 
-body { background: var(--paper); color: var(--ink); font-variant-numeric: tabular-nums }
+.page { min-height: 100dvh; background: var(--paper); color: var(--ink); font-variant-numeric: tabular-nums }
 h1, h2, h3, p, dl, dd, figure { margin: 0 }
+
+main { padding: 0.75rem var(--margin) 2rem }
+.hint { color: var(--faded); font-size: 0.82rem }
+button:not(.plain, .ghost, .link, [role="tab"], .toast *, th *) { border: 1.5px solid var(--ink); font-weight: 600 }
+button:not(.plain, .ghost, .link, .primary, .danger, [role="tab"], .toast *, th *, :hover, [aria-pressed="true"]) { background: var(--sheet) }
+.clock { min-width: 12.5rem }
+button.icon[aria-pressed="true"] { border-color: var(--ink); background: var(--mustard) }
 
 .desk { display: grid; grid-template-columns: 22.5rem minmax(0, 1fr); gap: 1rem; align-items: start }
 .pile { display: grid; grid-template-columns: minmax(0, 1fr); gap: 1rem }
@@ -35,7 +43,7 @@ h1, h2, h3, p, dl, dd, figure { margin: 0 }
   box-shadow: 3px 3px 0 #26282b22;
 }
 
-.panel h2 { font-size: 1.1rem }
+h2 { font-family: var(--font-heading); font-size: 1.1rem }
 .panel > header { display: flex; flex-wrap: wrap; gap: 0.5rem; align-items: center }
 .panel > header > :first-child { margin-inline-end: auto }
 

@@ -1,5 +1,5 @@
 import json
-import test_tabs { BrowserTab, open_blank_tab }
+import test_tabs { BrowserTab, css, open_blank_tab }
 import ./rules/game { Move }
 import ./rules/save { Save }
 import ./rules/wear { Seed }
@@ -15,3 +15,6 @@ pub fn open_factory(seed: Seed, moves: [Move] = []) -> BrowserTab {
   tab.visit("/")
   tab
 }
+
+// The text of the one element that matches.
+pub fn text_of(tab: BrowserTab, selector: Str) -> Text { tab.texts(css(selector)).join(" | ") }

@@ -1,0 +1,27 @@
+// The title, and the figures that are always in sight.
+import ../rules/calendar { closing_day, date_text, year_of }
+import ../session
+import ./words { dollars }
+
+pub view Masthead(children: view()) {
+  <header class="masthead">
+    <h1>"The Sitting Machine"</h1>
+    <dl>
+      <div class="date">
+        <dt>"Lease ends {year_of(closing_day)}"</dt><dd id="date">{date_text(session.today)}</dd>
+      </div>
+      <div>
+        <dt>"Cash"</dt><dd id="cash" class.overdrawn={session.cash < 0}>{dollars(session.cash)}</dd>
+      </div>
+      <div>
+        <dt>"Under warranty"</dt>
+        <dd id="outstanding">{session.factory.register.outstanding().with_commas()}</dd>
+      </div>
+    </dl>
+    <div class="menu">children()</div>
+    <div
+      class="lease"
+      style.width="{F64(min(session.today, closing_day)) * 100.0 / F64(closing_day)}%"
+    ></div>
+  </header>
+}

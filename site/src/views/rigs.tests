@@ -1,0 +1,61 @@
+// In factory 1, the first chair's joints break at sitting 17,366, and the next three last longer.
+// In factory 2, the first four seats all go by sitting 13,823.
+import test_tabs { css, wait }
+import ../helpers { days, open_factory, text_of }
+
+with test_tabs
+
+test "testing costs samples and days, and shows what broke" {
+  tab = open_factory(1)
+  tab.click("Test 4 samples · $1,040")
+  wait(2.1s)
+  tab.click(css(".rigs li:nth-child(2) button"))
+  wait(8s)
+  tab.click("Pause")
+  wait(5s)
+  expect tab.texts(css(".counter")) == ["17,366", "0", "20,000", "20,000"]
+  expect tab.texts(css(".state")) == ["Joints broke", "Empty", "Standing", "Standing"]
+  expect tab.attribute(css(".rigs [data-broken]"), "data-broken") == "joints"
+  expect text_of(tab, "#date, #cash") == "21 Feb 1955 | $28,960"
+
+  tab.click("Keep testing")
+  expect text_of(tab, "#cash") == "$28,960"
+}
+
+test "the clock stops on the day that the last sample breaks, even in fast forward" {
+  tab = open_factory(2)
+  tab.click("Fast forward")
+  tab.click("Test 4 samples · $1,040")
+  wait(3s)
+  expect text_of(tab, "#date") == "6 Feb 1955"
+  expect tab.is_visible("Test 4 samples · $1,040")
+}
+
+test "the clock stops with the last test, at a reload, and while the page is hidden" {
+  tab = open_factory(1, [:load(0)])
+  tab.click("Keep testing")
+  wait(1.1s)
+  match each("stop", "reload", "hide") {
+    "stop" => tab.click(css(".rigs li:nth-child(1) button"))
+    "reload" => tab.reload()
+    else => tab.hide()
+  }
+
+  wait(1m)
+  expect text_of(tab, "#date") == "6 Jan 1955"
+}
+
+test "rigs can be bought until there are ten" {
+  tab = open_factory(1)
+  for _ in 0..6 { tab.click("Buy a rig · $2,500") }
+  expect tab.count(css(".machine")) == 10 and not tab.is_visible("Buy a rig · $2,500")
+  expect text_of(tab, "#cash") == "$25,000"
+}
+
+test "a poor factory loads what it can afford, and is warned when it's overdrawn" {
+  tab = open_factory(1, days(197))
+  tab.click("Test 2 samples · $520")
+  wait(2s)
+  expect text_of(tab, "#cash") == "−$120"
+  expect tab.is_visible("You're overdrawn. The bank closes you below −$20,000.")
+}
