@@ -75,7 +75,9 @@ h2 { font-family: var(--font-heading); font-size: 1.1rem }
 [data-slot="joints"] { --slot: #7a4fb5 }
 [data-slot="seat"] { --slot: #c98400 }
 
-:is(legend, span)[data-slot]::before {
+.legend { display: flex; flex-wrap: wrap; gap: 0.1rem 1rem; color: var(--faded); font-size: 0.78rem }
+
+:where(.legend span, legend[data-slot], span[data-slot])::before {
   content: "";
   display: inline-block;
   width: 0.7em;

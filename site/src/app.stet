@@ -1,17 +1,11 @@
 import widgets/toasts
-import ./views/drawing_board { DrawingBoard }
 import ./views/masthead { Masthead }
-import ./views/rigs { Rigs }
+import ./views/test_lab { TestLab }
 
 view Page() {
   <div class="light page">
     <Masthead></Masthead>
-    <main>
-      <div class="desk">
-        <DrawingBoard/>
-        <div class="pile"><Rigs/></div>
-      </div>
-    </main>
+    <main><TestLab/></main>
     <toasts.ToastList/>
   </div>
 }

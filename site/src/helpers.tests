@@ -16,5 +16,5 @@ pub fn open_factory(seed: Seed, moves: [Move] = []) -> BrowserTab {
   tab
 }
 
-// The text of the one element that matches.
+// The texts of all the elements that match, on one line.
 pub fn text_of(tab: BrowserTab, selector: Str) -> Text { tab.texts(css(selector)).join(" | ") }

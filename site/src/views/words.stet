@@ -4,3 +4,10 @@ pub fn dollars(amount: Int) -> Text {
 }
 
 expect dollars(-1_200) == "−$1,200" and dollars(0) == "$0"
+
+pub fn percent(share: F64) -> Text { "{(100.0 * share).to_fixed(0)}%" }
+
+// For an axis, whose ticks are whole thousands.
+pub fn thousands(amount: Int) -> Text {
+  if amount == 0 { "0" } else { "{amount / 1_000}k" }
+}

@@ -1,0 +1,46 @@
+// The geometry of the charts. Both axes run from 0 to 100, with y pointing down.
+import ../rules/survival { Curve }
+
+// Returns a round number, of which `count` are enough to reach `most`.
+pub fn tick_size(most: Int, count: Int) -> Int {
+  require count >= 1
+  claim result * count >= most and result > 0
+
+  var power = 1_000
+  loop {
+    for digit in [1, 2, 3, 4, 5, 6, 8] {
+      if digit * power * count >= most { return digit * power }
+    }
+
+    power *= 10
+  }
+}
+
+pub fn across(amount: Int, width: Int) -> F64 { (100.0 * F64(amount) / F64(width)).round_to(2) }
+
+pub fn down(share: F64) -> F64 { (100.0 - 100.0 * share).round_to(2) }
+
+pub fn staircase(curve: Curve, width: Int) -> Text {
+  var path = "M0 0"
+  for step in curve.steps {
+    path += "V{down(step.standing.share)}H{across(step.to, width)}"
+  }
+
+  path + "V{down(curve.last.share)}"
+}
+
+// The area between a curve's high and low estimates.
+pub fn band(curve: Curve, width: Int) -> Text {
+  var path = "M0 0"
+  for step in curve.steps {
+    path += "V{down(step.standing.high)}H{across(step.to, width)}"
+  }
+
+  for step in reverse curve.steps {
+    path += "V{down(step.standing.low)}H{across(step.from, width)}"
+  }
+
+  path + "Z"
+}
+
+expect tick_size(20_000, 5) == 4_000 and tick_size(40_001, 5) == 10_000

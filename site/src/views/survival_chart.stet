@@ -1,0 +1,118 @@
+// The survival chart. Its curves stretch to fit, while its words and markers keep their size.
+import ../rules/parts { Slot }
+import ../rules/survival { Curve }
+import ../rules/wear { Observation }
+import ./plot { across, band, down, staircase, tick_size }
+import ./words { percent, thousands }
+
+const ticks = 5
+
+// `promised` marks the end of a warranty, and `customers` is a second curve, made from returns.
+pub view SurvivalChart(tests: List<Observation>, promised: Int? = none, customers: Curve? = none) {
+  // How far across the chart the pointer is, from 0 to 1.
+  var pointer: F64? = none
+
+  live curve = Curve(tests)
+  live tick =
+    tick_size(max(max(@curve.reach, customers?.reach else 0), max(promised else 0, 20_000)), ticks)
+  live width = @tick * ticks
+  live sittings = match @pointer {
+    some(part) => 100 * (part * F64(@width) / 100.0).round().to_int_clamped(0, @width / 100)
+    none => @curve.reach
+  }
+
+  <figure>
+    <div class="frame">
+      <svg
+        class="survival"
+        role="img"
+        aria-label="Survival chart"
+        on.pointermove={@pointer = event.x / event.width}
+        on.pointerleave={@pointer = none}
+      >
+        <Unknown
+          from={across(@curve.reach, @width)}
+          top={down(@curve.last.high)}
+          is_shown={@curve.last.share > 0.0}
+        />
+        <Axes tick={@tick} tests={tests}/>
+        <svg viewBox="0 0 100 100" preserveAspectRatio="none">
+          <path class="band" d={band(@curve, @width)}/>
+          <path class="tested" d={staircase(@curve, @width)}/>
+          if customers is some(returns) { <path class="customers" d={staircase(returns, @width)}/> }
+        </svg>
+        if promised is some(end) { <Promise x={across(end, @width)}/> }
+        for i, test in tests key i {
+          <Marker
+            x={across(test.sittings, @width)}
+            y={down(@curve.at(test.sittings).share)}
+            broken={test.broken}
+          />
+        }
+        if @pointer is not none {
+          <line
+            class="cursor"
+            x1="{across(@sittings, @width)}%"
+            x2="{across(@sittings, @width)}%"
+            y2="100%"
+          />
+        }
+      </svg>
+    </div>
+    <figcaption>
+      <Legend has_customers={customers is not none}/>
+      <p class="reading">{reading(@curve, @sittings)}</p>
+    </figcaption>
+  </figure>
+}
+
+fn reading(curve: Curve, sittings: Int) -> Text {
+  if curve.reach == 0 { return "No rig has sat on this design." }
+  standing = curve.at(sittings)
+  start = "After {sittings.with_commas()} sittings on the rigs:"
+  if sittings > curve.reach and standing.share > 0.0 { return "{start} nobody knows." }
+  "{start} {percent(standing.share)} standing (likely {percent(standing.low)} to {percent(standing.high)})."
+}
+
+view Axes(tick: Int, tests: List<Observation>) {
+  for level in 0..=100 by 25 {
+    <line class="grid" x2="100%" y1="{level}%" y2="{level}%"/>
+    <text class="side" x="-8" y="{level}%" dy="4">"{100 - level}%"</text>
+  }
+  <text class="side" x="-14" y="100%" dy="19">"sittings"</text>
+  <text class="side" x="-14" y="100%" dy="35">"samples"</text>
+  for i in 0..=ticks {
+    <text class="tick" x="{across(i, ticks)}%" y="100%" dy="19">{thousands(i * tick)}</text>
+    <text class="remaining" x="{across(i, ticks)}%" y="100%" dy="35">
+      "{tests.count(test => test.sittings >= i * tick)}"
+    </text>
+  }
+}
+
+view Unknown(from: F64, top: F64, is_shown: Bool) {
+  if not is_shown { return }
+  <rect class="unknown" x="{from}%" y="{top}%" width="{100.0 - from}%" height="{100.0 - top}%"/>
+  if from < 75.0 {
+    <text class="shrug" x="{(from + 100.0) / 2.0}%" y="{(top + 100.0) / 2.0}%" dy="-8">
+      "untested"
+    </text>
+  }
+}
+
+view Promise(x: F64) {
+  <line class="promise" x1="{x}%" x2="{x}%" y1="-7" y2="100%"/>
+  <text class="promise-label" class.flipped={x > 80.0} x="{x}%" y="-11">"warranty ends"</text>
+}
+
+view Marker(x: F64, y: F64, broken: Slot?) {
+  <circle class="marker" data-slot={broken?.name} cx="{x}%" cy="{y}%" r="5.5"/>
+}
+
+view Legend(has_customers: Bool) {
+  <p class="legend">
+    for slot in Slot.all { <span data-slot={slot.name}>"{slot.label} broke"</span> }
+    <span class="key-standing">"Last seen standing"</span>
+    <span class="key-band">"Likely range"</span>
+    if has_customers { <span class="key-customers">"Customers' chairs"</span> }
+  </p>
+}

@@ -1,0 +1,42 @@
+import test_tabs { BrowserTab, css }
+import ../helpers { days, open_factory, text_of }
+import ../rules/game { Move }
+
+with test_tabs
+
+// Of three samples, one is stopped at 4,000, one breaks at 17,366, and one stands at 20,000. So
+// half survive. It would be a third if the stopped one counted as broken, and two thirds if as
+// sound.
+fn open_unfinished_tests() -> BrowserTab {
+  loads: List<Move> = [:load(0), :load(1), :load(2)]
+  open_factory(1, loads + days(10) + [Move.stop(1)] + days(40))
+}
+
+test "the chart counts a stopped test as a survival up to that point" {
+  tab = open_unfinished_tests()
+  expect tab.attribute(css("path.tested"), "d") == "M0 0V0H20V0H86.83V50H100V50"
+  expect tab.attribute(css(".marker[data-slot=joints]"), "cx") == "86.83%"
+  expect tab.count(css(".marker:not([data-slot])")) == 2
+  expect text_of(tab, ".tick") == "0 | 4k | 8k | 12k | 16k | 20k"
+  expect text_of(tab, ".remaining") == "3 | 3 | 2 | 2 | 2 | 1"
+  expect text_of(tab, ".reading")
+    == "After 20,000 sittings on the rigs: 50% standing (likely 16% to 84%)."
+  expect text_of(tab, "#equivalent")
+    == "The longest test equals 6.9 years in a home, 3.7 in a café or 2.2 in a school."
+}
+
+test "pointing at the chart reads it there" {
+  tab = open_unfinished_tests()
+  chart = css(".survival")
+  tab.point_at(chart, tab.bounding_box(chart).width / 2.0, 40.0)
+  expect text_of(tab, ".reading")
+    == "After 10,000 sittings on the rigs: 100% standing (likely 55% to 100%)."
+}
+
+test "each design has a chart of its own" {
+  tab = open_unfinished_tests()
+  tab.click("Oak, $17")
+  expect text_of(tab, ".reading") == "No rig has sat on this design."
+  tab.click("Pine, $7")
+  expect tab.count(css(".marker")) == 3
+}

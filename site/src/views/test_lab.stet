@@ -1,0 +1,41 @@
+// The screen where chairs are designed and broken.
+import ../rules/calendar { days_a_year }
+import ../rules/market { Market }
+import ../session
+import ./drawing_board { DrawingBoard }
+import ./rigs { Rigs }
+import ./survival_chart { SurvivalChart }
+
+pub view TestLab() {
+  live tests = session.factory.lab.results(session.design)
+  live longest = @tests.map(test => test.sittings).max() else 0
+
+  <div class="desk">
+    <DrawingBoard/>
+    <div class="pile">
+      <Rigs/>
+      <section class="panel" aria-label="Survival">
+        <header>
+          <div>
+            <h2>"Survival of {session.design.label()}"</h2>
+            <p class="hint" id="equivalent">{equivalent(@longest)}</p>
+          </div>
+        </header>
+        <SurvivalChart tests={@tests}/>
+      </section>
+    </div>
+  </div>
+}
+
+fn equivalent(sittings: Int) -> Text {
+  if sittings == 0 {
+    return "Test some samples to see how long they last, or sell it blind."
+  }
+
+  "The longest test equals {years_in(:homes, sittings)} years in a home, "
+    + "{years_in(:cafes, sittings)} in a café or {years_in(:schools, sittings)} in a school."
+}
+
+fn years_in(market: Market, sittings: Int) -> Text {
+  (F64(sittings) / F64(market.sittings_a_day * days_a_year)).to_fixed(1)
+}
