@@ -24,8 +24,11 @@ h1, h2, h3, p, dl, dd, figure { margin: 0 }
 
 main { padding: 0.75rem var(--margin) 2rem }
 .hint { color: var(--faded); font-size: 0.82rem }
-button:not(.plain, .ghost, .link, [role="tab"], .toast *, th *) { border: 1.5px solid var(--ink); font-weight: 600 }
-button:not(.plain, .ghost, .link, .primary, .danger, [role="tab"], .toast *, th *, :hover, [aria-pressed="true"]) { background: var(--sheet) }
+
+:where(.panel > header, .rigs) button { border: 1.5px solid var(--ink); font-weight: 600 }
+:where(.panel > header, .rigs) button:where(:not(.primary, :hover)) { background: var(--sheet) }
+.onward { background: var(--mustard) }
+.onward:hover { background: #f7cf63 }
 .clock { min-width: 12.5rem }
 button.icon[aria-pressed="true"] { border-color: var(--ink); background: var(--mustard) }
 
@@ -51,6 +54,16 @@ h2 { font-family: var(--font-heading); font-size: 1.1rem }
 .facts > div { display: flex; justify-content: space-between; gap: 0.5rem }
 .facts dt { margin: 0; color: inherit; font-size: inherit; font-weight: 400 }
 .facts dd { font-weight: 700; white-space: nowrap }
+
+.figures { display: grid; grid-template-columns: repeat(auto-fit, minmax(8.5rem, 1fr)); gap: 0.5rem }
+.figures > div { padding: 0.5rem 0.75rem; border-radius: var(--radius); background: var(--paper) }
+.figures dt { color: var(--faded); font-size: 0.82rem }
+.figures dd:not(.hint) { font: 700 1.35rem var(--font-heading); white-space: nowrap }
+.loss { color: var(--tomato) }
+
+[role="tablist"] { margin-bottom: 0.75rem }
+[role="tab"] { font-size: 1rem; font-weight: 700 }
+[role="tabpanel"] { margin: 0; padding: 0 }
 
 .tile {
   display: grid;

@@ -1,11 +1,43 @@
+import widgets/tabs
 import widgets/toasts
+import ./navigation { Room }
+import ./session
+import ./ticker
 import ./views/masthead { Masthead }
+import ./views/offer { Offer }
 import ./views/test_lab { TestLab }
 
+// The lab is shut whenever the crew isn't in it.
+live is_lab_open = session.stage == :testing
+live room = if navigation.room == :lab and not @is_lab_open { Room.sales } else { navigation.room }
+
+// Time never runs where its Pause button can't be seen.
+fn visit(next: Room) {
+  ticker.pause()
+  navigation.go_to(next)
+}
+
 view Page() {
-  <div class="light page">
+  <div class="light page" id="top">
     <Masthead></Masthead>
-    <main><TestLab/></main>
+    <main>
+      <tabs.Tabs
+        id="rooms"
+        aria-label="Factory"
+        items={Room.all}
+        selected={@room}
+        disabled={if @is_lab_open { [] } else { [0] }}
+        on.select={visit(value)}
+      >
+        view label(tab) { {tab.label} }
+      </tabs.Tabs>
+      <tabs.Panel id="rooms">
+        match @room {
+          :lab => <TestLab on.sell={visit(:sales)}/>
+          :sales => if session.stage == :testing { <Offer/> }
+        }
+      </tabs.Panel>
+    </main>
     <toasts.ToastList/>
   </div>
 }

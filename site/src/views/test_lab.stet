@@ -1,4 +1,5 @@
 // The screen where chairs are designed and broken.
+import icons { Icon }
 import ../rules/calendar { days_a_year }
 import ../rules/market { Market }
 import ../session
@@ -6,7 +7,7 @@ import ./drawing_board { DrawingBoard }
 import ./rigs { Rigs }
 import ./survival_chart { SurvivalChart }
 
-pub view TestLab() {
+pub view TestLab(on.sell) {
   live tests = session.factory.lab.results(session.design)
   live longest = @tests.map(test => test.sittings).max() else 0
 
@@ -20,6 +21,9 @@ pub view TestLab() {
             <h2>"Survival of {session.design.label()}"</h2>
             <p class="hint" id="equivalent">{equivalent(@longest)}</p>
           </div>
+          <button class="onward" on.click={on.sell()}>
+            "Set price and warranty"<Icon name={icons.arrow_right}/>
+          </button>
         </header>
         <SurvivalChart tests={@tests}/>
       </section>

@@ -1,0 +1,54 @@
+import test_tabs { BrowserTab, css, wait }
+import ../helpers { days, open_factory, text_of }
+import ../rules/game { Move }
+
+with test_tabs
+
+// One of the four samples broke at 17,366 sittings, and the others stand at 20,000.
+fn open_offer() -> BrowserTab {
+  tab = open_factory(1, List.filled_by(4, rig => Move.load(rig)) + days(50))
+  tab.click("Set price and warranty")
+  tab
+}
+
+test "the forecast follows the market, the price and the warranty" {
+  tab = open_offer()
+  tab.click("Schools")
+  tab.type("Warranty", "2")
+  tab.type("Price", "60")
+
+  // Schools would pay $68, and 32% more for two years. So 900 × 29 / 89 of them order.
+  expect text_of(tab, "#orders")
+    == "293 orders a month. With this warranty, the last buyer walks away at $89."
+  expect text_of(tab, "#promise")
+    == "A full refund for any chair that breaks within 18,000 sittings."
+  expect text_of(tab, ".facts dd") == "3,516 | $26 | $47,544"
+  expect text_of(tab, "#coverage") == "Your longest test covers the whole warranty."
+  expect text_of(tab, ".figures dd")
+    == "$30,668 | 8% come back | −$5,196 | 25% come back | −$72,703 | 57% come back"
+  expect tab.attribute(css("line.promise"), "x1") == "90%"
+}
+
+test "a warranty that outruns the tests is called a guess" {
+  tab = open_offer()
+  tab.type("Warranty", "10")
+  expect text_of(tab, "#coverage")
+    == "Your longest test covers 37% of this warranty. The rest is a guess."
+  expect tab.is_visible("100% come back") and tab.is_visible("untested")
+}
+
+test "a chair that nobody would buy can't be launched" {
+  tab = open_offer()
+  tab.type("Price", "300")
+  expect tab.is_disabled("Nobody will pay that")
+}
+
+test "looking at the offer pauses the tests, and both are there on coming back" {
+  tab = open_offer()
+  tab.type("Price", "99")
+  tab.click("Test lab")
+  tab.click("Keep testing")
+  tab.click("Sales")
+  wait(10s)
+  expect text_of(tab, "#date, #price") == "21 Feb 1955 | $99"
+}
