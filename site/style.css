@@ -50,6 +50,13 @@ h2 { font-family: var(--font-heading); font-size: 1.1rem }
 .panel > header { display: flex; flex-wrap: wrap; gap: 0.5rem; align-items: center }
 .panel > header > :first-child { margin-inline-end: auto }
 
+.panel > .portrait { width: 100%; height: 11rem; padding: 0.6rem; border-radius: var(--radius); background: var(--mist) }
+
+.notice { width: 44rem; max-width: calc(100% - 1.5rem); border: 2px solid var(--ink); background: var(--sheet) }
+.notice[open] { display: grid; gap: 0.9rem }
+.notice > * { margin: 0 }
+.notice h2 { font-size: 1.45rem }
+
 .facts { display: grid; gap: 0.3rem; font-size: 0.88rem }
 .facts > div { display: flex; justify-content: space-between; gap: 0.5rem }
 .facts dt { margin: 0; color: inherit; font-size: inherit; font-weight: 400 }
@@ -102,4 +109,5 @@ h2 { font-family: var(--font-heading); font-size: 1.1rem }
 
 @media (width < 60rem) {
   .desk { grid-template-columns: minmax(0, 1fr) }
+  .main-first > :first-child { order: 1 }
 }

@@ -1,3 +1,4 @@
+import widgets/dialog
 import widgets/tabs
 import widgets/toasts
 import ./navigation { Room }
@@ -5,6 +6,8 @@ import ./session
 import ./ticker
 import ./views/masthead { Masthead }
 import ./views/offer { Offer }
+import ./views/on_sale { OnSale }
+import ./views/review { Review }
 import ./views/test_lab { TestLab }
 
 // The lab is shut whenever the crew isn't in it.
@@ -34,10 +37,22 @@ view Page() {
       <tabs.Panel id="rooms">
         match @room {
           :lab => <TestLab on.sell={visit(:sales)}/>
-          :sales => if session.stage == :testing { <Offer/> }
+          :sales => <Sales/>
         }
       </tabs.Panel>
     </main>
+    if navigation.is_reviewing and session.factory.models.last() is some(model) {
+      <Review model={model} on.close={visit(:lab)}/>
+    }
+    <dialog.ConfirmDialog/>
     <toasts.ToastList/>
   </div>
+}
+
+view Sales() {
+  match session.stage {
+    :testing => <Offer/>
+    :selling => if session.factory.models.last() is some(model) { <OnSale model={model}/> }
+    else => <p>"The factory has closed."</p>
+  }
 }

@@ -1,10 +1,16 @@
 import json
 import test_tabs { BrowserTab, css, open_blank_tab }
 import ./rules/game { Move }
+import ./rules/market { Market }
 import ./rules/save { Save }
+import ./rules/warranty { Price, Terms, Years }
 import ./rules/wear { Seed }
 
 pub fn days(count: Size) -> List<Move> { List.filled(count, Move.pass_day) }
+
+pub fn launch(market: Market, price: Price, years: Years) -> List<Move> {
+  [:launch(market, Terms { price, years })]
+}
 
 // Opens the page on a saved game.
 pub fn open_factory(seed: Seed, moves: [Move] = []) -> BrowserTab {

@@ -1,7 +1,8 @@
 // Makes the days pass, and stops when there's something to decide.
 import widgets/toasts
+import ./navigation
 import ./rules/books { overdraft }
-import ./rules/game { Stage }
+import ./rules/game { Move, Stage }
 import ./session
 import ./views/words { dollars }
 
@@ -30,27 +31,24 @@ task tick {
     if session.is_stale or not Window.is_visible() { pause() }
     speed = if @is_fast { 3 } else { 1 }
     for _ in 0..speed * days_a_tick(session.stage) {
-      if @is_running { pass_day() }
+      if @is_running { play(:pass_day) }
     }
   }
 }
 
-fn pass_day() {
+// Plays a move after which the clock may have to stop.
+pub fn play(move: Move) {
   stage = session.stage
   was_in_credit = session.cash >= 0
-  session.play(:pass_day)
-  pause_if_idle()
+  session.play(move)
   if session.stage != stage {
     pause()
+    if stage == :selling and not session.factory.is_over() { navigation.open_review() }
   } else if was_in_credit and session.cash < 0 {
     pause()
-    toasts.show(
-      "You're overdrawn. The bank closes you below {dollars(-overdraft)}.",
-      kind: :warning,
-    )
+    warning = "You're overdrawn. The bank closes you below {dollars(-overdraft)}."
+    toasts.show(warning, kind: :warning)
+  } else if stage == :testing and session.factory.lab.is_idle() {
+    pause()
   }
-}
-
-pub fn pause_if_idle() {
-  if session.stage == :testing and session.factory.lab.is_idle() { pause() }
 }

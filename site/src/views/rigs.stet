@@ -21,11 +21,6 @@ fn start_testing() {
   ticker.start()
 }
 
-fn stop_test(rig: Int) {
-  session.play(:stop(rig))
-  ticker.pause_if_idle()
-}
-
 pub view Rigs() {
   live start_label = if not @lab.is_idle() {
     "Keep testing"
@@ -85,7 +80,7 @@ view Rig(rig: Int, sample: Sample?) {
     <button
       class="small"
       disabled={not @is_busy and not session.factory.allows(:load(rig))}
-      on.click={if @is_busy { stop_test(rig) } else { session.play(:load(rig)) }}
+      on.click={if @is_busy { ticker.play(:stop(rig)) } else { session.play(:load(rig)) }}
     >
       if @is_busy { "Stop" } else { "Load {dollars(session.design.sample_cost())}" }
       <span class="sr-only">", rig {rig + 1}"</span>

@@ -1,4 +1,6 @@
-// How numbers are written on the page.
+// How numbers and names are written on the page.
+import ../rules/parts { Design, Part }
+
 pub fn dollars(amount: Int) -> Text {
   if amount < 0 { "−${(-amount).with_commas()}" } else { "${amount.with_commas()}" }
 }
@@ -10,4 +12,21 @@ pub fn percent(share: F64) -> Text { "{(100.0 * share).to_fixed(0)}%" }
 // For an axis, whose ticks are whole thousands.
 pub fn thousands(amount: Int) -> Text {
   if amount == 0 { "0" } else { "{amount / 1_000}k" }
+}
+
+pub fn model_name(position: Int, design: Design) -> Text {
+  "No. {position + 1} {trade_name(design.seat)} {trade_name(design.legs)}"
+}
+
+table trade_name(part: Part) -> Str {
+  :plywood => "Thrift"
+  :cane    => "Riviera"
+  :leather => "Senator"
+  :shell   => "Orbit"
+  :bubble  => "Cloud"
+  :pine    => "Junior"
+  :oak     => "Baronial"
+  :steel   => "Utility"
+  :hairpin => "Moderne"
+  else     => "Futura"
 }

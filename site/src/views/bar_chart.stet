@@ -1,0 +1,68 @@
+// Dollars by the quarter, over the factory's whole life.
+import ../rules/calendar { first_year }
+import ../rules/report { periods }
+import ../session
+import ./plot { across, tick_size }
+import ./words { dollars, thousands }
+
+// Each quarter has an amount to draw above the line, and one to draw below it.
+pub view BarChart(label: Str, quarters: List<(Int, Int)>) {
+  live years = max(10, quarters.size.ceil_div(4))
+  live highest = quarters.map(quarter => quarter.0).max() else 0
+  live lowest = quarters.map(quarter => quarter.1).max() else 0
+  live tick = tick_size(max(@highest + @lowest, 40_000), 4)
+  live above = max(1, @highest.ceil_div(@tick))
+  live levels = @above + max(1, @lowest.ceil_div(@tick))
+  live height = @levels * @tick
+
+  <div class="frame">
+    <svg role="img" aria-label={label}>
+      for level in 0..=@levels {
+        y = across(level, @levels)
+        <line class.zero={level == @above} x2="100%" y1="{y}%" y2="{y}%"/>
+        <text class="amount" x="-8" y="{y}%" dy="4">
+          "${thousands((@above - level).abs() * @tick)}"
+        </text>
+      }
+      for year in 0..@years by @years.ceil_div(5) {
+        <text x="{across(year, @years)}%" y="100%" dy="17">"{first_year + year}"</text>
+      }
+      for i, (up, down) in quarters key i {
+        x = across(i, 4 * @years)
+        width = across(1, 5 * @years)
+        <g>
+          <title>"Q{i % 4 + 1} {first_year + i / 4}: {dollars(up)} and {dollars(-down)}"</title>
+          <rect
+            class="up"
+            x="{x}%"
+            width="{width}%"
+            y="{across(@above * @tick - up, @height)}%"
+            height="{across(up, @height)}%"
+          />
+          <rect
+            class="down"
+            x="{x}%"
+            width="{width}%"
+            y="{across(@above, @levels)}%"
+            height="{across(down, @height)}%"
+          />
+        </g>
+      }
+    </svg>
+  </div>
+}
+
+pub view SalesAndRefunds() {
+  <section class="panel trade" aria-label="Sales and refunds">
+    <header>
+      <h2>"What goes out, and what comes back"</h2>
+      <p class="legend">
+        <span class="key-up">"Sales each quarter"</span><span class="key-down">"Refunds"</span>
+      </p>
+    </header>
+    <BarChart
+      label="Sales and refunds by quarter"
+      quarters={periods(session.factory, 3).map(quarter => (quarter.sales, quarter.refunds))}
+    />
+  </section>
+}

@@ -1,0 +1,55 @@
+import test_tabs { css, wait }
+import ../helpers { days, launch, open_factory, text_of }
+
+with test_tabs
+
+// In factory 2, the cane seats last a year in a café and then all go in the next two.
+test "a model sells for a year, and then it's back to the lab" {
+  tab = open_factory(2)
+  tab.click("Sales")
+  tab.type("Price", "70")
+  tab.click("Launch this chair")
+  wait(3.1s)
+  expect text_of(tab, "#progress") == "On sale: month 4 of 12"
+  expect text_of(tab, ".figures dd:not(.hint)") == "$53,760 | $0 | $33,792"
+  expect text_of(tab, "#cash, #outstanding") == "$55,792 | 768"
+  expect text_of(tab, ".amount") == "$60k | $40k | $20k | $0 | $20k"
+  expect tab.attribute(css("rect.up"), "height") == "67.2%"
+
+  wait(1m)
+  expect tab.is_visible("That's the last of the No. 1 Riviera Junior")
+  tab.click("Design the next chair")
+  expect text_of(tab, "#date") == "1 Jan 1956" and tab.is_visible("Drawing board")
+  tab.click("Sales")
+  expect tab.has_text(css("#mood"), "They'll pay 18% less")
+}
+
+test "a new price is only for later sales" {
+  tab = open_factory(2, launch(:cafes, 70, 3) + days(30))
+  tab.type("Price", "60")
+  tab.click("Keep selling")
+  wait(1.1s)
+  expect tab.texts(css(".figures dd"))[..2] == ["$35,860", "555 sold"]  // 256 × 70 + 299 × 60
+}
+
+test "a model is withdrawn only once that's confirmed" {
+  tab = open_factory(2, launch(:cafes, 70, 3))
+  tab.click("Keep selling")
+  tab.click("Withdraw this model")
+  wait(1m)
+  tab.click("Cancel")
+  expect text_of(tab, "#progress") == "On sale: month 1 of 12"
+  tab.click("Withdraw this model")
+  tab.click("Withdraw it")
+  tab.press("escape")
+  expect tab.is_visible("Drawing board")
+}
+
+test "parts that came out during the year are announced" {
+  tab = open_factory(1, launch(:cafes, 70, 3) + days(360) + launch(:homes, 70, 3) + days(359))
+  tab.click("Keep selling")
+  wait(1s)
+  expect text_of(tab, "#new-parts") == "New in the catalog: Hairpin legs."
+  tab.click("Design the next chair")
+  expect tab.is_enabled("Hairpin, $12")
+}
