@@ -50,7 +50,9 @@ h2 { font-family: var(--font-heading); font-size: 1.1rem }
 .panel > header { display: flex; flex-wrap: wrap; gap: 0.5rem; align-items: center }
 .panel > header > :first-child { margin-inline-end: auto }
 
-.panel > .portrait { width: 100%; height: 11rem; padding: 0.6rem; border-radius: var(--radius); background: var(--mist) }
+.with-post { display: flex; flex-wrap: wrap; gap: 1rem; align-items: start }
+.with-post > .panel { flex: 3 1 26rem; min-width: 0 }
+.with-post > .letter { flex: 1 1 16rem }
 
 .notice { width: 44rem; max-width: calc(100% - 1.5rem); border: 2px solid var(--ink); background: var(--sheet) }
 .notice[open] { display: grid; gap: 0.9rem }

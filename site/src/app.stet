@@ -3,10 +3,10 @@ import widgets/tabs
 import widgets/toasts
 import ./navigation { Room }
 import ./session
-import ./ticker
 import ./views/masthead { Masthead }
 import ./views/offer { Offer }
 import ./views/on_sale { OnSale }
+import ./views/returns_desk { ReturnsDesk }
 import ./views/review { Review }
 import ./views/test_lab { TestLab }
 
@@ -14,11 +14,7 @@ import ./views/test_lab { TestLab }
 live is_lab_open = session.stage == :testing
 live room = if navigation.room == :lab and not @is_lab_open { Room.sales } else { navigation.room }
 
-// Time never runs where its Pause button can't be seen.
-fn visit(next: Room) {
-  ticker.pause()
-  navigation.go_to(next)
-}
+live refunded = session.factory.register.refunded()
 
 view Page() {
   <div class="light page" id="top">
@@ -30,19 +26,25 @@ view Page() {
         items={Room.all}
         selected={@room}
         disabled={if @is_lab_open { [] } else { [0] }}
-        on.select={visit(value)}
+        on.select={navigation.go_to(value)}
       >
-        view label(tab) { {tab.label} }
+        view label(tab) {
+          {tab.label}
+          if tab == :returns and @refunded > 0 {
+            <span class="badge danger">{@refunded.with_commas()}</span>
+          }
+        }
       </tabs.Tabs>
       <tabs.Panel id="rooms">
         match @room {
-          :lab => <TestLab on.sell={visit(:sales)}/>
+          :lab => <TestLab on.sell={navigation.go_to(:sales)}/>
           :sales => <Sales/>
+          :returns => <ReturnsDesk/>
         }
       </tabs.Panel>
     </main>
     if navigation.is_reviewing and session.factory.models.last() is some(model) {
-      <Review model={model} on.close={visit(:lab)}/>
+      <Review model={model} on.close={navigation.go_to(:lab)}/>
     }
     <dialog.ConfirmDialog/>
     <toasts.ToastList/>

@@ -1,17 +1,29 @@
 // Which part of the factory is on the screen.
+import ./ticker
+
 pub table Room | label: Str {
   lab          | "Test lab"
   sales        | "Sales"
+  returns      | "Returns"
 }
 
 pub var room = Room.lab
+pub var is_reviewing = false
 
+// The position of the model that the returns desk shows.
+pub var model = 0
+
+// Leaving a room stops the clock, so that time never runs out of sight of its Pause button.
 pub fn go_to(next: Room) {
+  ticker.pause()
   @room = next
   @is_reviewing = false
   Window.scroll_to("top")
 }
 
-pub var is_reviewing = false
-
 pub fn open_review() { @is_reviewing = true }
+
+pub fn inspect(position: Int) {
+  @model = position
+  go_to(:returns)
+}

@@ -29,7 +29,13 @@ pub type Move =
 pub Move is Json
 
 // A design that has been launched. Its `terms` are only for the sales still to come.
-pub data Model { design: Design, opinion: Opinion, launched_on: Int, terms: Terms }
+pub data Model {
+  design: Design,
+  opinion: Opinion,
+  launched_on: Int,
+  longest_test: Int,
+  terms: Terms,
+}
 
 // `history` has the books as they stood at the start of each month.
 pub type Game {
@@ -74,7 +80,7 @@ pub fn Game.opinion(self, market: Market) -> Opinion {
   repeats =
     @design.parts().count(part => earlier.any(model => model.design.part(part.slot) == part))
   sold = @register.batches.sum(batch => batch.size())
-  returned = @register.batches.sum(batch => batch.refunded)
+  returned = @register.refunded()
   Opinion(market, @design, repeats, if sold == 0 { 0 } else { 100 * returned / sold })
 }
 
@@ -130,7 +136,14 @@ fn Game.load(edit self, rig: Int) {
 
 fn Game.launch(edit self, market: Market, terms: Terms) {
   @lab.clear_all()
-  @models.push(Model { design: @design, opinion: @opinion(market), launched_on: @today(), terms })
+  @models.push(Model {
+    design: @design,
+    opinion: @opinion(market),
+    launched_on: @today(),
+    longest_test: @lab.longest_test(@design),
+    terms,
+  })
+
   @stage = :selling
 }
 

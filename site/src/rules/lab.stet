@@ -72,3 +72,7 @@ pub fn Lab.notes(self) -> List<Note> { @notebook + @rigs.filter_map(rig => rig?.
 pub fn Lab.results(self, design: Design) -> List<Observation> {
   @notes().filter(note => note.design == design).map(note => note.seen)
 }
+
+pub fn Lab.longest_test(self, design: Design) -> Int {
+  @results(design).map(seen => seen.sittings).max() else 0
+}

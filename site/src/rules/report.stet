@@ -12,7 +12,7 @@ pub data Record {
   materials: Int,
 }
 
-fn batches_of(game: Game, model: Int) -> List<Batch> {
+pub fn batches_of(game: Game, model: Int) -> List<Batch> {
   game.register.batches.filter(batch => batch.receipt.model == model)
 }
 

@@ -1,6 +1,7 @@
 // The chairs that have been sold, and what's owed on them.
 import json { Json }
 import ./calendar { days_a_year }
+import ./parts { Slot }
 import ./wear { Chair, Observation }
 
 pub type Price = Int where 20 <= it <= 300
@@ -55,6 +56,12 @@ fn Batch.covered_sittings(self) -> Int {
 pub fn Batch.seen(self) -> List<Observation> {
   sittings = @covered_sittings()
   @chairs.map(chair => chair.after(sittings))
+}
+
+// The day on which this part first cost a refund.
+pub fn Batch.first_return(self, slot: Slot) -> Int? {
+  chair = try @chairs[..@refunded].first_where(returned => returned.weakest() == slot)
+  @receipt.sold_on + chair.life().ceil_div(@receipt.sittings_a_day)
 }
 
 // This is the same sale at a later date. Its terms stand, and no refund has been taken back.
@@ -116,3 +123,5 @@ pub fn Batch.outstanding(self) -> Int {
 }
 
 pub fn Register.outstanding(self) -> Int { @batches.sum(batch => batch.outstanding()) }
+
+pub fn Register.refunded(self) -> Int { @batches.sum(batch => batch.refunded) }

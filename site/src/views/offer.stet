@@ -1,5 +1,6 @@
 // Choosing who to sell to and on what terms, beside what the tests say of the risk.
 import ../art/scene { Scene }
+import ../navigation
 import ../rules/forecast { Forecast, Outcome, promised_sittings }
 import ../rules/game { months_of_sales }
 import ../rules/market { Market }
@@ -24,6 +25,7 @@ live odds = Forecast(session.design, @opinion, @draft, @months, @curve)
 
 fn launch() {
   session.play(:launch(@chosen, @draft))
+  navigation.go_to(:sales)
   ticker.start()
 }
 

@@ -1,15 +1,17 @@
 // The year in which a model is on sale.
 import widgets/dialog
-import ../art/chair { Portrait }
 import ../art/scene { Scene }
 import ../rules/calendar { days_a_month }
 import ../rules/game { Model, months_of_sales }
 import ../rules/report { Record }
+import ../rules/returns { latest_complaint, seen_of, typical_ten }
 import ../session
 import ../ticker
 import ./bar_chart { SalesAndRefunds }
 import ./clock { ClockButtons }
+import ./letter { Letter }
 import ./model_figures { ModelFigures }
+import ./model_list { ModelList }
 import ./terms { TermsFields }
 import ./words { model_name }
 
@@ -26,31 +28,42 @@ action withdraw() {
 pub view OnSale(model: Model) {
   live position = session.factory.models.size - 1
   live month = (session.today - model.launched_on) / days_a_month + 1
+  live chairs = typical_ten(seen_of(session.factory, @position))
 
   <div class="desk main-first">
-    <section class="panel" aria-label="Terms">
-      <h2>{model_name(@position, model.design)}</h2>
-      <Portrait design={model.design}/>
-      <TermsFields
-        terms={model.terms}
-        opinion={model.opinion}
-        on.change={session.play(:revise(value))}
-      />
-      <p class="hint">
-        "A change is only for new sales. Every chair keeps the terms that it was sold on."
-      </p>
-      <button on.click={withdraw()}>"Withdraw this model"</button>
-    </section>
+    <div class="pile">
+      <section class="panel" aria-label="Terms">
+        <h2>{model_name(@position, model.design)}</h2>
+        <TermsFields
+          terms={model.terms}
+          opinion={model.opinion}
+          on.change={session.play(:revise(value))}
+        />
+        <p class="hint">
+          "A change is only for new sales. Every chair keeps the terms that it was sold on."
+        </p>
+        <button on.click={withdraw()}>"Withdraw this model"</button>
+      </section>
+      <ModelList/>
+    </div>
     <div class="pile">
       <section class="panel" aria-label="On sale">
         <header>
           <h2 id="progress">"On sale: month {@month} of {months_of_sales(model.launched_on)}"</h2>
           <ClockButtons label="Keep selling" on.start={ticker.start()}/>
         </header>
-        <Scene market={model.opinion.market} design={model.design} chairs={List.filled(10, none)}/>
+        // The room fills up as the months go by.
+        <Scene
+          market={model.opinion.market}
+          design={model.design}
+          chairs={@chairs[..min(@chairs.size, @month)]}
+        />
         <ModelFigures record={Record(session.factory, @position)}/>
       </section>
-      <SalesAndRefunds/>
+      <div class="with-post">
+        <SalesAndRefunds/>
+        if latest_complaint(session.factory) is some(complaint) { <Letter complaint={complaint}/> }
+      </div>
     </div>
   </div>
 }

@@ -6,7 +6,7 @@ import ../rules/parts { Part }
 import ../rules/report { Record }
 import ../session
 import ./model_figures { ModelFigures }
-import ./words { model_name }
+import ./words { model_name, part_name }
 
 pub view Review(model: Model, on.close) {
   live position = session.factory.models.size - 1
@@ -25,7 +25,7 @@ pub view Review(model: Model, on.close) {
     } else if not @new_parts.is_empty() {
       <p id="new-parts">
         <b>"New in the catalog: "</b>
-        "{@new_parts.map(part => "{part.label} {part.slot.name}").join(", ")}."
+        "{@new_parts.map(part_name).join(", ")}."
       </p>
     }
     <button class="primary" on.click={on.close()}>

@@ -62,6 +62,12 @@ pub view SurvivalChart(tests: List<Observation>, promised: Int? = none, customer
     <figcaption>
       <Legend has_customers={customers is not none}/>
       <p class="reading">{reading(@curve, @sittings)}</p>
+      if customers is some(returns) and returns.reach > 0 {
+        at = if @pointer is none { returns.reach } else { min(@sittings, returns.reach) }
+        <p class="reading">
+          "After {at.with_commas()} sittings in use: {percent(returns.at(at).share)} standing."
+        </p>
+      }
     </figcaption>
   </figure>
 }

@@ -9,7 +9,7 @@ import ./survival_chart { SurvivalChart }
 
 pub view TestLab(on.sell) {
   live tests = session.factory.lab.results(session.design)
-  live longest = @tests.map(test => test.sittings).max() else 0
+  live longest = session.factory.lab.longest_test(session.design)
 
   <div class="desk">
     <DrawingBoard/>

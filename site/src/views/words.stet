@@ -14,6 +14,10 @@ pub fn thousands(amount: Int) -> Text {
   if amount == 0 { "0" } else { "{amount / 1_000}k" }
 }
 
+pub fn part_name(part: Part) -> Text {
+  if part == :bolts { "Bolted joints" } else { "{part.label} {part.slot.name}" }
+}
+
 pub fn model_name(position: Int, design: Design) -> Text {
   "No. {position + 1} {trade_name(design.seat)} {trade_name(design.legs)}"
 }

@@ -1,0 +1,46 @@
+// Every model so far, with what has become of its chairs.
+import ../art/chair { Portrait }
+import ../navigation
+import ../rules/game { Model }
+import ../rules/report { Record }
+import ../session
+import ./plot { across }
+import ./words { model_name }
+
+pub view ModelList(selected: Int? = none) {
+  <section class="panel models" aria-label="Models">
+    <h2>"Your models"</h2>
+    for position, model in session.factory.models key position {
+      <button
+        class="plain tile"
+        aria-pressed={selected == position}
+        on.click={navigation.inspect(position)}
+      >
+        <Portrait design={model.design}/>
+        <Summary position={position} model={model}/>
+      </button>
+    }
+    <p class="legend">
+      <span class="key-refunded">"Refunded"</span>
+      <span class="key-covered">"Still covered"</span>
+      <span class="key-safe">"Out of warranty"</span>
+    </p>
+  </section>
+}
+
+view Summary(position: Int, model: Model) {
+  live record = Record(session.factory, position)
+
+  <span class="summary">
+    <b>{model_name(position, model.design)}</b>
+    <small>
+      "{model.opinion.market.label}: {@record.refunded.with_commas()} of {@record.sold.with_commas()} refunded"
+    </small>
+    if @record.sold > 0 {
+      <span class="bar">
+        <span class="refunded" style.width="{across(@record.refunded, @record.sold)}%"></span>
+        <span class="covered" style.width="{across(@record.outstanding, @record.sold)}%"></span>
+      </span>
+    }
+  </span>
+}

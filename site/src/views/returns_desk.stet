@@ -1,0 +1,71 @@
+// How each model held up in use, set against what its tests said.
+import ../art/scene { Scene }
+import ../navigation
+import ../rules/game { Model }
+import ../rules/parts { Slot }
+import ../rules/report { Record }
+import ../rules/returns { complaints, seen_of, typical_ten }
+import ../rules/survival { Curve }
+import ../rules/wear { Observation }
+import ../session
+import ./letter { Letter }
+import ./model_figures { ModelFigures }
+import ./model_list { ModelList }
+import ./survival_chart { SurvivalChart }
+import ./words { model_name, part_name }
+
+pub view ReturnsDesk() {
+  if session.factory.models.get(navigation.model) is some(model) {
+    <div class="desk main-first">
+      <ModelList selected={navigation.model}/>
+      <Postmortem position={navigation.model} model={model}/>
+    </div>
+  } else {
+    <section class="panel">
+      <h2>"A spotless record"</h2>
+      <p>
+        "Nothing has come back, because nothing has been sold. Launch a chair, and watch this desk."
+      </p>
+    </section>
+  }
+}
+
+view Postmortem(position: Int, model: Model) {
+  live seen = seen_of(session.factory, position)
+
+  <div class="pile">
+    <section class="panel" aria-label="Returns">
+      <header>
+        <h2>{model_name(position, model.design)}</h2>
+        <p class="legend" id="causes">
+          for slot in Slot.all {
+            <span data-slot={slot.name}>
+              "{part_name(model.design.part(slot))}: {@seen.count(chair => chair.broken == slot).with_commas()}"
+            </span>
+          }
+        </p>
+      </header>
+      <Scene market={model.opinion.market} design={model.design} chairs={typical_ten(@seen)}/>
+      <ModelFigures record={Record(session.factory, position)}/>
+      <p id="verdict">{verdict(model, @seen)}</p>
+      <SurvivalChart tests={session.factory.lab.results(model.design)} customers={Curve(@seen)}/>
+    </section>
+    <div class="letters">
+      for i, complaint in complaints(session.factory, position) key i {
+        <Letter complaint={complaint}/>
+      }
+    </div>
+  </div>
+}
+
+fn verdict(model: Model, seen: [Observation]) -> Text {
+  broken = seen.filter(chair => chair.broken is not none)
+  if broken.is_empty() { return "Not one has come back." }
+  if model.longest_test == 0 {
+    return "You launched this untested, so your customers did the testing."
+  }
+
+  missed = broken.count(chair => chair.sittings > model.longest_test)
+  "Your tests had reached {model.longest_test.with_commas()} sittings at the launch. "
+    + "{100 * missed / broken.size}% of the returns broke later than that."
+}

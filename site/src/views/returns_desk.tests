@@ -1,0 +1,68 @@
+import test_tabs { BrowserTab, css }
+import ../helpers { days, launch, open_factory, text_of }
+import ../rules/game { Move }
+import ../rules/parts { Slot, first_design }
+import ../rules/wear
+
+with test_tabs
+
+// Cafés got a chair with weak cane 700 days ago, after a ten-day test. Homes have a better one.
+fn open_returns() -> BrowserTab {
+  first = [Move.load(0)] + days(10) + launch(:cafes, 70, 3) + days(360)
+  second = [Move.choose(:leather)] + launch(:homes, 90, 5) + days(340)
+  tab = open_factory(2, first + second)
+  tab.click("Returns 252")
+  tab
+}
+
+// Works out from their parts which of the 12 × 256 café chairs have broken by now.
+fn broken_by(slot: Slot) -> Int {
+  var count = 0
+  for i in 0..12 * 256 {
+    chair = wear.build(2, first_design, 2 + i)
+    sittings = 15 * (700 - 30 * (i / 256 + 1))
+    is_weakest = Slot.all.min_by(other => chair.life_of(other)) == slot
+    if is_weakest and chair.life_of(slot) <= sittings { count += 1 }
+  }
+
+  count
+}
+
+test "the returns expose the weakness that a short test missed" {
+  tab = open_returns()
+  expect Slot.all.map(broken_by) == [19, 1, 232]
+  expect text_of(tab, "#causes span") == "Pine legs: 19 | Bolted joints: 1 | Cane seat: 232"
+  expect text_of(tab, ".figures dd:not(.hint)") == "$215,040 | $17,640 | $117,528"
+  expect tab.is_visible("252 back, 2,820 still covered")
+  expect text_of(tab, "#verdict")
+    == "Your tests had reached 4,000 sittings at the launch. 98% of the returns broke later than that."
+  expect tab.count(css(".scene [data-broken=seat]")) == 1
+  expect tab.count(css(".letter")) == 3
+  expect tab.has_text(css(".letter[data-slot=seat]"), "for 3 years in Feb 1955. Kindly send $70.")
+}
+
+test "the customers' curve runs as far as the oldest chairs have got" {
+  tab = open_returns()
+  expect tab.has_text(css(".reading"), "After 10,050 sittings in use")  // 670 days of 15
+  expect (tab.attribute(css("path.customers"), "d") else "").contains("H50.25V")
+}
+
+test "each model has its own record" {
+  tab = open_returns()
+  expect text_of(tab, ".models small")
+    == "Cafés: 252 of 3,072 refunded | Homes: 0 of 2,816 refunded"
+  expect (tab.attribute(css("[aria-pressed=true] .refunded"), "style") else "").contains("8.2%")
+  tab.click(css(".models button:nth-of-type(2)"))
+  expect text_of(tab, "#verdict") == "Not one has come back."
+  expect tab.count(css(".letter")) == 0
+}
+
+test "the desk copes with no models, and with one that hasn't sold" {
+  tab = open_factory(1)
+  tab.click("Returns")
+  expect tab.is_visible("A spotless record")
+  tab.click("Sales")
+  tab.click("Launch this chair")
+  tab.click("Returns")
+  expect text_of(tab, "#verdict") == "Not one has come back."
+}
