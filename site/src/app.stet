@@ -3,6 +3,7 @@ import widgets/tabs
 import widgets/toasts
 import ./navigation { Room }
 import ./session
+import ./views/accounts { Accounts }
 import ./views/masthead { Masthead }
 import ./views/offer { Offer }
 import ./views/on_sale { OnSale }
@@ -40,6 +41,7 @@ view Page() {
           :lab => <TestLab on.sell={navigation.go_to(:sales)}/>
           :sales => <Sales/>
           :returns => <ReturnsDesk/>
+          :books => <Accounts/>
         }
       </tabs.Panel>
     </main>

@@ -5,6 +5,7 @@ pub table Room | label: Str {
   lab          | "Test lab"
   sales        | "Sales"
   returns      | "Returns"
+  books        | "Books"
 }
 
 pub var room = Room.lab

@@ -31,7 +31,9 @@ pub view BarChart(label: Str, quarters: List<(Int, Int)>) {
         x = across(i, 4 * @years)
         width = across(1, 5 * @years)
         <g>
-          <title>"Q{i % 4 + 1} {first_year + i / 4}: {dollars(up)} and {dollars(-down)}"</title>
+          <title>
+            "Q{i % 4 + 1} {first_year + i / 4}: {[up, -down].filter(amount => amount != 0).map(dollars).join(", ")}"
+          </title>
           <rect
             class="up"
             x="{x}%"
