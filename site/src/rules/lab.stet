@@ -76,3 +76,13 @@ pub fn Lab.results(self, design: Design) -> List<Observation> {
 pub fn Lab.longest_test(self, design: Design) -> Int {
   @results(design).map(seen => seen.sittings).max() else 0
 }
+
+// Each design that has been tested, once.
+pub fn Lab.designs(self) -> List<Design> {
+  var found = List<Design>()
+  for note in @notes() {
+    if not found.has(note.design) { found.push(note.design) }
+  }
+
+  found.sorted_by(design => design.label())
+}

@@ -4,6 +4,7 @@ import ../rules/calendar { days_a_year }
 import ../rules/market { Market }
 import ../session
 import ./drawing_board { DrawingBoard }
+import ./notebook { Notebook }
 import ./rigs { Rigs }
 import ./survival_chart { SurvivalChart }
 
@@ -27,6 +28,7 @@ pub view TestLab(on.sell) {
         </header>
         <SurvivalChart tests={@tests}/>
       </section>
+      <Notebook/>
     </div>
   </div>
 }
