@@ -4,6 +4,7 @@ import widgets/toasts
 import ./navigation { Room }
 import ./session
 import ./views/accounts { Accounts }
+import ./views/ending { Ending }
 import ./views/masthead { Masthead }
 import ./views/offer { Offer }
 import ./views/on_sale { OnSale }
@@ -57,6 +58,6 @@ view Sales() {
   match session.stage {
     :testing => <Offer/>
     :selling => if session.factory.models.last() is some(model) { <OnSale model={model}/> }
-    else => <p>"The factory has closed."</p>
+    else => <Ending/>
   }
 }

@@ -12,6 +12,14 @@ pub fn launch(market: Market, price: Price, years: Years) -> List<Move> {
   [:launch(market, Terms { price, years })]
 }
 
+// Ten models in a row, up to the last day of the lease.
+pub fn ten_years() -> List<Move> {
+  var moves = List<Move>()
+  for year in 0..10 { moves += launch(Market.all[year % 3], 70, 4) + days(360) }
+  moves.truncate(moves.size - 1)
+  moves
+}
+
 // Opens the page on a saved game.
 pub fn open_factory(seed: Seed, moves: [Move] = []) -> BrowserTab {
   var save = Save(seed)

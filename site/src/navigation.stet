@@ -1,4 +1,5 @@
 // Which part of the factory is on the screen.
+import ./session
 import ./ticker
 
 pub table Room | label: Str {
@@ -27,4 +28,10 @@ pub fn open_review() { @is_reviewing = true }
 pub fn inspect(position: Int) {
   @model = position
   go_to(:returns)
+}
+
+pub fn start_over() {
+  session.start_over()
+  @model = 0
+  go_to(:lab)
 }

@@ -4,14 +4,13 @@ import ../art/scene { Scene }
 import ../rules/calendar { days_a_month }
 import ../rules/game { Model, months_of_sales }
 import ../rules/report { Record }
-import ../rules/returns { latest_complaint, seen_of, typical_ten }
+import ../rules/returns { seen_of, typical_ten }
 import ../session
 import ../ticker
-import ./bar_chart { SalesAndRefunds }
 import ./clock { ClockButtons }
-import ./letter { Letter }
 import ./model_figures { ModelFigures }
 import ./model_list { ModelList }
+import ./takings { Takings }
 import ./terms { TermsFields }
 import ./words { model_name }
 
@@ -60,10 +59,7 @@ pub view OnSale(model: Model) {
         />
         <ModelFigures record={Record(session.factory, @position)}/>
       </section>
-      <div class="with-post">
-        <SalesAndRefunds/>
-        if latest_complaint(session.factory) is some(complaint) { <Letter complaint={complaint}/> }
-      </div>
+      <Takings/>
     </div>
   </div>
 }

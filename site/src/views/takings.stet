@@ -1,0 +1,12 @@
+// The sales and refunds so far, beside the newest letter.
+import ../rules/returns { latest_complaint }
+import ../session
+import ./bar_chart { SalesAndRefunds }
+import ./letter { Letter }
+
+pub view Takings() {
+  <div class="with-post">
+    <SalesAndRefunds/>
+    if latest_complaint(session.factory) is some(complaint) { <Letter complaint={complaint}/> }
+  </div>
+}
