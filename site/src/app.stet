@@ -1,10 +1,14 @@
+import icons { Icon }
 import widgets/dialog
 import widgets/tabs
 import widgets/toasts
+import widgets/tooltips
 import ./navigation { Room }
 import ./session
+import ./ticker
 import ./views/accounts { Accounts }
 import ./views/ending { Ending }
+import ./views/help { Help }
 import ./views/masthead { Masthead }
 import ./views/offer { Offer }
 import ./views/on_sale { OnSale }
@@ -18,40 +22,96 @@ live room = if navigation.room == :lab and not @is_lab_open { Room.sales } else 
 
 live refunded = session.factory.register.refunded()
 
+var is_helping = not session.is_saved
+
+fn show_help() {
+  ticker.pause()
+  @is_helping = true
+}
+
+action ask_to_start_over() {
+  skip if running
+
+  ticker.pause()
+  detail = "This one will be lost, and the next has different suppliers."
+  if await dialog.confirm(
+    "Open a new factory?",
+    detail: detail,
+    accept: "Start over",
+    is_destructive: true,
+  ) {
+    navigation.start_over()
+  }
+}
+
 view Page() {
   <div class="light page" id="top">
-    <Masthead></Masthead>
-    <main>
-      <tabs.Tabs
-        id="rooms"
-        aria-label="Factory"
-        items={Room.all}
-        selected={@room}
-        disabled={if @is_lab_open { [] } else { [0] }}
-        on.select={navigation.go_to(value)}
+    <Masthead>
+      <button
+        class="ghost icon"
+        aria-label="How to play"
+        data-tip="How to play"
+        on.click={show_help()}
       >
-        view label(tab) {
-          {tab.label}
-          if tab == :returns and @refunded > 0 {
-            <span class="badge danger">{@refunded.with_commas()}</span>
-          }
-        }
-      </tabs.Tabs>
-      <tabs.Panel id="rooms">
-        match @room {
-          :lab => <TestLab on.sell={navigation.go_to(:sales)}/>
-          :sales => <Sales/>
-          :returns => <ReturnsDesk/>
-          :books => <Accounts/>
-        }
-      </tabs.Panel>
-    </main>
-    if navigation.is_reviewing and session.factory.models.last() is some(model) {
-      <Review model={model} on.close={navigation.go_to(:lab)}/>
-    }
+        <Icon name={icons.info}/>
+      </button>
+      <button
+        class="ghost icon"
+        aria-label="New factory"
+        data-tip="New factory"
+        on.click={ask_to_start_over()}
+      >
+        <Icon name={icons.rotate_ccw}/>
+      </button>
+    </Masthead>
+    <Rooms/>
+    <Notices/>
     <dialog.ConfirmDialog/>
     <toasts.ToastList/>
+    <tooltips.Tooltips/>
   </div>
+}
+
+view Notices() {
+  if session.is_stale {
+    <dialog.AlertDialog class="notice" aria-label="Another tab" on.close={navigation.catch_up()}>
+      <h2>"Someone's sitting in your chair"</h2>
+      <p>"This factory has been played in another tab."</p>
+      <button class="primary" on.click={navigation.catch_up()}>"Carry on here"</button>
+    </dialog.AlertDialog>
+  } else if @is_helping {
+    <Help on.close={@is_helping = false}/>
+  } else if navigation.is_reviewing and session.factory.models.last() is some(model) {
+    <Review model={model} on.close={navigation.go_to(:lab)}/>
+  }
+}
+
+view Rooms() {
+  <main>
+    <tabs.Tabs
+      id="rooms"
+      aria-label="Factory"
+      items={Room.all}
+      selected={@room}
+      disabled={if @is_lab_open { [] } else { [0] }}
+      on.select={navigation.go_to(value)}
+    >
+      view label(tab) {
+        {tab.label}
+        if tab == :returns and @refunded > 0 {
+          <span class="badge danger">{@refunded.with_commas()}</span>
+        }
+      }
+    </tabs.Tabs>
+    <tabs.Panel id="rooms">
+      match @room {
+        :lab => <TestLab on.sell={navigation.go_to(:sales)}/>
+        :sales => <Sales/>
+        :returns => <ReturnsDesk/>
+        :books => <Accounts/>
+      }
+    </tabs.Panel>
+  </main>
 }
 
 view Sales() {

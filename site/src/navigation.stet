@@ -35,3 +35,9 @@ pub fn start_over() {
   @model = 0
   go_to(:lab)
 }
+
+pub fn catch_up() {
+  session.catch_up()
+  @model = 0
+  go_to(:lab)
+}

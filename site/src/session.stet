@@ -11,6 +11,7 @@ pub var factory: Game = @record.replay()
 // Another tab has played since this one loaded, so a move from here would overwrite its game.
 pub var is_stale = false
 
+pub live is_saved = @stored.found is not none
 pub live today = @factory.today()
 pub live cash = @factory.cash()
 pub live stage = @factory.stage

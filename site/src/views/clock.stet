@@ -7,7 +7,7 @@ pub view ClockButtons(label: Str, on.start, is_disabled: Bool = false) {
   <button
     class="icon"
     aria-label="Fast forward"
-    title="Fast forward"
+    data-tip="Fast forward"
     aria-pressed={ticker.is_fast}
     on.click={ticker.toggle_speed()}
   >

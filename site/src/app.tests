@@ -1,0 +1,64 @@
+import test_tabs { css, open_blank_tab, open_tab, wait }
+import ./helpers { days, launch, open_factory, text_of }
+import ./rules/game { Move }
+
+with test_tabs
+
+test "a newcomer is told how to play, and someone coming back can ask" {
+  tab = open_tab("/")
+  tab.click("Take a seat")
+  tab.click("Oak, $17")
+  tab.reload()
+  expect not tab.is_visible("Take a seat")
+  tab.click("Test 4 samples · $1,440")
+  tab.click("How to play")
+  wait(1m)
+  tab.click("Take a seat")
+  expect text_of(tab, "#date") == "1 Jan 1955"
+}
+
+test "starting over asks first" {
+  tab = open_factory(1, days(5))
+  tab.click("New factory")
+  tab.click("Cancel")
+  expect text_of(tab, "#cash") == "$39,000"
+  tab.click("New factory")
+  tab.click("Start over")
+  expect text_of(tab, "#cash") == "$40,000"
+}
+
+test "two tabs take turns at one factory, and neither loses the other's moves" {
+  first = open_factory(1)
+  second = open_tab("/")
+  first.click("Test 4 samples · $1,040")
+  wait(1.1s)
+  second.click("Carry on here")
+  second.click("Buy a rig · $2,500")
+  wait(10s)
+  first.click("Carry on here")
+  expect text_of(first, "#date, #cash") == "6 Jan 1955 | $35,460"
+}
+
+test "a save that can't be read gives a new factory" {
+  tab = open_blank_tab()
+  tab.store(:local, "factory", each("splinters", `{"seed":-1}`))
+  tab.visit("/")
+  tab.click("Take a seat")
+  expect text_of(tab, "#cash") == "$40,000"
+}
+
+test "every room fits a phone" {
+  set_time_limit(2m)
+  tab = open_factory(2, launch(:schools, 60, 2) + days(360) + [Move.load(0)] + days(30))
+  tab.resize(360, 740)
+  for position in 1..=4 {
+    tab.click(css("[role=tab]:nth-child({position})"))
+    expect not tab.overflows_horizontally(css("html"))
+  }
+}
+
+test "clicking at random never breaks the page" {
+  set_time_limit(2m)
+  tab = open_factory(2, launch(:schools, 60, 2) + days(each(100, 360, 900)))
+  tab.run_random_steps(60)
+}
