@@ -50,6 +50,18 @@ pub type Game {
   chairs_built: Int = 0,
 }
   claim if @stage == :selling { @models.size > 0 }
+  // The chairs on the rigs and those that were sold all come from one wear model.
+  claim every rig in @lab.rigs {
+    if rig is some(sample) { sample.is_genuine(@seed) }
+  }
+  claim every batch in @register.batches {
+    batch.receipt.model < @models.size
+      and batch.is_genuine(@seed, @models[batch.receipt.model].design)
+  }
+  // No test runs for free while a model is on sale.
+  claim if @stage == :selling {
+    every rig in @lab.rigs { rig is none }
+  }
   // Nobody gets to retire while a customer still has a warranty.
   claim if @stage == :retired { @register.outstanding() == 0 }
   // No move changes the wear model, or the terms of a chair that's been sold.
@@ -102,6 +114,12 @@ pub fn Game.play(edit self, move: Move) -> Bool {
   claim result == old @allows(move)
   claim result or identical(self, old self)
 
+  // A day of testing uses up a day of the lease, and sells nothing.
+  claim if move == :pass_day and old @stage == :testing {
+    @register.today == old @register.today + 1
+      and @register.batches.size == old @register.batches.size
+  }
+
   if not @allows(move) { return false }
   match move {
     :choose(part) => @design = @design.using(part)
@@ -119,6 +137,9 @@ pub fn Game.play(edit self, move: Move) -> Bool {
 
 // Every chair comes from here, whether it's for a rig or for a customer.
 fn Game.build_chair(edit self, design: Design) -> Chair {
+  claim result.is_genuine(@seed, design)
+  claim identical(self, Game { ..old self, chairs_built: @chairs_built })
+
   @chairs_built += 1
   wear.build(@seed, design, @chairs_built)
 }
@@ -129,8 +150,11 @@ fn Game.buy_rig(edit self) {
 }
 
 fn Game.load(edit self, rig: Int) {
+  proved require @stage == :testing
+
   chair = @build_chair(@design)
   @lab.load(rig, @design, chair)
+  prove @lab.rigs[rig] is some(sample) and sample.is_genuine(@seed)
   @costs.samples += @design.sample_cost()
 }
 
@@ -190,7 +214,13 @@ fn Game.ship_if_due(edit self) {
   if days % days_a_month != 0 { return }
 
   var chairs = List<Chair>()
-  for _ in 0..model.opinion.monthly_orders(model.terms) { chairs.push(@build_chair(model.design)) }
+  for _ in 0..model.opinion.monthly_orders(model.terms) {
+    invariant every chair in chairs { chair.is_genuine(@seed, model.design) }
+    invariant identical(self, Game { ..old self, chairs_built: @chairs_built })
+
+    chairs.push(@build_chair(model.design))
+  }
+
   @register.sell(latest, model.terms, model.opinion.market.sittings_a_day, chairs)
   @costs.materials += chairs.size * model.design.cost()
   if days / days_a_month == months_of_sales(model.launched_on) { @return_to_lab() }

@@ -1,6 +1,6 @@
 // The test rigs, and the notebook of every test that has been taken off one.
 import ./parts { Design }
-import ./wear { Chair, Observation }
+import ./wear { Chair, Observation, Seed }
 
 pub const sittings_a_day = 400
 
@@ -10,6 +10,8 @@ pub type Sample { pub readonly design: Design, chair: Chair, days: Int = 0 }
 pub fn Sample.seen(self) -> Observation { @chair.after(@days * sittings_a_day) }
 
 pub fn Sample.is_standing(self) -> Bool { @seen().broken is none }
+
+pub spec fn Sample.is_genuine(self, seed: Seed) -> Bool { @chair.is_genuine(seed, @design) }
 
 pub data Note { design: Design, seen: Observation }
 
@@ -45,6 +47,7 @@ pub fn Lab.clear_all(edit self) {
 
 pub fn Lab.load(edit self, rig: Int, design: Design, chair: Chair) {
   require 0 <= rig < @rigs.size
+  claim @rigs == (old @rigs).with_item_at(rig, Sample { design, chair })
 
   @clear(rig)
   @rigs[rig] = Sample { design, chair }

@@ -1,8 +1,8 @@
 // The chairs that have been sold, and what's owed on them.
 import json { Json }
 import ./calendar { days_a_year }
-import ./parts { Slot }
-import ./wear { Chair, Observation }
+import ./parts { Design, Slot }
+import ./wear { Chair, Observation, Seed }
 
 pub type Price = Int where 20 <= it <= 300
 pub type Years = Int where 1 <= it <= 10
@@ -43,7 +43,14 @@ pub fn Batch.size(self) -> Int { @chairs.size }
 
 pub fn Batch.sales(self) -> Int { @chairs.size * @receipt.terms.price }
 
-pub fn Batch.refunds(self) -> Int { @refunded * @receipt.terms.price }
+pub fn Batch.refunds(self) -> Int {
+  spec warranted = @receipt.sittings_a_day * min(@age, @receipt.terms.years * 360)
+  claim result == @chairs.count(chair => chair.life() <= warranted) * @receipt.terms.price
+
+  prove @chairs[..@refunded].count(chair => chair.life() <= warranted) == @refunded
+  prove @chairs[@refunded..].count(chair => chair.life() <= warranted) == 0
+  @refunded * @receipt.terms.price
+}
 
 // Whether a chair that broke tomorrow would still be refunded.
 pub fn Batch.is_covered(self) -> Bool { @age < @receipt.terms.years * days_a_year }
@@ -62,6 +69,10 @@ pub fn Batch.seen(self) -> List<Observation> {
 pub fn Batch.first_return(self, slot: Slot) -> Int? {
   chair = try @chairs[..@refunded].first_where(returned => returned.weakest() == slot)
   @receipt.sold_on + chair.life().ceil_div(@receipt.sittings_a_day)
+}
+
+pub spec fn Batch.is_genuine(self, seed: Seed, design: Design) -> Bool {
+  every chair in @chairs { chair.is_genuine(seed, design) }
 }
 
 // This is the same sale at a later date. Its terms stand, and no refund has been taken back.

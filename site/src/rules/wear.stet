@@ -119,6 +119,11 @@ fn Quality.draw_life(self, edit rng: Rng, factor: F64) -> Life {
   (life * factor).to_int_clamped(1, 10_000_000)
 }
 
+// The chair is one that this factory's wear model gives for the design.
+pub spec fn Chair.is_genuine(self, seed: Seed, design: Design) -> Bool {
+  any serial: Int { self == build(seed, design, serial) }
+}
+
 // Builds the chair that has this serial number.
 pub fn build(seed: Seed, design: Design, serial: Int) -> Chair {
   var rng = random.stream(seed, first_chair_stream + serial)
