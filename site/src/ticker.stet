@@ -43,6 +43,7 @@ pub fn play(move: Move) {
   session.play(move)
   if session.stage != stage {
     pause()
+    @is_fast = false
     if stage == :selling and not session.factory.is_over() { navigation.open_review() }
   } else if was_in_credit and session.cash < 0 {
     pause()

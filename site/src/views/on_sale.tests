@@ -53,3 +53,12 @@ test "parts that came out during the year are announced" {
   tab.click("Design the next chair")
   expect tab.is_enabled("Hairpin, $12")
 }
+
+test "hurrying through a year of sales doesn't hurry the next tests" {
+  tab = open_factory(1, launch(:cafes, 70, 3))
+  tab.click("Fast forward")
+  tab.click("Keep selling")
+  wait(5s)
+  tab.click("Design the next chair")
+  expect tab.attribute("Fast forward", "aria-pressed") == "false"
+}

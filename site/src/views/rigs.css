@@ -22,6 +22,7 @@ li { display: grid; flex: 1 1 4.8rem; justify-items: center; align-content: star
   text-align: center;
 }
 
+.other-design { font-size: 0.7rem; text-align: center }
 .state { font-size: 0.72rem; white-space: nowrap }
 li button { min-width: 4.2rem; padding-inline: 0.35rem; font-size: 0.74rem }
 

@@ -21,6 +21,16 @@ fn start_testing() {
   ticker.start()
 }
 
+fn stop_all() {
+  for rig in 0..@lab.rigs.size { ticker.play(:stop(rig)) }
+}
+
+// A double click would otherwise pay for a sample and throw it away.
+fn load_or_stop(rig: Int, event: PointerEvent) {
+  if event.click_count > 1 { return }
+  if @lab.is_busy(rig) { ticker.play(:stop(rig)) } else { session.play(:load(rig)) }
+}
+
 pub view Rigs() {
   live start_label = if not @lab.is_idle() {
     "Keep testing"
@@ -35,7 +45,7 @@ pub view Rigs() {
       <div>
         <h2>"Test rigs"</h2>
         <p class="hint">
-          "Each sits {sittings_a_day} times a day. Every day costs {dollars(rent_a_day)} and sells nothing."
+          "A day is {sittings_a_day} sittings, {dollars(rent_a_day)} in rent, and no sales."
         </p>
       </div>
       if @lab.rigs.size < most_rigs {
@@ -43,6 +53,7 @@ pub view Rigs() {
           "Buy a rig · {dollars(rig_price)}"
         </button>
       }
+      <button disabled={@lab.is_idle()} on.click={stop_all()}>"Stop all"</button>
       <ClockButtons
         label={@start_label}
         is_disabled={@lab.is_idle() and @loadable == 0}
@@ -80,10 +91,13 @@ view Rig(rig: Int, sample: Sample?) {
     <button
       class="small"
       disabled={not @is_busy and not session.factory.allows(:load(rig))}
-      on.click={if @is_busy { ticker.play(:stop(rig)) } else { session.play(:load(rig)) }}
+      on.click={load_or_stop(rig, event)}
     >
       if @is_busy { "Stop" } else { "Load {dollars(session.design.sample_cost())}" }
       <span class="sr-only">", rig {rig + 1}"</span>
     </button>
+    if sample is some(loaded) and loaded.design != session.design {
+      <small class="other-design">{loaded.design.label()}</small>
+    }
   </li>
 }

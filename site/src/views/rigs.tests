@@ -58,4 +58,19 @@ test "a poor factory loads what it can afford, and is warned when it's overdrawn
   wait(2s)
   expect text_of(tab, "#cash") == "−$120"
   expect tab.is_visible("You're overdrawn. The bank closes you below −$20,000.")
+  expect tab.has_text(css("#overdrawn"), "$6,000 in rent, and the bank will lend you $19,880 more")
+}
+
+test "a double click loads one sample, and leaves it on the rig" {
+  tab = open_factory(1)
+  tab.double_click(css(".rigs li:nth-child(1) button"))
+  expect text_of(tab, "#cash, .state") == "$39,740 | Standing | Empty | Empty | Empty"
+}
+
+test "rigs that hold an earlier design say so, and can all be stopped at once" {
+  tab = open_factory(1, [:load(0), :load(3), :pass_day, :choose(:oak)])
+  expect text_of(tab, ".other-design") == "Pine · Bolts · Cane | Pine · Bolts · Cane"
+  tab.click("Stop all")
+  tab.click("Test 4 samples · $1,440")
+  expect tab.count(css(".other-design")) == 0
 }

@@ -1,12 +1,14 @@
 // The screen where chairs are designed and broken.
 import icons { Icon }
-import ../rules/calendar { days_a_year }
+import ../rules/books { overdraft, rent_a_day }
+import ../rules/calendar { days_a_month, days_a_year }
 import ../rules/market { Market }
 import ../session
 import ./drawing_board { DrawingBoard }
 import ./notebook { Notebook }
 import ./rigs { Rigs }
 import ./survival_chart { SurvivalChart }
+import ./words { dollars }
 
 pub view TestLab(on.sell) {
   live tests = session.factory.lab.results(session.design)
@@ -15,6 +17,12 @@ pub view TestLab(on.sell) {
   <div class="desk">
     <DrawingBoard/>
     <div class="pile">
+      if session.cash < 0 {
+        <p class="alert warning" id="overdrawn">
+          "Launch soon. The first sales take {days_a_month} days, which is {dollars(days_a_month * rent_a_day)} in rent, "
+          "and the bank will lend you {dollars(overdraft + session.cash)} more."
+        </p>
+      }
       <Rigs/>
       <section class="panel" aria-label="Survival">
         <header>
