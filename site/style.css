@@ -36,6 +36,7 @@ button.icon[aria-pressed="true"] { border-color: var(--ink); background: var(--m
 .pile { display: grid; grid-template-columns: minmax(0, 1fr); gap: 1rem }
 
 .panel {
+  --background: var(--sheet);
   display: grid;
   grid-template-columns: minmax(0, 1fr);
   gap: 0.7rem;
@@ -64,8 +65,8 @@ h2 { font-family: var(--font-heading); font-size: 1.1rem }
 .facts dt { margin: 0; color: inherit; font-size: inherit; font-weight: 400 }
 .facts dd { font-weight: 700; white-space: nowrap }
 
-.figures { display: grid; grid-template-columns: repeat(auto-fit, minmax(8.5rem, 1fr)); gap: 0.5rem }
-.figures > div { padding: 0.5rem 0.75rem; border-radius: var(--radius); background: var(--paper) }
+.figures { display: flex; flex-wrap: wrap; gap: 0.5rem }
+.figures > div { flex: 1 1 8.5rem; padding: 0.5rem 0.75rem; border-radius: var(--radius); background: var(--paper) }
 .figures dt { color: var(--faded); font-size: 0.82rem }
 .figures dd:not(.hint) { font: 700 1.35rem var(--font-heading); white-space: nowrap }
 .loss { color: var(--tomato) }
@@ -111,5 +112,6 @@ h2 { font-family: var(--font-heading); font-size: 1.1rem }
 
 @media (width < 60rem) {
   .desk { grid-template-columns: minmax(0, 1fr) }
+  .clock, .onward { flex-grow: 1 }
   .main-first > :first-child { order: 1 }
 }

@@ -1,4 +1,4 @@
-.machine { display: block; width: 100%; overflow: visible }
+.machine { display: block; width: 100% }
 path, rect, circle { stroke: var(--ink); stroke-width: 1.6; stroke-linejoin: round; stroke-linecap: round }
 text { font: 700 17px var(--font-heading); text-anchor: middle; fill: var(--ink) }
 

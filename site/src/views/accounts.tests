@@ -13,7 +13,7 @@ test "the ledger splits the money by year, and ends at today's cash" {
     == "1955 | $179,200 | $0 | $66,560 | $2,760 | $72,000 | $77,880 | "
       + "1956 | $17,920 | $0 | $6,656 | $0 | $2,000 | $87,144"
   expect text_of(tab, "#cash") == "$87,144"
-  expect text_of(tab, ".balances .amount") == "$90k | $60k | $30k | $0 | $30k"
+  expect text_of(tab, ".balances .amount") == "$90k | $60k | $30k | $0 | −$30k"
   expect tab.attribute(css(".balances g:last-of-type .up"), "height") == "72.62%"
 }
 

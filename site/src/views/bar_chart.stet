@@ -21,6 +21,7 @@ pub view BarChart(label: Str, quarters: List<(Int, Int)>) {
         y = across(level, @levels)
         <line class.zero={level == @above} x2="100%" y1="{y}%" y2="{y}%"/>
         <text class="amount" x="-8" y="{y}%" dy="4">
+          if level > @above { "−" }
           "${thousands((@above - level).abs() * @tick)}"
         </text>
       }

@@ -1,7 +1,7 @@
 .sketch {
   display: grid;
   grid-template-columns: 7.2rem 1fr;
-  gap: 0.75rem;
+  gap: 0 0.75rem;
   align-items: center;
   padding: 0.6rem 0.9rem;
   border-radius: var(--radius);
@@ -11,6 +11,9 @@
     var(--mist);
 }
 
+.sketch :global(.portrait) { grid-row: span 2 }
+.sketch dl { align-self: end }
+.sketch small { align-self: start; color: var(--faded) }
 .cost { border-bottom: 1px solid var(--ink); padding-bottom: 0.3rem }
 fieldset { display: block; min-width: 0; margin: 0; padding: 0; border: 0 }
 legend { margin: 0 0 0.3rem; padding: 0; font-weight: 700 }

@@ -19,6 +19,7 @@ pub view DrawingBoard() {
           </div>
         }
       </dl>
+      <small>"with a 1-year warranty"</small>
     </div>
     for slot in Slot.all {
       <fieldset>

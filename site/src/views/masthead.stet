@@ -1,5 +1,5 @@
 // The title, and the figures that are always in sight.
-import ../rules/calendar { closing_day, date_text, year_of }
+import ../rules/calendar { closing_day, date_text, days_a_year }
 import ../session
 import ./words { dollars }
 
@@ -8,7 +8,14 @@ pub view Masthead(children: view()) {
     <h1>"The Sitting Machine"</h1>
     <dl>
       <div class="date">
-        <dt>"Lease ends {year_of(closing_day)}"</dt><dd id="date">{date_text(session.today)}</dd>
+        <dt>
+          if session.today < closing_day {
+            "Year {session.today / days_a_year + 1} of {closing_day / days_a_year}"
+          } else {
+            "After the lease"
+          }
+        </dt>
+        <dd id="date">{date_text(session.today)}</dd>
       </div>
       <div>
         <dt>"Cash"</dt><dd id="cash" class.overdrawn={session.cash < 0}>{dollars(session.cash)}</dd>

@@ -11,7 +11,7 @@ pub view ModelList(selected: Int? = none) {
   <section class="panel models" aria-label="Models">
     <h2>"Your models"</h2>
     if session.factory.models.is_empty() { <p>"You never launched one."</p> }
-    for position, model in session.factory.models key position {
+    for position, model in reverse session.factory.models key position {
       <button
         class="plain tile"
         aria-pressed={selected == position}

@@ -50,9 +50,9 @@ test "the customers' curve runs as far as the oldest chairs have got" {
 test "each model has its own record" {
   tab = open_returns()
   expect text_of(tab, ".models small")
-    == "Cafés: 252 of 3,072 refunded | Homes: 0 of 2,816 refunded"
+    == "Homes: 0 of 2,816 refunded | Cafés: 252 of 3,072 refunded"
   expect (tab.attribute(css("[aria-pressed=true] .refunded"), "style") else "").contains("8.2%")
-  tab.click(css(".models button:nth-of-type(2)"))
+  tab.click(css(".models button:nth-of-type(1)"))
   expect text_of(tab, "#verdict") == "Not one has come back."
   expect tab.count(css(".letter")) == 0
 }
