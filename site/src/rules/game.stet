@@ -47,7 +47,7 @@ pub type Game {
   pub readonly models: List<Model> = [],
   pub readonly history: List<Books>,
   costs: Costs = Costs {},
-  chairs_built: Int = 0,
+  chairs_built: Size = 0,
 }
   claim if @stage == :selling { @models.size > 0 }
   // The chairs on the rigs and those that were sold all come from one wear model.

@@ -121,11 +121,11 @@ fn Quality.draw_life(self, edit rng: Rng, factor: F64) -> Life {
 
 // The chair is one that this factory's wear model gives for the design.
 pub spec fn Chair.is_genuine(self, seed: Seed, design: Design) -> Bool {
-  any serial: Int { self == build(seed, design, serial) }
+  any serial: Size { self == build(seed, design, serial) }
 }
 
 // Builds the chair that has this serial number.
-pub fn build(seed: Seed, design: Design, serial: Int) -> Chair {
+pub fn build(seed: Seed, design: Design, serial: Size) -> Chair {
   var rng = random.stream(seed, first_chair_stream + serial)
   legs = quality(seed, design.legs).draw_life(edit rng, 1.0 / strain_on_legs(design.seat))
   joints = quality(seed, design.joints).draw_life(edit rng, fit(seed, design))
