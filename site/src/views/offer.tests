@@ -1,5 +1,5 @@
 import test_tabs { BrowserTab, css, wait }
-import ../helpers { days, open_factory, text_of }
+import ../helpers { days, open_factory, ten_years, text_of }
 import ../rules/game { Move }
 
 with test_tabs
@@ -51,4 +51,12 @@ test "looking at the offer pauses the tests, and both are there on coming back" 
   tab.click("Sales")
   wait(10s)
   expect text_of(tab, "#date, #price") == "21 Feb 1955 | $99"
+}
+
+test "a late launch is forecast only to the end of the lease" {
+  set_time_limit(2m)
+  moves = ten_years()
+  tab = open_factory(1, moves[..moves.size - 100] + [Move.withdraw])
+  tab.click("Sales")
+  expect tab.is_visible("Chairs sold in 3 months")
 }

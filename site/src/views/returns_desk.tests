@@ -52,6 +52,7 @@ test "each model has its own record" {
   expect text_of(tab, ".models small")
     == "Homes: 0 of 2,816 refunded | Cafés: 252 of 3,072 refunded"
   expect (tab.attribute(css("[aria-pressed=true] .refunded"), "style") else "").contains("8.2%")
+  expect (tab.attribute(css("[aria-pressed=true] .covered"), "style") else "").contains("91.8%")
   tab.click(css(".models button:nth-of-type(1)"))
   expect text_of(tab, "#verdict") == "Not one has come back."
   expect tab.count(css(".letter")) == 0
@@ -65,4 +66,30 @@ test "the desk copes with no models, and with one that hasn't sold" {
   tab.click("Launch this chair")
   tab.click("Returns")
   expect text_of(tab, "#verdict") == "Not one has come back."
+}
+
+test "the same 252 refunds of $70 are in the ledger and on the chart" {
+  tab = open_returns()
+  tab.click("Books")
+  yearly = tab.texts(css("tbody td:nth-child(3)"))
+  expect yearly.sum(cell => cell.replace("$", "").replace(",", "").to_int() else 0) == 17_640
+
+  // The chart is $100,000 high.
+  var height = 0.0
+  for quarter in 1..=8 {
+    bar = tab.attribute(css(".trade g:nth-of-type({quarter}) .down"), "height") else ""
+    height += bar.replace("%", "").to_float() else 0.0
+  }
+
+  expect height.is_near(17.64, 0.05)
+}
+
+test "returns lower what the next model can fetch" {
+  tab = open_returns()
+  tab.click("Sales")
+  tab.click("Withdraw this model")
+  tab.click("Withdraw it")
+  tab.click("Design the next chair")
+  tab.click("Sales")
+  expect tab.has_text(css("#mood"), "Your record of returns takes off 2%.")  // 252 of 5,888, halved
 }

@@ -16,6 +16,9 @@ test "the chart counts a stopped test as a survival up to that point" {
   tab = open_unfinished_tests()
   expect tab.attribute(css("path.tested"), "d") == "M0 0V0H20V0H86.83V50H100V50"
   expect tab.attribute(css(".marker[data-slot=joints]"), "cx") == "86.83%"
+  expect tab.attribute(css(".marker:first-of-type"), "cy") == "0%"
+  expect tab.attribute(css("path.band"), "d")
+    == "M0 0V0H20V0H86.83V16.42H100V83.58H86.83V45.09H20V35.38H0Z"
   expect tab.count(css(".marker:not([data-slot])")) == 2
   expect text_of(tab, ".tick") == "0 | 4k | 8k | 12k | 16k | 20k"
   expect text_of(tab, ".remaining") == "3 | 3 | 2 | 2 | 2 | 1"
