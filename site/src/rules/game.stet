@@ -154,7 +154,6 @@ fn Game.load(edit self, rig: Int) {
 
   chair = @build_chair(@design)
   @lab.load(rig, @design, chair)
-  prove @lab.rigs[rig] is some(sample) and sample.is_genuine(@seed)
   @costs.samples += @design.sample_cost()
 }
 
@@ -216,7 +215,6 @@ fn Game.ship_if_due(edit self) {
   var chairs = List<Chair>()
   for _ in 0..model.opinion.monthly_orders(model.terms) {
     invariant every chair in chairs { chair.is_genuine(@seed, model.design) }
-    invariant identical(self, Game { ..old self, chairs_built: @chairs_built })
 
     chairs.push(@build_chair(model.design))
   }

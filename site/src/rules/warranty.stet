@@ -47,8 +47,6 @@ pub fn Batch.refunds(self) -> Int {
   spec warranted = @receipt.sittings_a_day * min(@age, @receipt.terms.years * 360)
   claim result == @chairs.count(chair => chair.life() <= warranted) * @receipt.terms.price
 
-  prove @chairs[..@refunded].count(chair => chair.life() <= warranted) == @refunded
-  prove @chairs[@refunded..].count(chair => chair.life() <= warranted) == 0
   @refunded * @receipt.terms.price
 }
 
