@@ -29,8 +29,8 @@ shown at the end. The game saves itself in the browser.
 |-|-|-|
 | A chair fails at its weakest part. | It stands until the first of its three parts wears out, and that part gets the blame. | How each part's life is drawn. |
 | Rigs and customers share one wear model. | Every chair on a rig and every chair sold is one that `wear.build` gives for its design and this factory's seed. No move changes the seed. | That the rigs' curve and the customers' curve come out alike. |
-| A test that's stopped early is a survival up to that point. | Taking a sample off a rig notes just what had been seen of it, and the lab never rewrites a note. The table behind the chart counts a chair at every sitting that it reached and at none after, and as a break only if it broke. | The percentages, which are the Kaplan-Meier estimate, and their 80% range. |
-| Each chair can earn one refund, only within its original warranty. | A shipment's refunds are its price times the number of its chairs that have broken within its warranty. No move changes the price, warranty or date of a sale. Refunds never come to more than sales, and nobody retires while a chair is still covered. | That the refunds are taken from your cash. |
+| A test that's stopped early is a survival up to that point. | Taking a sample off a rig notes just what had been seen of it, and the lab never rewrites a note. The table behind the chart counts a chair at every sitting that it reached and at none after, and as a break only if it broke. | Counting a rig's sittings, and gathering a design's tests. The percentages, which are the Kaplan-Meier estimate, and their 80% range. |
+| Each chair can earn one refund, only within its original warranty. | A shipment's refunds are its price times the number of its chairs that have broken within its warranty. No move changes the price, warranty or date of a sale. Refunds never come to more than sales, and nobody retires while a chair is still covered. | That a sale gets the terms on offer, that refunds are taken from your cash, and the count of chairs that are still covered. |
 | Every day of testing delays the launch. | A day of testing moves the date on by one, and sells nothing. No sample is on a rig while a model is on sale. | Rent, bankruptcy and the end of the lease. |
 
 The proofs are about calls that return, and don't rule out a panic. Demand, forecasts, saving and
