@@ -1,4 +1,5 @@
 import ./survival { Curve }
+import ./wear { Observation, seed_with }
 
 pub fn pass_days(edit game: Game, days: Int) {
   for _ in 0..days { _ = game.play(:pass_day) }
@@ -78,4 +79,73 @@ test "chairs wear out in customers' hands as they did on the rigs" {
   for sittings in 0..30_000 by 1_000 {
     expect in_schools.at(sittings).share.is_near(on_rigs.at(sittings).share, 0.12)
   }
+}
+
+test "customers get the very next chairs off the line, duds and all" {
+  seed = seed_with(:cane, :duds)
+  var game = Game(seed)
+  expect game.play(:load(0)) and game.play(:launch(:cafes, offer))
+  pass_days(edit game, 70)
+
+  // The sample was chair 1. The two shipments have had 40 and 10 days of 15 sittings.
+  first = List.filled_by(256, i => wear.build(seed, first_design, 2 + i).after(600))
+  second = List.filled_by(256, i => wear.build(seed, first_design, 258 + i).after(150))
+  expect (first + second).any(seen => seen.sittings < 100)
+  expect game.register.batches.map(batch => batch.seen().map(seen => seen.sittings))
+    == [first, second].map(chairs => chairs.map(seen => seen.sittings).sorted())
+}
+
+test "new terms are for the model on sale, and not for an earlier one" {
+  var game = Game(1)
+  cheaper = Terms { price: 50, years: 1 }
+  expect game.play(:launch(:homes, offer)) and game.play(:withdraw)
+  expect game.play(:launch(:cafes, offer)) and game.play(:revise(cheaper))
+  pass_days(edit game, 30)
+  expect game.models.map(model => model.terms) == [offer, cheaper]
+  expect game.register.batches.map(batch => batch.receipt.terms) == [cheaper]
+}
+
+test "the notebook and the rigs are still there after a model is withdrawn" {
+  var game = Game(1)
+  expect game.play(:buy_rig) and game.play(:load(4))
+  pass_days(edit game, 5)
+  expect game.play(:launch(:cafes, offer)) and game.play(:withdraw)
+  expect game.lab.results(first_design) == [Observation { sittings: 2_000 }]
+  expect game.lab.rigs.size == 5
+}
+
+test "a test runs on while other rigs are bought, loaded and stopped, and parts are chosen" {
+  var game = Game(1)
+  expect game.play(:load(0)) and game.play(:load(1))
+  pass_days(edit game, 2)
+  expect game.play(each(Move.buy_rig, Move.load(2), Move.stop(1), Move.choose(:oak)))
+  pass_days(edit game, 3)
+  expect game.lab.rigs[0]?.seen() == Observation { sittings: 2_000 }
+}
+
+// A factory that has done nothing until this day, and has $40,000 then.
+fn idle_until(seed: Seed, day: Int) -> Game {
+  var game = Game(seed)
+  game.costs.rent = -200 * day
+  pass_days(edit game, day)
+  game
+}
+
+test "the end of the lease takes the samples off their rigs, and notes them as survivals" {
+  var game = idle_until(1, 3_568)
+  expect game.play(:load(0))
+  pass_days(edit game, 2)
+  expect game.stage == :testing and game.lab.is_busy(0)
+  pass_days(edit game, 1)
+  expect game.stage == :retired and game.lab.rigs.all(rig => rig is none)
+  expect game.lab.notebook.map(note => note.seen) == [Observation { sittings: 1_200 }]
+}
+
+test "refunds can still sink a factory that's winding up" {
+  var game = idle_until(2, 3_240)
+  expect game.play(:launch(:homes, Terms { price: 70, years: 10 }))
+  pass_days(edit game, 360)
+  expect game.stage == :winding_up
+  while game.cash() >= -20_000 { expect game.stage == :winding_up and game.play(:pass_day) }
+  expect game.stage == :bankrupt and not game.play(:pass_day)
 }

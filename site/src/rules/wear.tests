@@ -13,7 +13,7 @@ test "a chair stands until the sitting that breaks its weakest part" {
 expect chair_of(5, 5, 5).weakest() == :legs
 expect chair_of(6, 6, 5).weakest() == :seat
 
-fn seed_with(part: Part, flaw: Flaw) -> Seed {
+pub fn seed_with(part: Part, flaw: Flaw) -> Seed {
   for seed in 0..1_000 {
     if quality(seed, part).flaw == flaw { return seed }
   }
