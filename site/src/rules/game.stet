@@ -5,6 +5,7 @@ import ./calendar { closing_day, days_a_month, year_of }
 import ./lab { Lab }
 import ./market { Market, Opinion }
 import ./parts { Design, Part, first_design }
+import ./promises
 import ./warranty { Register, Terms }
 import ./wear { Chair, Seed }
 
@@ -47,7 +48,7 @@ pub type Game {
   pub readonly models: List<Model> = [],
   pub readonly history: List<Books>,
   costs: Costs = Costs {},
-  chairs_built: Size = 0,
+  pub readonly chairs_built: Size = 0,
 }
   claim if @stage == :selling { @models.size > 0 }
   // The chairs on the rigs and those that were sold all come from one wear model.
@@ -58,14 +59,16 @@ pub type Game {
     batch.receipt.model < @models.size
       and batch.is_genuine(@seed, @models[batch.receipt.model].design)
   }
-  // No test runs for free while a model is on sale.
-  claim if @stage == :selling {
+  // No test runs for free while a model is on sale, or after the lease.
+  claim if @stage is :selling | :winding_up | :retired {
     every rig in @lab.rigs { rig is none }
   }
   // Nobody gets to retire while a customer still has a warranty.
   claim if @stage == :retired { @register.outstanding() == 0 }
   // No move changes the wear model, or the terms of a chair that's been sold.
   claim every method { @seed == old @seed and @register.continues(old @register) }
+  // No move loses a rig, or loses or rewrites a note.
+  claim every method { @lab.continues(old @lab) }
 
 pub fn Game.new(seed: Seed) -> Game {
   Game { seed, lab: Lab(first_rigs), register: Register(), history: [Books {}] }
@@ -113,6 +116,7 @@ pub fn Game.allows(self, move: Move) -> Bool {
 pub fn Game.play(edit self, move: Move) -> Bool {
   claim result == old @allows(move)
   claim result or identical(self, old self)
+  claim if result { promises.runs_the_rigs(old self, move, self) }
 
   // A day of testing uses up a day of the lease, and sells nothing.
   claim if move == :pass_day and old @stage == :testing {
@@ -182,6 +186,7 @@ fn Game.return_to_lab(edit self) {
 
 fn Game.pass_day(edit self) {
   proved require not @is_over()
+  claim promises.runs_the_rigs(old self, :pass_day, self)
 
   @register.pass_day()
   if @stage != :winding_up { @costs.rent += rent_a_day }
@@ -206,6 +211,7 @@ fn Game.pass_day(edit self) {
 // Chairs are made to order, and shipped every 30 days from the launch.
 fn Game.ship_if_due(edit self) {
   proved require @stage == :selling
+  claim identical(@lab, old @lab)
 
   latest = @models.size - 1
   model = @models[latest]

@@ -4,10 +4,11 @@ import ./wear { Chair, Observation, Seed }
 
 pub const sittings_a_day = 400
 
-// The chair is private, so that the page can only learn of it by sitting on it.
-pub type Sample { pub readonly design: Design, chair: Chair, days: Int = 0 }
+// The chair is private, so that the page can only learn of it by sitting on it. Its rig goes on
+// counting `sittings` even after it has broken.
+pub type Sample { pub readonly design: Design, chair: Chair, sittings: Size = 0 }
 
-pub fn Sample.seen(self) -> Observation { @chair.after(@days * sittings_a_day) }
+pub fn Sample.seen(self) -> Observation { @chair.after(@sittings) }
 
 pub fn Sample.is_standing(self) -> Bool { @seen().broken is none }
 
@@ -17,12 +18,63 @@ pub data Note { design: Design, seen: Observation }
 
 fn Sample.note(self) -> Note { Note { design: @design, seen: @seen() } }
 
+// The truth about this sample, were it taken off its rig after so many more sittings.
+spec fn Sample.note_after(self, more: Size) -> Note {
+  Note { design: @design, seen: @chair.after(@sittings + more) }
+}
+
 // A broken sample lies on its rig until it's cleared away.
 pub type Lab { pub readonly rigs: List<Sample?>, pub readonly notebook: List<Note> }
-  // No result is ever lost or rewritten.
-  claim every method {
-    @notebook.size >= old @notebook.size and every i, note in old @notebook { @notebook[i] == note }
+  claim every method { @continues(old self) }
+
+// The truth about every test, were they all stopped after so many more sittings.
+spec fn Lab.notes_after(self, more: Size) -> [Note] {
+  @notebook + @rigs.filter_map(rig => rig?.note_after(more))
+}
+
+// No result has been lost or rewritten, and no rig has gone.
+pub spec fn Lab.continues(self, earlier: Lab) -> Bool {
+  @rigs.size >= earlier.rigs.size
+    and @notebook.size >= earlier.notebook.size
+    and every i, note in earlier.notebook { @notebook[i] == note }
+}
+
+// This rig now holds `next`, whatever it held has been noted, and nothing else has changed.
+spec fn Lab.has_swapped(self, earlier: Lab, rig: Int, next: Sample?) -> Bool {
+  0 <= rig < earlier.rigs.size
+    and @rigs == earlier.rigs.with_item_at(rig, next)
+    and match earlier.rigs[rig] {
+      some(sample) => @notebook == earlier.notebook + [sample.note_after(0)]
+      none => @notebook == earlier.notebook
+    }
+}
+
+pub spec fn Lab.has_loaded(self, earlier: Lab, rig: Int, design: Design, chair: Chair) -> Bool {
+  @has_swapped(earlier, rig, Sample { design, chair, sittings: 0 })
+}
+
+pub spec fn Lab.has_cleared(self, earlier: Lab, rig: Int) -> Bool {
+  @has_swapped(earlier, rig, none)
+}
+
+// Every sample has had so many more sittings, and has then been noted and taken off.
+pub spec fn Lab.has_cleared_all(self, earlier: Lab, more: Size) -> Bool {
+  @rigs.size == earlier.rigs.size
+    and (every rig in @rigs { rig is none })
+    and @notebook == earlier.notes_after(more)
+}
+
+// Every sample has had so many more sittings, and is still on its rig.
+pub spec fn Lab.has_sat(self, earlier: Lab, more: Size) -> Bool {
+  @notebook == earlier.notebook and @rigs.size == earlier.rigs.size and every rig in 0..@rigs.size {
+    match (earlier.rigs[rig], @rigs[rig]) {
+      (some(was), some(now)) =>
+        now.design == was.design and now.chair == was.chair and now.sittings == was.sittings + more
+      (none, none) => true
+      else => false
+    }
   }
+}
 
 pub fn Lab.new(rigs: Size) -> Lab { Lab { rigs: List.filled(rigs, none), notebook: [] } }
 
@@ -42,7 +94,15 @@ pub fn Lab.clear(edit self, rig: Int) {
 }
 
 pub fn Lab.clear_all(edit self) {
-  for rig in 0..@rigs.size { @clear(rig) }
+  claim @has_cleared_all(old self, 0)
+  claim if (old @rigs).all(rig => rig is none) { identical(self, old self) }
+
+  for rig in 0..@rigs.size {
+    invariant @notebook
+      == old @notebook + (old @rigs)[..rig].filter_map(done => done?.note_after(0))
+
+    @clear(rig)
+  }
 }
 
 pub fn Lab.load(edit self, rig: Int, design: Design, chair: Chair) {
@@ -54,8 +114,24 @@ pub fn Lab.load(edit self, rig: Int, design: Design, chair: Chair) {
 }
 
 pub fn Lab.pass_day(edit self) {
+  claim @has_sat(old self, sittings_a_day)
+  claim @notes_after(0) == old @notes_after(sittings_a_day)
+
   for edit rig in @rigs {
-    if edit rig is some(sample) { sample.days += 1 }
+    if edit rig is some(sample) { sample.sittings += sittings_a_day }
+  }
+
+  proof same_notes(old @rigs, @rigs)
+}
+
+proof fn same_notes(earlier: [Sample?], later: [Sample?]) {
+  require later.size == earlier.size
+  require every i, rig in later { rig?.note_after(0) == earlier[i]?.note_after(sittings_a_day) }
+  claim later.filter_map(rig => rig?.note_after(0))
+    == earlier.filter_map(rig => rig?.note_after(sittings_a_day))
+
+  if later.size > 0 {
+    same_notes(earlier[..later.size - 1], later[..later.size - 1])
   }
 }
 
@@ -73,6 +149,9 @@ pub fn Lab.is_idle(self) -> Bool { @free_rigs().size == @rigs.size }
 pub fn Lab.notes(self) -> List<Note> { @notebook + @rigs.filter_map(rig => rig?.note()) }
 
 pub fn Lab.results(self, design: Design) -> List<Observation> {
+  // A design's chart gets each of its tests once, whether finished or not, and nobody else's.
+  claim result == @notes_after(0).filter(note => note.design == design).map(note => note.seen)
+
   @notes().filter(note => note.design == design).map(note => note.seen)
 }
 
