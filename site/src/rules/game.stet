@@ -59,6 +59,11 @@ pub type Game {
     batch.receipt.model < @models.size
       and batch.is_genuine(@seed, @models[batch.receipt.model].design)
   }
+  // Each chair that's been built went to just one test or customer, so none is picked out or
+  // reused.
+  claim every serial: Size {
+    @lab.uses_of(serial) + @register.uses_of(serial) == Int(1 <= serial <= @chairs_built)
+  }
   // No test runs for free while a model is on sale, or after the lease.
   claim if @stage is :selling | :winding_up | :retired {
     every rig in @lab.rigs { rig is none }
@@ -140,12 +145,12 @@ pub fn Game.play(edit self, move: Move) -> Bool {
 }
 
 // Every chair comes from here, whether it's for a rig or for a customer.
-fn Game.build_chair(edit self, design: Design) -> Chair {
-  claim result.is_genuine(@seed, design)
-  claim identical(self, Game { ..old self, chairs_built: @chairs_built })
+fn build_next(seed: Seed, design: Design, edit chairs_built: Size) -> Chair {
+  claim result.is_genuine(seed, design)
+  claim chairs_built == old chairs_built + 1 and result.serial == chairs_built
 
-  @chairs_built += 1
-  wear.build(@seed, design, @chairs_built)
+  chairs_built += 1
+  wear.build(seed, design, chairs_built)
 }
 
 fn Game.buy_rig(edit self) {
@@ -156,7 +161,7 @@ fn Game.buy_rig(edit self) {
 fn Game.load(edit self, rig: Int) {
   proved require @stage == :testing
 
-  chair = @build_chair(@design)
+  chair = build_next(@seed, @design, edit @chairs_built)
   @lab.load(rig, @design, chair)
   @costs.samples += @design.sample_cost()
 }
@@ -221,8 +226,13 @@ fn Game.ship_if_due(edit self) {
   var chairs = List<Chair>()
   for _ in 0..model.opinion.monthly_orders(model.terms) {
     invariant every chair in chairs { chair.is_genuine(@seed, model.design) }
+    invariant @chairs_built == old @chairs_built + chairs.size
+    invariant every serial: Size {
+      chairs.count(chair => chair.serial == serial)
+        == Int(old @chairs_built < serial <= @chairs_built)
+    }
 
-    chairs.push(@build_chair(model.design))
+    chairs.push(build_next(@seed, model.design, edit @chairs_built))
   }
 
   @register.sell(latest, model.terms, model.opinion.market.sittings_a_day, chairs)

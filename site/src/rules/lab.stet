@@ -14,22 +14,33 @@ pub fn Sample.is_standing(self) -> Bool { @seen().broken is none }
 
 pub spec fn Sample.is_genuine(self, seed: Seed) -> Bool { @chair.is_genuine(seed, @design) }
 
-pub data Note { design: Design, seen: Observation }
+pub data Note { serial: Size, design: Design, seen: Observation }
 
-fn Sample.note(self) -> Note { Note { design: @design, seen: @seen() } }
+fn Sample.note(self) -> Note {
+  Note { serial: @chair.serial, design: @design, seen: @seen() }
+}
 
 // The truth about this sample, were it taken off its rig after so many more sittings.
 spec fn Sample.note_after(self, more: Size) -> Note {
-  Note { design: @design, seen: @chair.after(@sittings + more) }
+  Note { serial: @chair.serial, design: @design, seen: @chair.after(@sittings + more) }
 }
 
 // A broken sample lies on its rig until it's cleared away.
 pub type Lab { pub readonly rigs: List<Sample?>, pub readonly notebook: List<Note> }
   claim every method { @continues(old self) }
+  claim every method except [load] {
+    every serial: Size { @uses_of(serial) == (old self).uses_of(serial) }
+  }
 
 // The truth about every test, were they all stopped after so many more sittings.
 spec fn Lab.notes_after(self, more: Size) -> [Note] {
   @notebook + @rigs.filter_map(rig => rig?.note_after(more))
+}
+
+// The number of tests, finished or not, that have had the chair with this serial number.
+pub spec fn Lab.uses_of(self, serial: Size) -> Int {
+  @notebook.count(note => note.serial == serial)
+    + @rigs.count(rig => rig is some(sample) and sample.chair.serial == serial)
 }
 
 // No result has been lost or rewritten, and no rig has gone.
@@ -85,8 +96,9 @@ pub fn Lab.clear(edit self, rig: Int) {
   require 0 <= rig < @rigs.size
   claim @rigs == (old @rigs).with_item_at(rig, none)
   claim match old @rigs[rig] {
-    some(sample) =>
-      @notebook == old @notebook + [Note { design: sample.design, seen: sample.seen() }]
+    some(sample) => @notebook
+      == old @notebook
+        + [Note { serial: sample.chair.serial, design: sample.design, seen: sample.seen() }]
     none => @notebook == old @notebook
   }
 
@@ -108,6 +120,9 @@ pub fn Lab.clear_all(edit self) {
 pub fn Lab.load(edit self, rig: Int, design: Design, chair: Chair) {
   require 0 <= rig < @rigs.size
   claim @rigs == (old @rigs).with_item_at(rig, Sample { design, chair })
+  claim every serial: Size {
+    @uses_of(serial) == (old self).uses_of(serial) + Int(serial == chair.serial)
+  }
 
   @clear(rig)
   @rigs[rig] = Sample { design, chair }

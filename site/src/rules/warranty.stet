@@ -98,6 +98,11 @@ pub spec fn Register.continues(self, earlier: Register) -> Bool {
     and every i, batch in earlier.batches { @batches[i].continues(batch) }
 }
 
+// The number of times that the chair with this serial number has been sold.
+pub spec fn Register.uses_of(self, serial: Size) -> Int {
+  @batches.sum(batch => batch.chairs.count(chair => chair.serial == serial))
+}
+
 pub fn Register.new() -> Register { Register {} }
 
 pub fn Register.sell(
@@ -107,11 +112,16 @@ pub fn Register.sell(
   sittings_a_day: DailySittings,
   chairs: [Chair],
 ) {
+  claim every serial: Size {
+    @uses_of(serial) == (old self).uses_of(serial) + chairs.count(chair => chair.serial == serial)
+  }
+
   @batches.push(Batch(Receipt { model, sold_on: @today, terms, sittings_a_day }, chairs))
 }
 
 pub fn Register.pass_day(edit self) {
   claim @today == old @today + 1
+  claim every serial: Size { @uses_of(serial) == (old self).uses_of(serial) }
 
   for edit batch in @batches { batch.pass_day() }
   @today += 1

@@ -9,7 +9,13 @@ pub type Seed = Int where 0 <= it <= 999_999
 // The number of the sitting that breaks a part. The limit is more than a game has time for.
 pub type Life = Int where 1 <= it <= 10_000_000
 
-pub type Chair { pub readonly legs: Life, pub readonly joints: Life, pub readonly seat: Life }
+// A factory numbers its chairs from 1, in the order that it builds them.
+pub type Chair {
+  pub readonly serial: Size,
+  pub readonly legs: Life,
+  pub readonly joints: Life,
+  pub readonly seat: Life,
+}
 
 // What's been seen of a chair: the part that broke at this sitting, or none if it was still
 // standing.
@@ -119,16 +125,18 @@ fn Quality.draw_life(self, edit rng: Rng, factor: F64) -> Life {
   (life * factor).to_int_clamped(1, 10_000_000)
 }
 
-// The chair is one that this factory's wear model gives for the design.
+// The chair is the one that this factory's wear model gives for its design and serial number.
 pub spec fn Chair.is_genuine(self, seed: Seed, design: Design) -> Bool {
-  any serial: Size { self == build(seed, design, serial) }
+  self == build(seed, design, @serial)
 }
 
 // Builds the chair that has this serial number.
 pub fn build(seed: Seed, design: Design, serial: Size) -> Chair {
+  claim result.serial == serial
+
   var rng = random.stream(seed, first_chair_stream + serial)
   legs = quality(seed, design.legs).draw_life(edit rng, 1.0 / strain_on_legs(design.seat))
   joints = quality(seed, design.joints).draw_life(edit rng, fit(seed, design))
   seat = quality(seed, design.seat).draw_life(edit rng, 1.0)
-  Chair { legs, joints, seat }
+  Chair { serial, legs, joints, seat }
 }

@@ -1,7 +1,9 @@
 import ./parts { first_design }
 
 // Other modules' tests need chairs whose lives they can choose.
-pub fn chair_of(legs: Life, joints: Life, seat: Life) -> Chair { Chair { legs, joints, seat } }
+pub fn chair_of(legs: Life, joints: Life, seat: Life) -> Chair {
+  Chair { serial: 0, legs, joints, seat }
+}
 
 test "a chair stands until the sitting that breaks its weakest part" {
   chair = chair_of(900, 500, 700)
