@@ -122,6 +122,8 @@ pub fn Game.play(edit self, move: Move) -> Bool {
   claim result == old @allows(move)
   claim result or identical(self, old self)
   claim if result { promises.runs_the_rigs(old self, move, self) }
+  claim if result { promises.keeps_the_models(old self, move, self) }
+  claim if result { promises.ships_the_orders(old self, move, self) }
 
   // A day of testing uses up a day of the lease, and sells nothing.
   claim if move == :pass_day and old @stage == :testing {
@@ -181,6 +183,8 @@ fn Game.launch(edit self, market: Market, terms: Terms) {
 
 // The factory closes once it's too late to sell anything more.
 fn Game.return_to_lab(edit self) {
+  claim identical(self, Game { ..old self, stage: @stage, lab: @lab })
+
   if months_of_sales(@today()) > 0 {
     @stage = :testing
   } else {
@@ -192,6 +196,7 @@ fn Game.return_to_lab(edit self) {
 fn Game.pass_day(edit self) {
   proved require not @is_over()
   claim promises.runs_the_rigs(old self, :pass_day, self)
+  claim promises.ships_the_orders(old self, :pass_day, self)
 
   @register.pass_day()
   if @stage != :winding_up { @costs.rent += rent_a_day }
@@ -216,7 +221,8 @@ fn Game.pass_day(edit self) {
 // Chairs are made to order, and shipped every 30 days from the launch.
 fn Game.ship_if_due(edit self) {
   proved require @stage == :selling
-  claim identical(@lab, old @lab)
+  claim identical(@lab, old @lab) and @today() == old @today()
+  claim promises.ships_what_is_due(old self, self)
 
   latest = @models.size - 1
   model = @models[latest]

@@ -1,7 +1,8 @@
 // What each move has to do, and to leave alone. `Game.play` is proved to keep all of these.
 // They have their own numbers and their own sums, so that a slip in the game isn't repeated here.
 // Each `match` names every move, so a new one has to say what it does.
-import ./game { Game, Move }
+import ./game { Game, Model, Move }
+import ./warranty { Receipt }
 import ./wear
 
 // A sample gets 400 sittings a day until it's stopped or replaced, a model is launched, or the
@@ -21,6 +22,51 @@ pub spec fn runs_the_rigs(was: Game, move: Move, now: Game) -> Bool {
     :pass_day if has_time_to_sell(now) => now.lab.has_sat(was.lab, 400)
     :pass_day => now.lab.has_cleared_all(was.lab, 400)
     :choose(_) | :revise(_) | :withdraw => now.lab == was.lab
+  }
+}
+
+// Only choosing a part changes the drawing board. A model is the design that was on the board, and
+// all that can change after its launch is its terms, while it's the latest.
+pub spec fn keeps_the_models(was: Game, move: Move, now: Game) -> Bool {
+  now.design == (if move is :choose(part) { was.design.using(part) } else { was.design })
+    and match move {
+      :launch(market, terms) => now.models.last() is some(model)
+        and now.models == was.models + [model]
+        and (model.design, model.opinion.market, model.terms) == (was.design, market, terms)
+        and model.launched_on == was.register.today
+      :revise(terms) => was.models.last() is some(model)
+        and now.models == was.models.with_item_at(was.models.size - 1, Model { ..model, terms })
+      :choose(_) | :buy_rig | :load(_) | :stop(_) | :withdraw | :pass_day =>
+        now.models == was.models
+    }
+}
+
+// Only a passing day moves the date, sells a chair or brings a refund.
+pub spec fn ships_the_orders(was: Game, move: Move, now: Game) -> Bool {
+  if move != :pass_day { return now.register == was.register }
+  now.register.today == was.register.today + 1 and ships_what_is_due(was, now)
+}
+
+// Every 30 days from its launch, the model on sale ships a month's orders on that day's terms.
+pub spec fn ships_what_is_due(was: Game, now: Game) -> Bool {
+  today = now.register.today
+  shipments = now.register.batches.size - was.register.batches.size
+  if was.stage == :selling
+      and was.models.last() is some(model)
+      and (today - model.launched_on) % 30 == 0 {
+    receipt = Receipt {
+      model: was.models.size - 1,
+      sold_on: today,
+      terms: model.terms,
+      sittings_a_day: model.opinion.market.sittings_a_day,
+    }
+
+    shipments == 1
+      and now.register.batches.last() is some(batch)
+      and batch.receipt == receipt
+      and batch.size() == model.opinion.monthly_orders(model.terms)
+  } else {
+    shipments == 0
   }
 }
 

@@ -112,6 +112,9 @@ pub fn Register.sell(
   sittings_a_day: DailySittings,
   chairs: [Chair],
 ) {
+  claim @batches.size == old @batches.size + 1
+  claim @batches.last()?.receipt == Receipt { model, sold_on: @today, terms, sittings_a_day }
+  claim @batches.last()?.size() == chairs.size
   claim every serial: Size {
     @uses_of(serial) == (old self).uses_of(serial) + chairs.count(chair => chair.serial == serial)
   }
@@ -120,7 +123,7 @@ pub fn Register.sell(
 }
 
 pub fn Register.pass_day(edit self) {
-  claim @today == old @today + 1
+  claim @today == old @today + 1 and @batches.size == old @batches.size
   claim every serial: Size { @uses_of(serial) == (old self).uses_of(serial) }
 
   for edit batch in @batches { batch.pass_day() }
