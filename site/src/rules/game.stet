@@ -69,7 +69,7 @@ pub type Game {
     every rig in @lab.rigs { rig is none }
   }
   // Nobody gets to retire while a customer still has a warranty.
-  claim if @stage == :retired { @register.outstanding() == 0 }
+  claim if @stage == :retired { @register.still_covered() == 0 }
   // No move changes the wear model, or the terms of a chair that's been sold.
   claim every method { @seed == old @seed and @register.continues(old @register) }
   // No move loses a rig, or loses or rewrites a note.

@@ -59,6 +59,13 @@ fn Batch.covered_sittings(self) -> Int {
 
 // Nobody writes in once the warranty is over, so that's the last that the factory sees of a chair.
 pub fn Batch.seen(self) -> List<Observation> {
+  spec warranted = @receipt.sittings_a_day * min(@age, @receipt.terms.years * 360)
+  claim result.size == @chairs.size
+  claim every i, seen in result { seen.sittings == min(warranted, @chairs[i].life()) }
+
+  // The returns desk shows as broken just those chairs that were paid for.
+  claim every i, seen in result { (seen.broken is not none) == (i < @refunded) }
+
   sittings = @covered_sittings()
   @chairs.map(chair => chair.after(sittings))
 }
@@ -130,20 +137,51 @@ pub fn Register.pass_day(edit self) {
   @today += 1
 }
 
-pub fn Register.sales(self) -> Int { @batches.sum(batch => batch.sales()) }
+// What the customers have paid.
+pub spec fn Register.paid_in(self) -> Int {
+  @batches.sum(batch => batch.chairs.size * batch.receipt.terms.price)
+}
+
+// What they've been paid back, which is its price for each chair that broke under warranty.
+pub spec fn Register.paid_back(self) -> Int {
+  @batches.sum(batch => batch.refunded * batch.receipt.terms.price)
+}
+
+pub fn Register.sales(self) -> Int {
+  claim result == @paid_in()
+
+  @batches.sum(batch => batch.sales())
+}
 
 pub fn Register.refunds(self) -> Int {
+  claim result == @paid_back()
+
   // However bad the chairs are, the customers never get back more than they paid.
   claim 0 <= result <= @sales()
 
   @batches.sum(batch => batch.refunds())
 }
 
+// The number of chairs that are standing, and have a day or more of their warranty left.
+spec fn Batch.still_covered(self) -> Int {
+  @chairs.count(
+    chair => chair.life() > @receipt.sittings_a_day * @age and @age < @receipt.terms.years * 360
+  )
+}
+
+pub spec fn Register.still_covered(self) -> Int { @batches.sum(batch => batch.still_covered()) }
+
 // The number of chairs that could still come back.
 pub fn Batch.outstanding(self) -> Int {
+  claim result == @still_covered()
+
   if @is_covered() { @chairs.size - @refunded } else { 0 }
 }
 
-pub fn Register.outstanding(self) -> Int { @batches.sum(batch => batch.outstanding()) }
+pub fn Register.outstanding(self) -> Int {
+  claim result == @still_covered()
+
+  @batches.sum(batch => batch.outstanding())
+}
 
 pub fn Register.refunded(self) -> Int { @batches.sum(batch => batch.refunded) }

@@ -38,6 +38,11 @@ pub fn Chair.life(self) -> Life {
 
 pub fn Chair.weakest(self) -> Slot {
   claim every slot: Slot { @life_of(result) <= @life_of(slot) }
+  claim match result {
+    :legs => @legs == @life()
+    :joints => @joints == @life()
+    :seat => @seat == @life()
+  }
 
   if @legs == @life() { :legs } else if @joints == @life() { :joints } else { :seat }
 }
