@@ -47,7 +47,7 @@ pub type Game {
   pub readonly register: Register,
   pub readonly models: List<Model> = [],
   pub readonly history: List<Books>,
-  costs: Costs = Costs {},
+  pub readonly costs: Costs = Costs {},
   pub readonly chairs_built: Size = 0,
 }
   claim if @stage == :selling { @models.size > 0 }
@@ -85,7 +85,11 @@ pub fn Game.books(self) -> Books {
   Books { day: @today(), sales: @register.sales(), refunds: @register.refunds(), costs: @costs }
 }
 
-pub fn Game.cash(self) -> Int { @books().cash() }
+pub fn Game.cash(self) -> Int {
+  claim result == promises.cash(self)
+
+  @books().cash()
+}
 
 pub fn Game.is_over(self) -> Bool { @stage is :retired | :bankrupt }
 
@@ -124,6 +128,7 @@ pub fn Game.play(edit self, move: Move) -> Bool {
   claim if result { promises.runs_the_rigs(old self, move, self) }
   claim if result { promises.keeps_the_models(old self, move, self) }
   claim if result { promises.ships_the_orders(old self, move, self) }
+  claim if result { promises.pays_the_bills(old self, move, self) }
 
   // A day of testing uses up a day of the lease, and sells nothing.
   claim if move == :pass_day and old @stage == :testing {
@@ -197,6 +202,7 @@ fn Game.pass_day(edit self) {
   proved require not @is_over()
   claim promises.runs_the_rigs(old self, :pass_day, self)
   claim promises.ships_the_orders(old self, :pass_day, self)
+  claim promises.pays_the_bills(old self, :pass_day, self)
 
   @register.pass_day()
   if @stage != :winding_up { @costs.rent += rent_a_day }

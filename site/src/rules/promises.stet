@@ -2,6 +2,7 @@
 // They have their own numbers and their own sums, so that a slip in the game isn't repeated here.
 // Each `match` names every move, so a new one has to say what it does.
 import ./game { Game, Model, Move }
+import ./parts { Design }
 import ./warranty { Receipt }
 import ./wear
 
@@ -68,6 +69,36 @@ pub spec fn ships_what_is_due(was: Game, now: Game) -> Bool {
   } else {
     shipments == 0
   }
+}
+
+// Rigs, samples, chairs and days of the lease are each paid for once, and nothing else costs money.
+pub spec fn pays_the_bills(was: Game, move: Move, now: Game) -> Bool {
+  (rigs, samples, rent) = match move {
+    :buy_rig => (2_500, 0, 0)
+    :load(_) => (0, 10 * parts_cost(was.design), 0)
+    :pass_day => (0, 0, if was.stage == :winding_up { 0 } else { 200 })
+    :choose(_) | :stop(_) | :launch(_, _) | :revise(_) | :withdraw => (0, 0, 0)
+  }
+
+  materials = if was.stage == :selling and was.models.last() is some(model) {
+    (now.chairs_built - was.chairs_built) * parts_cost(model.design)
+  } else {
+    0
+  }
+
+  now.costs.rigs == was.costs.rigs + rigs
+    and now.costs.samples == was.costs.samples + samples
+    and now.costs.rent == was.costs.rent + rent
+    and now.costs.materials == was.costs.materials + materials
+}
+
+spec fn parts_cost(design: Design) -> Int {
+  design.legs.cost + design.joints.cost + design.seat.cost
+}
+
+pub spec fn cash(game: Game) -> Int {
+  spent = game.costs.rigs + game.costs.samples + game.costs.rent + game.costs.materials
+  40_000 + game.register.paid_in() - game.register.paid_back() - spent
 }
 
 // A shipment in 30 days would still be within the ten years' lease.
