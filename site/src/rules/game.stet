@@ -74,8 +74,18 @@ pub type Game {
   claim every method { @seed == old @seed and @register.continues(old @register) }
   // No move loses a rig, or loses or rewrites a note.
   claim every method { @lab.continues(old @lab) }
+  // These hold of a new game and so after every move, though not partway through a day.
+  claim every pub method {
+    if promises.obeys_the_bank(old self) { promises.obeys_the_bank(self) }
+  }
+  claim every pub method {
+    if promises.obeys_the_lease(old self) { promises.obeys_the_lease(self) }
+  }
 
 pub fn Game.new(seed: Seed) -> Game {
+  claim result.seed == seed and result.stage == :testing and promises.cash(result) == 40_000
+  claim promises.obeys_the_bank(result) and promises.obeys_the_lease(result)
+
   Game { seed, lab: Lab(first_rigs), register: Register(), history: [Books {}] }
 }
 
@@ -109,6 +119,8 @@ pub fn Game.opinion(self, market: Market) -> Opinion {
 }
 
 pub fn Game.allows(self, move: Move) -> Bool {
+  claim result == promises.is_allowed(self, move)
+
   is_testing = @stage == :testing
   match move {
     :choose(part) => is_testing and part.since <= year_of(@today())
@@ -129,6 +141,9 @@ pub fn Game.play(edit self, move: Move) -> Bool {
   claim if result { promises.keeps_the_models(old self, move, self) }
   claim if result { promises.ships_the_orders(old self, move, self) }
   claim if result { promises.pays_the_bills(old self, move, self) }
+  claim if result and promises.obeys_the_lease(old self) {
+    @stage == promises.next_stage(old self, move, self)
+  }
 
   // A day of testing uses up a day of the lease, and sells nothing.
   claim if move == :pass_day and old @stage == :testing {
@@ -167,6 +182,7 @@ fn Game.buy_rig(edit self) {
 
 fn Game.load(edit self, rig: Int) {
   proved require @stage == :testing
+  claim promises.runs_the_rigs(old self, :load(rig), self)
 
   chair = build_next(@seed, @design, edit @chairs_built)
   @lab.load(rig, @design, chair)
@@ -203,6 +219,10 @@ fn Game.pass_day(edit self) {
   claim promises.runs_the_rigs(old self, :pass_day, self)
   claim promises.ships_the_orders(old self, :pass_day, self)
   claim promises.pays_the_bills(old self, :pass_day, self)
+  claim promises.obeys_the_bank(self)
+  claim if promises.obeys_the_lease(old self) {
+    @stage == promises.next_stage(old self, :pass_day, self)
+  }
 
   @register.pass_day()
   if @stage != :winding_up { @costs.rent += rent_a_day }
@@ -229,6 +249,8 @@ fn Game.ship_if_due(edit self) {
   proved require @stage == :selling
   claim identical(@lab, old @lab) and @today() == old @today()
   claim promises.ships_what_is_due(old self, self)
+  spec unit_cost = old @models[@models.size - 1].design.cost()
+  claim @costs.materials == old @costs.materials + (@chairs_built - old @chairs_built) * unit_cost
 
   latest = @models.size - 1
   model = @models[latest]

@@ -43,6 +43,11 @@ pub spec fn Lab.uses_of(self, serial: Size) -> Int {
     + @rigs.count(rig => rig is some(sample) and sample.chair.serial == serial)
 }
 
+// This rig has a sample that none of its sittings has broken.
+pub spec fn Lab.is_running(self, rig: Int) -> Bool {
+  0 <= rig < @rigs.size and @rigs[rig] is some(sample) and sample.sittings < sample.chair.life()
+}
+
 // No result has been lost or rewritten, and no rig has gone.
 pub spec fn Lab.continues(self, earlier: Lab) -> Bool {
   @rigs.size >= earlier.rigs.size
@@ -155,6 +160,10 @@ pub fn Lab.is_busy(self, rig: Int) -> Bool {
 }
 
 pub fn Lab.free_rigs(self) -> List<Int> {
+  claim every rig: Int {
+    result.has(rig) == (0 <= rig < @rigs.size and not @is_running(rig))
+  }
+
   List.filled_by(@rigs.size, rig => Int(rig)).filter(rig => not @is_busy(rig))
 }
 

@@ -1,10 +1,27 @@
 // What each move has to do, and to leave alone. `Game.play` is proved to keep all of these.
 // They have their own numbers and their own sums, so that a slip in the game isn't repeated here.
 // Each `match` names every move, so a new one has to say what it does.
-import ./game { Game, Model, Move }
+import ./game { Game, Model, Move, Stage }
 import ./parts { Design }
 import ./warranty { Receipt }
 import ./wear
+
+// A game that refused every move would keep all the other promises.
+pub spec fn is_allowed(game: Game, move: Move) -> Bool {
+  is_testing = game.stage == :testing
+  match move {
+    :choose(part) => is_testing and game.register.today >= (part.since - 1955) * 360
+    :buy_rig => is_testing and game.lab.rigs.size < 10 and cash(game) >= 2_500
+    :load(rig) => is_testing
+      and 0 <= rig < game.lab.rigs.size
+      and not game.lab.is_running(rig)
+      and cash(game) >= 10 * parts_cost(game.design)
+    :stop(rig) => is_testing and game.lab.is_running(rig)
+    :launch(_, _) => is_testing
+    :revise(_) | :withdraw => game.stage == :selling
+    :pass_day => game.stage is :testing | :selling | :winding_up
+  }
+}
 
 // A sample gets 400 sittings a day until it's stopped or replaced, a model is launched, or the
 // lease ends. Then it's noted as it stands.
@@ -99,6 +116,42 @@ spec fn parts_cost(design: Design) -> Int {
 pub spec fn cash(game: Game) -> Int {
   spent = game.costs.rigs + game.costs.samples + game.costs.rent + game.costs.materials
   40_000 + game.register.paid_in() - game.register.paid_back() - spent
+}
+
+// The stage that follows a move, given the money, the date and the warranties after it.
+pub spec fn next_stage(was: Game, move: Move, now: Game) -> Stage {
+  between_models = if has_time_to_sell(now) { Stage.testing } else { Stage.winding_up }
+  match move {
+    :launch(_, _) => :selling
+    :withdraw => between_models
+    :pass_day if cash(now) < -20_000 => :bankrupt
+    :pass_day if was.stage == :selling and has_shipment_to_come(now) => :selling
+    :pass_day if between_models == :winding_up and now.register.still_covered() == 0 => :retired
+    :pass_day => between_models
+    :choose(_) | :buy_rig | :load(_) | :stop(_) | :revise(_) => was.stage
+  }
+}
+
+// Whatever the moves were, nobody plays on past the overdraft or is closed within it.
+pub spec fn obeys_the_bank(game: Game) -> Bool {
+  (game.stage == :bankrupt) == (cash(game) < -20_000)
+}
+
+// Nor does anyone test or sell past the lease, sell a model for over a year, or close early.
+pub spec fn obeys_the_lease(game: Game) -> Bool {
+  match game.stage {
+    :testing => has_time_to_sell(game)
+    :selling => has_shipment_to_come(game)
+    :winding_up | :retired => not has_time_to_sell(game)
+    :bankrupt => true
+  }
+}
+
+// The latest model's next shipment falls within a year of its launch, and within the lease.
+spec fn has_shipment_to_come(game: Game) -> Bool {
+  model = game.models.last() else return false
+  days = game.register.today - model.launched_on
+  0 <= days < 360 and model.launched_on + 30 * (days / 30 + 1) <= 3_600
 }
 
 // A shipment in 30 days would still be within the ten years' lease.

@@ -97,6 +97,7 @@ fn Batch.pass_day(edit self) {
 
 // The register of every sale. It keeps the date, so that no chair can age at a rate of its own.
 pub type Register { pub readonly today: Int = 0, pub readonly batches: List<Batch> = [] }
+  claim @today >= 0
   claim every batch in @batches { batch.receipt.sold_on + batch.age == @today }
   claim every method { @continues(old self) }
 
