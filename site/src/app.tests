@@ -1,6 +1,7 @@
 import test_tabs { css, open_blank_tab, open_tab, wait }
 import ./helpers { days, launch, open_factory, text_of }
 import ./rules/game { Move }
+import ./rules/wear { Seed }
 
 with test_tabs
 
@@ -45,6 +46,24 @@ test "a save that can't be read gives a new factory" {
   tab.visit("/")
   tab.click("Take a seat")
   expect text_of(tab, "#cash") == "$40,000"
+}
+
+fn read_every_room(seed: Seed, moves: [Move]) -> List<Text> {
+  tab = open_factory(seed, moves)
+  var screens: List<Text> = [tab.screen()]
+  for room in ["Sales", "Returns", "Books"] {
+    tab.click(room)
+    screens.push(tab.screen())
+  }
+
+  tab.close()
+  screens
+}
+
+// Factory 1's cane is sound, and factory 2's has fatigue.
+test "until a chair breaks, no room's words give the suppliers away" {
+  moves = [Move.load(0)] + days(10) + each(days(0), launch(:homes, 70, 3) + days(40))
+  expect read_every_room(1, moves) == read_every_room(2, moves)
 }
 
 test "every room fits a phone" {

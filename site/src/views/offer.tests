@@ -60,3 +60,14 @@ test "a late launch is forecast only to the end of the lease" {
   tab.click("Sales")
   expect tab.is_visible("Chairs sold in 3 months")
 }
+
+test "a launch uses the market, the price and the warranty that were chosen" {
+  tab = open_offer()
+  tab.click("Schools")
+  tab.type("Warranty", "2")
+  tab.type("Price", "60")
+  tab.click("Launch this chair")
+  wait(1.1s)
+  expect text_of(tab, "#years, #price") == "2 years | $60"
+  expect text_of(tab, ".models small") == "Schools: 0 of 293 refunded"
+}

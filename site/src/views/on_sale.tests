@@ -1,5 +1,6 @@
 import test_tabs { css, wait }
 import ../helpers { days, launch, open_factory, text_of }
+import ../rules/game { Move }
 
 with test_tabs
 
@@ -61,4 +62,15 @@ test "hurrying through a year of sales doesn't hurry the next tests" {
   wait(5s)
   tab.click("Design the next chair")
   expect tab.attribute("Fast forward", "aria-pressed") == "false"
+}
+
+test "the sliders are the latest model's, and their new terms last through a reload" {
+  tab = open_factory(1, launch(:homes, 90, 5) + [Move.withdraw] + launch(:cafes, 70, 3))
+  expect text_of(tab, "#years, #price") == "3 years | $70"
+  tab.type("Warranty", "1")
+  tab.reload()
+  expect text_of(tab, "#years, #price") == "1 year | $70"
+  tab.click("Keep selling")
+  wait(1.1s)
+  expect tab.texts(css(".figures dd"))[..2] == ["$8,330", "119 sold"]
 }

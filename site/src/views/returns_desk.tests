@@ -2,6 +2,7 @@ import test_tabs { BrowserTab, css }
 import ../helpers { days, launch, open_factory, text_of }
 import ../rules/game { Move }
 import ../rules/parts { Slot, first_design }
+import ../rules/warranty { Terms }
 import ../rules/wear
 
 with test_tabs
@@ -92,4 +93,18 @@ test "returns lower what the next model can fetch" {
   tab.click("Design the next chair")
   tab.click("Sales")
   expect tab.has_text(css("#mood"), "Your record of returns takes off 2%.")  // 252 of 5,888, halved
+}
+
+test "a model's returns are set against its own tests, and not the drawing board's" {
+  tab = open_returns()
+  expect tab.has_text(css(".reading"), "After 4,000 sittings on the rigs: 100% standing")
+  tab.click(css(".models button:nth-of-type(1)"))
+  expect tab.is_visible("No rig has sat on this design.")
+}
+
+test "a letter quotes the terms that its chair was sold on, though the model's have changed" {
+  unsellable = Move.revise(Terms { price: 300, years: 1 })
+  tab = open_factory(2, launch(:schools, 60, 2) + days(150) + [unsellable] + days(209))
+  expect tab.has_text(css(".letter"), "It was guaranteed for 2 years")
+  expect tab.has_text(css(".letter"), "Kindly send $60.")
 }
