@@ -13,6 +13,26 @@ test "the first complaint comes on the day of the first refund" {
   expect latest_complaint(game)?.day == game.today()
 }
 
+test "each model has a letter for each part, dated the day that it first came back" {
+  var game = Game(each(1..=4)), noticed = List<(Int, Slot, Int)>()
+  for day in 1..=720 {
+    _ = game.play(:launch(:schools, Terms { price: 60, years: 2 }))
+    pass_days(edit game, 1)
+    for model in 0..game.models.size {
+      seen = seen_of(game, model)
+      for slot in Slot.all {
+        if noticed.any(first => first.0 == model and first.1 == slot) { continue }
+        if seen.any(chair => chair.broken == slot) { noticed.push((model, slot, day)) }
+      }
+    }
+  }
+
+  letters = complaints(game, 0) + complaints(game, 1)
+  expect letters.map(letter => (Int(letter.receipt.model), letter.slot, letter.day))
+    == noticed.sorted_by(first => first.0)
+  expect latest_complaint(game)?.day == noticed.last()?.2
+}
+
 test "ten chairs stand for all that were sold" {
   seen = List.filled(28, Observation { sittings: 1, broken: :seat })
     + List.filled(70, Observation { sittings: 1 })

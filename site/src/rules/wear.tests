@@ -54,3 +54,22 @@ test "a heavy seat shortens the life of the legs" (seed: Seed, serial: u16) {
 test "the same joints last differently in other legs" {
   expect build(1, first_design, 0).joints != build(1, first_design.using(:oak), 0).joints
 }
+
+// Ten years of selling to every school would take 108,000.
+test "no two chairs in the longest game have the same lives" {
+  chairs = List.filled_by(108_000, serial => build(1, first_design, serial))
+  expect Set.of(chairs.map(chair => (chair.legs, chair.joints, chair.seat))).size == chairs.size
+}
+
+// The samples tend to have the low numbers, and the customers the high ones.
+test "each part lasts as its own supplier's do, in early chairs and in late ones" {
+  (seed, first) = (each(1, 2, 3), each(1, 100_000))
+  design = first_design.using(:plywood)
+  chairs = List.filled_by(2_000, i => build(seed, design, first + i))
+  for slot in Slot.all {
+    supplier = quality(seed, design.part(slot))
+    typical = supplier.typical_life * if slot == :joints { fit(seed, design) } else { 1.0 }
+    outlasting = F64(chairs.count(chair => F64(chair.life_of(slot)) > typical)) / 2_000.0
+    expect outlasting.is_near(if supplier.flaw == :duds { 0.313 } else { 0.368 }, 0.035)
+  }
+}
