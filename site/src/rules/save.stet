@@ -2,6 +2,7 @@
 // been edited by hand can't break a rule.
 import json { Json }
 import ./game { Game, Move }
+import ./promises
 import ./wear { Seed }
 
 // No game has as many days as this.
@@ -15,7 +16,11 @@ pub Save is Json
 
 pub fn Save.new(seed: Seed) -> Save { Save { seed } }
 
+spec fn Save.moves(self) -> [Move] { @runs.flat_map(run => List.filled(run.times, run.move)) }
+
 pub fn Save.record(edit self, move: Move) {
+  claim @seed == old @seed and @moves() == old @moves() + [move]
+
   if @runs.last() is some(run) and run.move == move and run.times < most_repeats {
     @runs[@runs.size - 1].times += 1
   } else {
@@ -24,6 +29,9 @@ pub fn Save.record(edit self, move: Move) {
 }
 
 pub fn Save.replay(self) -> Game {
+  claim result.seed == @seed
+  claim promises.obeys_the_bank(result) and promises.obeys_the_lease(result)
+
   var game = Game(@seed)
   for run in @runs {
     for _ in 0..run.times { _ = game.play(run.move) }

@@ -8,3 +8,49 @@ test "a saved game loads as it was" (seed: Seed, turns: List<(Move, u8)>) {
 
   expect json.decode<Save>(json.encode(save)).replay() == game
 }
+
+test "a move that's repeated more often than a run can hold is still saved" {
+  var save = Save(1)
+  for _ in 0..10_001 { save.record(:choose(:oak)) }
+  expect json.decode<Save>(json.encode(save)).runs.map(run => run.times) == [10_000, 1]
+}
+
+fn replay_json(seed: Seed, runs: [(Str, Int)]) -> Game {
+  list = runs.map(((move, times)) => `{"move":` + move + `,"times":` + "{times}" + `}`).join(",")
+  json.decode<Save>(`{"seed":` + "{seed}" + `,"runs":[` + list + `]}`).replay()
+}
+
+test "a save that's been edited by hand gets only the moves that are allowed" {
+  game = replay_json(1, [
+    (`"withdraw"`, 1),
+    (`{"choose":"tulip"}`, 1),
+    (`{"load":-1}`, 1),
+    (`"buy_rig"`, 50),
+    (`"pass_day"`, 10_000),
+  ])
+
+  // Six rigs leave $25,000, and the 226th day's rent is too much for the bank.
+  expect (game.design.legs, game.lab.rigs.size) == (:pine, 10)
+  expect (game.stage, game.today(), game.cash()) == (:bankrupt, 226, -20_200)
+}
+
+// These figures were recorded from the first version. If they change, so do players' saved games.
+test "an old save plays out as it did" {
+  game = replay_json(7, [
+    (`{"choose":"oak"}`, 1),
+    (`"buy_rig"`, 1),
+    (`{"load":4}`, 1),
+    (`"pass_day"`, 20),
+    (`{"stop":4}`, 1),
+    (`{"launch":["schools",{"price":80,"years":6}]}`, 1),
+    (`"pass_day"`, 100),
+    (`{"revise":{"price":75,"years":4}}`, 1),
+    (`"pass_day"`, 200),
+    (`"withdraw"`, 1),
+    (`{"choose":"glue"}`, 1),
+    (`{"launch":["cafes",{"price":110,"years":8}]}`, 1),
+    (`"pass_day"`, 1_000),
+  ])
+
+  expect (game.today(), game.register.refunded(), game.cash()) == (1_320, 1_828, 12_046)
+}
