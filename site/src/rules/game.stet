@@ -216,6 +216,8 @@ fn Game.return_to_lab(edit self) {
 
 fn Game.pass_day(edit self) {
   proved require not @is_over()
+
+  // These are this move's share of `play`'s claims, which are quicker to prove here.
   claim promises.runs_the_rigs(old self, :pass_day, self)
   claim promises.ships_the_orders(old self, :pass_day, self)
   claim promises.pays_the_bills(old self, :pass_day, self)
@@ -247,7 +249,7 @@ fn Game.pass_day(edit self) {
 // Chairs are made to order, and shipped every 30 days from the launch.
 fn Game.ship_if_due(edit self) {
   proved require @stage == :selling
-  claim identical(@lab, old @lab) and @today() == old @today()
+  claim identical(@lab, old @lab) and @today() == old @today() and not @is_over()
   claim promises.ships_what_is_due(old self, self)
   spec unit_cost = old @models[@models.size - 1].design.cost()
   claim @costs.materials == old @costs.materials + (@chairs_built - old @chairs_built) * unit_cost

@@ -144,6 +144,7 @@ pub fn Lab.pass_day(edit self) {
   proof same_notes(old @rigs, @rigs)
 }
 
+// If each rig gives the same note, so does the whole row of them.
 proof fn same_notes(earlier: [Sample?], later: [Sample?]) {
   require later.size == earlier.size
   require every i, rig in later { rig?.note_after(0) == earlier[i]?.note_after(sittings_a_day) }
