@@ -28,20 +28,33 @@ shown at the end. The game saves itself in the browser.
 | Rule | Proved | Only tested |
 |-|-|-|
 | A chair fails at its weakest part. | It stands until the first of its three parts wears out, and that part gets the blame. | How each part's life is drawn. |
-| Rigs and customers share one wear model. | Every chair on a rig and every chair sold is one that `wear.build` gives for its design and this factory's seed. No move changes the seed. | That the rigs' curve and the customers' curve come out alike. |
-| A test that's stopped early is a survival up to that point. | Taking a sample off a rig notes just what had been seen of it, and the lab never rewrites a note. The table behind the chart counts a chair at every sitting that it reached and at none after, and as a break only if it broke. | Counting a rig's sittings, and gathering a design's tests. The percentages, which are the Kaplan-Meier estimate, and their 80% range. |
-| Each chair can earn one refund, only within its original warranty. | A shipment's refunds are its price times the number of its chairs that have broken within its warranty. No move changes the price, warranty or date of a sale. Refunds never come to more than sales, and nobody retires while a chair is still covered. | That a sale gets the terms on offer, that refunds are taken from your cash, and the count of chairs that are still covered. |
-| Every day of testing delays the launch. | A day of testing moves the date on by one, and sells nothing. No sample is on a rig while a model is on sale. | Rent, bankruptcy and the end of the lease. |
+| Rigs and customers share one hidden wear model. | Every chair on a rig and every chair sold is the one that `wear.build` gives for its design, its serial number and this factory's seed. Each serial number goes to exactly one test or customer, so no chair is skipped or used twice. No move changes the seed. | That late serial numbers get chairs like the early ones, and that the rigs' curve and the customers' come out alike. That the page's words don't give the suppliers away. |
+| A test that's stopped early is a survival up to that point. | A sample gets 400 sittings a day, and comes off its rig only when it's stopped, when it's broken and replaced, at a launch, or when the lease closes the factory. It's then noted just as it stands, and no move loses or rewrites a note. A design's results have each of its tests once, finished or not. The table behind the chart counts a chair at every sitting that it reached and at none after, and as a break only if it broke. | The percentages, which are the Kaplan-Meier estimate, and their 80% range. That each chart is given the right design's results. |
+| Each chair can earn one refund, only within its original warranty. | A shipment's refunds are its price times the number of its chairs that have broken within its warranty. No move changes the price, warranty or date of a sale. Refunds never come to more than sales. The chairs counted as covered are those that still stand and have warranty left. | Each model's totals, and the customers' letters. |
+| A sale gets the terms on offer. | A launch sells the design on the board, to the market and on the terms that it's given. New terms change only the model on sale. That ships a month's orders every 30 days, on that day's terms, and nothing else sells a chair. | How many chairs are ordered, and what a market thinks of a design. That the page passes on what you chose. |
+| Every day of testing delays the launch. | A day of testing moves the date on by one, and sells nothing. No sample is on a rig while a model is on sale, or while the factory is winding up or retired. | When the page's clock runs and stops. |
+| You pay for what you use. | Cash is $40,000 plus sales, less refunds and costs. Each rig, sample, chair and day's rent is charged once, and nothing else is. | The catalog's prices, and the books' split into years and quarters. |
+| The bank or the lease ends the game. | You're bankrupt exactly when you owe over $20,000, even while winding up. Otherwise a model sells until it's withdrawn, or its year or the lease has no shipment left. The factory then closes if it's too late for a new model to ship, as it does while testing. You retire on the first day that ends with it closed and no chair covered. | The score and the rank that the page shows. |
+| A move is taken if it's allowed. | Which moves are allowed, that each of those is taken, and that any other changes nothing. | That the page's buttons make the right moves. |
+| A saved game comes back as it was. | A save keeps every move that it's given, in order. Even one that's been edited by hand gives a game that obeys the bank and the lease. | That the page records each move, that loading gives the same game, and sharing it between tabs. |
 
-The proofs are about calls that return, and don't rule out a panic. Demand, forecasts, saving and
-everything that the page draws are tested, apart from a few small claims about their limits. One
-test plays whole games, to check that some testing earns more than none, and more than too much.
+The proofs are about calls that return, and don't rule out a panic. They stop at the edge of rules/,
+so everything that the page draws or stores is only tested. A save's seed, prices and warranties are
+checked at run time as it's read, and so is any sum or index that isn't proved to be in range.
+
+One test plays 60 whole games beside a plain model of the factory, comparing the books every day,
+and has to reach every kind of ending. Another checks that some testing earns more than none, and
+more than too much.
 
 ## The code
 
 In site/src, rules/ has the game and its claims, with no vars or views. session.stet, ticker.stet and
-navigation.stet hold the state, views/ has the screens, and art/ has the drawings. A save is a seed
-and a list of moves, so changing a number in the rules changes how old saves play out.
+navigation.stet hold the state, views/ has the screens, and art/ has the drawings.
+
+rules/promises.stet says what each move has to do, and rules/plain_factory.tests is the plain model.
+Both repeat the game's numbers on purpose, so a change to a rule has to be made there too. A save is
+a seed and a list of moves, so such a change also changes how old saves play out. A test replays one
+old save, as a warning.
 
 The page uses Stet's look, icons, tabs, dialogs, toasts, tooltips and data table. It leaves out
 shortcuts, since there are few commands and each is a button on the screen. Stet has no chart here,
