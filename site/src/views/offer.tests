@@ -71,3 +71,13 @@ test "a launch uses the market, the price and the warranty that were chosen" {
   expect text_of(tab, "#years, #price") == "2 years | $60"
   expect text_of(tab, ".models small") == "Schools: 0 of 293 refunded"
 }
+
+// Two years in a school are 18,000 sittings, or 45 days on a rig.
+test "tests that were stopped just as they'd covered the warranty still vouch for it" {
+  loads = List.filled_by(4, rig => Move.load(rig))
+  tab = open_factory(1, loads + days(45) + [Move.stop(1), Move.stop(2)] + days(1))
+  tab.click("Sales")
+  tab.click("Schools")
+  tab.type("Warranty", "2")
+  expect text_of(tab, ".figures .hint") == "8% come back | 25% come back | 57% come back"
+}
