@@ -53,14 +53,32 @@ fn share_by_passing_weight(seen: [Observation], sittings: Int) -> F64 {
   1.0 - lost
 }
 
-test "the curve agrees with a slow model" (tests: List<(FewSittings, Bool)>, at: FewSittings) {
-  seen = tests.map(((sittings, is_broken)) => if is_broken {
-    broke(sittings)
-  } else {
-    stopped(sittings)
-  })
+// How far each test got, and whether its chair broke there.
+type Tests = List<(FewSittings, Bool)>
 
+fn observe(tests: Tests) -> List<Observation> {
+  tests.map(((sittings, is_broken)) => if is_broken { broke(sittings) } else { stopped(sittings) })
+}
+
+test "the curve agrees with a slow model" (tests: Tests, at: FewSittings) {
+  seen = observe(tests)
   standing = Curve(seen).at(at)
   expect standing.share.is_near(share_by_passing_weight(seen, at), 1e-9)
   expect 0.0 <= standing.low <= standing.share <= standing.high <= 1.0
+}
+
+test "a chair that survived a sitting counts the same there, whatever became of it" (tests: Tests) {
+  seen = observe(tests)
+  curve = Curve(seen)
+  for at in 0..=curve.reach {
+    run_on = seen.map(chair => if chair.sittings > at or chair == stopped(at) {
+      stopped(99)
+    } else {
+      chair
+    })
+
+    (found, wanted) = (curve.at(at), Curve(run_on).at(at))
+    expect found.share.is_near(wanted.share, 1e-9)
+    expect found.low.is_near(wanted.low, 1e-9) and found.high.is_near(wanted.high, 1e-9)
+  }
 }
