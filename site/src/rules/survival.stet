@@ -59,8 +59,9 @@ pub fn risk_table(seen: [Observation]) -> List<Row> {
 // The share of chairs still standing, from 0 to 1, and the range that it could plausibly be in.
 pub data Estimate { share: F64, low: F64, high: F64 }
 
-// A level stretch of the curve. It drops at `to` if a chair broke there.
-pub data Step { from: Int, to: Int, standing: Estimate }
+// A level stretch of the curve. `at_end` is the estimate after exactly `to` sittings, where the
+// chairs that broke there have gone, and those that were stopped there still count.
+pub data Step { from: Int, to: Int, standing: Estimate, at_end: Estimate }
 
 // `last` is the estimate at `reach`, which is the most sittings that any chair has had.
 pub data Curve { steps: List<Step>, reach: Int, last: Estimate }
@@ -70,8 +71,9 @@ pub fn Curve.new(seen: [Observation]) -> Curve {
   for row in risk_table(seen) {
     // This is Peto's effective sample size, which falls as tests are stopped.
     evidence = F64(row.at_risk) / share
-    steps.push(Step { from: reach, to: row.sittings, standing: estimate(share, evidence) })
+    standing = estimate(share, evidence)
     share *= F64(row.at_risk - row.broke) / F64(row.at_risk)
+    steps.push(Step { from: reach, to: row.sittings, standing, at_end: estimate(share, evidence) })
     reach = row.sittings
   }
 
@@ -81,7 +83,8 @@ pub fn Curve.new(seen: [Observation]) -> Curve {
 // Past the longest test there's no evidence, so every chair might be broken.
 pub fn Curve.at(self, sittings: Int) -> Estimate {
   if sittings > @reach { return Estimate { ..@last, low: 0.0 } }
-  @steps.first_where(step => sittings < step.to)?.standing else @last
+  step = @steps.first_where(next => sittings <= next.to) else return @last
+  if sittings < step.to { step.standing } else { step.at_end }
 }
 
 // This many standard deviations either way make an 80% interval.
