@@ -81,3 +81,14 @@ test "tests that were stopped just as they'd covered the warranty still vouch fo
   tab.type("Warranty", "2")
   expect text_of(tab, ".figures .hint") == "8% come back | 25% come back | 57% come back"
 }
+
+test "a longer warranty isn't forecast to bring fewer chairs back" {
+  loads = List.filled_by(4, rig => Move.load(rig))
+  tab = open_factory(1, loads + days(46) + [Move.stop(1), Move.stop(2)] + days(1))
+  tab.click("Sales")
+  tab.click("Schools")
+  tab.type("Warranty", "2")
+  expect text_of(tab, ".figures .hint") == "8% come back | 25% come back | 57% come back"
+  tab.type("Warranty", "10")
+  expect text_of(tab, ".figures .hint") == "8% come back | 25% come back | 100% come back"
+}
