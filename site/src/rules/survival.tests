@@ -82,3 +82,12 @@ test "a chair that survived a sitting counts the same there, whatever became of 
     expect found.low.is_near(wanted.low, 1e-9) and found.high.is_near(wanted.high, 1e-9)
   }
 }
+
+test "more sittings never leave more chairs standing, at either end of the range" (tests: Tests) {
+  curve = Curve(observe(tests))
+  for at in 0..=8 {
+    (earlier, later) = (curve.at(at), curve.at(at + 1))
+    expect later.share <= earlier.share and later.high <= earlier.high
+    expect later.low <= earlier.low + 1e-9
+  }
+}
