@@ -67,17 +67,18 @@ pub data Step { from: Int, to: Int, standing: Estimate, at_end: Estimate }
 pub data Curve { steps: List<Step>, reach: Int, last: Estimate }
 
 pub fn Curve.new(seen: [Observation]) -> Curve {
-  var steps = List<Step>(), reach = 0, share = 1.0, evidence = 0.0
+  var steps = List<Step>(), reach = 0, last = Estimate { share: 1.0, low: 0.0, high: 1.0 }
   for row in risk_table(seen) {
     // This is Peto's effective sample size, which falls as tests are stopped.
-    evidence = F64(row.at_risk) / share
-    standing = estimate(share, evidence)
-    share *= F64(row.at_risk - row.broke) / F64(row.at_risk)
-    steps.push(Step { from: reach, to: row.sittings, standing, at_end: estimate(share, evidence) })
+    evidence = F64(row.at_risk) / last.share
+    surviving = F64(row.at_risk - row.broke) / F64(row.at_risk)
+    standing = last.next(last.share, evidence)
+    last = standing.next(last.share * surviving, evidence)
+    steps.push(Step { from: reach, to: row.sittings, standing, at_end: last })
     reach = row.sittings
   }
 
-  Curve { steps, reach, last: estimate(share, evidence) }
+  Curve { steps, reach, last }
 }
 
 // Past the longest test there's no evidence, so every chair might be broken.
@@ -90,15 +91,15 @@ pub fn Curve.at(self, sittings: Int) -> Estimate {
 // This many standard deviations either way make an 80% interval.
 const deviations = 1.2816
 
-// Puts Wilson's interval around a share that was seen in so many chairs.
-fn estimate(share: F64, chairs: F64) -> Estimate {
-  if chairs == 0.0 { return Estimate { share, low: 0.0, high: 1.0 } }
+// Puts Wilson's interval around a later share, which was seen in so many chairs. Fewer chairs widen
+// it, but only downward, since no chair mends itself.
+fn Estimate.next(self, share: F64, chairs: F64) -> Estimate {
   doubt = deviations * deviations / chairs
   middle = (share + doubt / 2.0) / (1.0 + doubt)
   spread = (doubt * share * (1.0 - share) + doubt * doubt / 4.0).sqrt() / (1.0 + doubt)
   Estimate {
     share,
     low: (middle - spread).clamp(0.0, share),
-    high: (middle + spread).clamp(share, 1.0),
+    high: (middle + spread).clamp(share, @high),
   }
 }
