@@ -20,12 +20,16 @@ pub fn ten_years() -> List<Move> {
   moves
 }
 
-// Opens the page on a saved game.
-pub fn open_factory(seed: Seed, moves: [Move] = []) -> BrowserTab {
+pub fn saved_game(seed: Seed, moves: [Move]) -> Text {
   var save = Save(seed)
   for move in moves { save.record(move) }
+  json.encode(save)
+}
+
+// Opens the page on a saved game.
+pub fn open_factory(seed: Seed, moves: [Move] = []) -> BrowserTab {
   tab = open_blank_tab()
-  tab.store(:local, "factory", json.encode(save))
+  tab.store(:local, "factory", saved_game(seed, moves))
   tab.visit("/")
   tab
 }
