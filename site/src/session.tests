@@ -1,5 +1,6 @@
-import test_tabs
-import ./helpers { days, open_factory, saved_game, text_of }
+import test_tabs { css, wait }
+import ./helpers { days, launch, open_factory, saved_game, text_of }
+import ./rules/game { Move }
 
 with test_tabs
 
@@ -10,4 +11,48 @@ test "a tab that slept through another's moves doesn't save over them" {
   tab.click("Oak, $17")
   tab.reload()
   expect text_of(tab, "#date") == "21 Feb 1955"
+}
+
+// Each way that the page saves, as a game to start from and the controls to click in it.
+fn ways_to_save() -> List<(List<Move>, List<Text>)> {
+  testing: List<Move> = [:load(0), :choose(:oak)]
+  selling = launch(:cafes, 70, 3)
+  [
+    (testing, ["Steel, $13"]),
+    (testing, [css("td button")]),
+    (testing, ["Buy a rig · $2,500"]),
+    (testing, [css(".rigs li:nth-child(2) button")]),
+    (testing, ["Stop all"]),
+    (testing, ["Keep testing"]),
+    (testing, ["Sales", "Launch this chair"]),
+    (selling, ["Keep selling"]),
+    (selling, ["Withdraw this model", "Withdraw it"]),
+    (selling, ["New factory", "Start over"]),
+    (days(301), ["Open another factory"]),
+  ]
+}
+
+test "whatever a tab that's behind is asked to do, it offers the newer game and leaves that whole" {
+  set_time_limit(2m)
+  (moves, controls) = ways_to_save()[each(0..ways_to_save().size)]
+  tab = open_factory(1, moves)
+  newer = saved_game(2, days(50))
+  tab.store(:local, "factory", newer, is_heard: false)
+  for control in controls { tab.click(control) }
+  wait(1s)
+  expect tab.stored(:local, "factory") == newer
+  tab.click("Carry on here")
+  wait(1s)
+  expect text_of(tab, "#date, #cash") == "21 Feb 1955 | $30,000"
+}
+
+test "a save that failed isn't taken for another tab's, and the next one has every move" {
+  tab = open_factory(1)
+  tab.set_storage_full(true)
+  for _ in 0..2 { tab.click("Buy a rig · $2,500") }
+  expect tab.is_visible("Your changes couldn't be saved on this device.")
+  tab.set_storage_full(false)
+  tab.click("Buy a rig · $2,500")
+  tab.reload()
+  expect text_of(tab, "#cash") == "$32,500"
 }
