@@ -16,6 +16,9 @@ import ./views/returns_desk { ReturnsDesk }
 import ./views/review { Review }
 import ./views/test_lab { TestLab }
 
+// No handler or task saves a game without first looking for a newer one.
+claim before Storage.set(_, _, _) { session.is_up_to_date returned true }
+
 // The lab is shut whenever the crew isn't in it.
 live is_lab_open = session.stage == :testing
 live room = if navigation.room == :lab and not @is_lab_open { Room.sales } else { navigation.room }

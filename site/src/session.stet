@@ -17,9 +17,15 @@ pub live cash = @factory.cash()
 pub live stage = @factory.stage
 pub live design = @factory.design
 
+// A tab can miss the news of another's save, so it looks for itself before each of its own.
+pub fn is_up_to_date() -> Bool {
+  @stored.read_again()
+  not @is_stale
+}
+
 // Plays those of the moves that are allowed.
 pub fn play_all(moves: [Move]) {
-  if @is_stale { return }
+  if not is_up_to_date() { return }
   for move in moves {
     if @factory.play(move) { @record.record(move) }
   }
@@ -38,6 +44,7 @@ fn open(save: Save) {
 pub fn catch_up() { open(@stored.found else @record) }
 
 pub fn start_over() {
+  if not is_up_to_date() { return }
   open(Save(Random.below(1_000_000)))
   @stored.set(@record)
 }

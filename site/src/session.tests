@@ -56,3 +56,16 @@ test "a save that failed isn't taken for another tab's, and the next one has eve
   tab.reload()
   expect text_of(tab, "#cash") == "$32,500"
 }
+
+test "a tab whose save has been cleared or spoiled carries on with its own game" {
+  tab = open_factory(1, days(5))
+  left = each(none, some("splinters"))
+  tab.store(:local, "factory", left, is_heard: false)
+  tab.click("Oak, $17")
+
+  // The slot reports a save that's gone as a change, but not one that it can't read.
+  if left is none { tab.click("Carry on here") }
+  for _ in 0..2 { tab.click("Buy a rig · $2,500") }
+  tab.reload()
+  expect text_of(tab, "#date, #cash") == "6 Jan 1955 | $34,000"
+}
