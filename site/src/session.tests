@@ -69,3 +69,13 @@ test "a tab whose save has been cleared or spoiled carries on with its own game"
   tab.reload()
   expect text_of(tab, "#date, #cash") == "6 Jan 1955 | $34,000"
 }
+
+test "a question about withdrawing one model can't withdraw the next" {
+  first = launch(:cafes, 70, 3)
+  tab = open_factory(1, first)
+  tab.click("Withdraw this model")
+  tab.store(:local, "factory", saved_game(1, first + days(360) + launch(:homes, 70, 3)))
+  tab.click("Carry on here")
+  expect not tab.is_visible("Withdraw it")
+  expect text_of(tab, "#progress") == "On sale: month 1 of 12"
+}
