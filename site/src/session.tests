@@ -79,3 +79,23 @@ test "a question about withdrawing one model can't withdraw the next" {
   expect not tab.is_visible("Withdraw it")
   expect text_of(tab, "#progress") == "On sale: month 1 of 12"
 }
+
+test "whatever a tab was in the middle of, catching up leaves it as a reload would" {
+  set_time_limit(2m)
+  year = launch(:cafes, 70, 3) + days(360)
+  tab = open_factory(1, year + launch(:homes, 70, 3))
+  doings: List<List<Text>> = [
+    ["New factory"],
+    ["Withdraw this model"],
+    ["Withdraw this model", "Withdraw it"],
+    ["Keep selling"],
+    [css(".models button:nth-of-type(1)")],
+  ]
+  for control in doings[each(0..doings.size)] { tab.click(control) }
+  tab.store(:local, "factory", saved_game(2, launch(:schools, 60, 2)))
+  tab.click("Carry on here")
+  wait(1s)
+  caught_up = tab.screen()
+  tab.reload()
+  expect caught_up == tab.screen()
+}
