@@ -32,21 +32,6 @@ fn show_help() {
   @is_helping = true
 }
 
-action ask_to_start_over() {
-  skip if running
-
-  ticker.pause()
-  detail = "This one will be lost, and the next has different suppliers."
-  if await dialog.confirm(
-    "Open a new factory?",
-    detail: detail,
-    accept: "Start over",
-    is_destructive: true,
-  ) {
-    navigation.start_over()
-  }
-}
-
 view Page() {
   <div class="light page" id="top">
     <Masthead>
@@ -62,7 +47,7 @@ view Page() {
         class="ghost icon"
         aria-label="New factory"
         data-tip="New factory"
-        on.click={ask_to_start_over()}
+        on.click={navigation.ask(:start_over)}
       >
         <Icon name={icons.rotate_ccw}/>
       </button>

@@ -1,4 +1,5 @@
 // Which part of the factory is on the screen.
+import widgets/dialog
 import ./session
 import ./ticker
 
@@ -36,7 +37,33 @@ pub fn start_over() {
   go_to(:lab)
 }
 
+// The steps that can't be undone, and so are asked about first.
+pub table Question | title: Str | accept: Str | detail: Str {
+  withdraw | "Stop selling this model?" | "Withdraw it" | "The chairs that you've sold keep their warranties."
+  start_over | "Open a new factory?" | "Start over" | "This one will be lost, and the next has different suppliers."
+}
+
+pub action ask(question: Question) {
+  skip if running
+
+  ticker.pause()
+  is_accepted = await dialog.confirm(
+    question.title,
+    detail: question.detail,
+    accept: question.accept,
+    is_destructive: question == :start_over,
+  )
+
+  if not is_accepted { return }
+  match question {
+    :withdraw => ticker.play(:withdraw)
+    :start_over => start_over()
+  }
+}
+
 pub fn catch_up() {
+  // A question that's still open was about the game as it used to be.
+  ask.stop()
   session.catch_up()
   @model = 0
   go_to(:lab)

@@ -1,6 +1,6 @@
 // The year in which a model is on sale.
-import widgets/dialog
 import ../art/scene { Scene }
+import ../navigation
 import ../rules/calendar { days_a_month }
 import ../rules/game { Model, months_of_sales }
 import ../rules/report { Record }
@@ -13,16 +13,6 @@ import ./model_list { ModelList }
 import ./takings { Takings }
 import ./terms { TermsFields }
 import ./words { model_name }
-
-action withdraw() {
-  skip if running
-
-  ticker.pause()
-  detail = "The chairs that you've sold keep their warranties."
-  if await dialog.confirm("Stop selling this model?", detail: detail, accept: "Withdraw it") {
-    ticker.play(:withdraw)
-  }
-}
 
 pub view OnSale(model: Model) {
   live position = session.factory.models.size - 1
@@ -41,7 +31,7 @@ pub view OnSale(model: Model) {
         <p class="hint">
           "A change is only for new sales. Every chair keeps the terms that it was sold on."
         </p>
-        <button on.click={withdraw()}>"Withdraw this model"</button>
+        <button on.click={navigation.ask(:withdraw)}>"Withdraw this model"</button>
       </section>
       <ModelList/>
     </div>
