@@ -43,3 +43,14 @@ test "each design has a chart of its own" {
   tab.click("Pine, $7")
   expect tab.count(css(".marker")) == 3
 }
+
+test "the keyboard reads the chart too" {
+  tab = open_unfinished_tests()
+  tab.press_in("Set price and warranty", "tab")
+  tab.press("home")
+  tab.press("right")
+  expect text_of(tab, ".reading")
+    == "After 100 sittings on the rigs: 100% standing (likely 65% to 100%)."
+  tab.press("tab")
+  expect tab.has_text(css(".reading"), "After 20,000 sittings")
+}
