@@ -38,9 +38,9 @@ pub fn start_over() {
 }
 
 // The steps that can't be undone, and so are asked about first.
-pub table Question | title: Str | accept: Str | detail: Str {
-  withdraw | "Stop selling this model?" | "Withdraw it" | "The chairs that you've sold keep their warranties."
-  start_over | "Open a new factory?" | "Start over" | "This one will be lost, and the next has different suppliers."
+pub table Question | title: Str                 | accept: Str   | detail: Str {
+  withdraw         | "Stop selling this model?" | "Withdraw it" | "The chairs that you've sold keep their warranties."
+  start_over       | "Open a new factory?"      | "Start over"  | "This one will be lost, and the next has different suppliers."
 }
 
 pub action ask(question: Question) {

@@ -2,11 +2,15 @@
 import ../rules/calendar { first_year }
 import ../rules/report { periods }
 import ../session
+import ./chart_keys { ChartKeys }
 import ./plot { across, tick_size }
 import ./words { dollars, thousands }
 
 // Each quarter has an amount to draw above the line, and one to draw below it.
 pub view BarChart(label: Str, quarters: List<(Int, Int)>) {
+  // The quarter that the keyboard has moved to.
+  var picked = 0
+
   live years = max(10, quarters.size.ceil_div(4))
   live highest = quarters.map(quarter => quarter.0).max() else 0
   live lowest = quarters.map(quarter => quarter.1).max() else 0
@@ -32,9 +36,7 @@ pub view BarChart(label: Str, quarters: List<(Int, Int)>) {
         x = across(i, 4 * @years)
         width = across(1, 5 * @years)
         <g>
-          <title>
-            "Q{i % 4 + 1} {first_year + i / 4}: {[up, -down].filter(amount => amount != 0).map(dollars).join(", ")}"
-          </title>
+          <title>{describe(quarters, i)}</title>
           <rect
             class="up"
             x="{x}%"
@@ -52,7 +54,25 @@ pub view BarChart(label: Str, quarters: List<(Int, Int)>) {
         </g>
       }
     </svg>
+    if not quarters.is_empty() {
+      // A new factory has fewer quarters than the one before it.
+      position = min(@picked, quarters.size - 1)
+      <ChartKeys
+        label="Read the chart: {label}"
+        position={position}
+        last={quarters.size - 1}
+        caption={describe(quarters, position)}
+        on.move={@picked = value}
+      />
+    }
   </div>
+}
+
+fn describe(quarters: [(Int, Int)], position: Int) -> Text {
+  (up, down) = quarters[position]
+  amounts = [up, -down].filter(amount => amount != 0).map(dollars)
+  "Q{position % 4 + 1} {first_year + position / 4}: "
+    + if amounts.is_empty() { "$0" } else { amounts.join(", ") }
 }
 
 pub view SalesAndRefunds() {

@@ -1,4 +1,4 @@
-.frame { padding: 1.5rem 0.9rem 2.8rem 3.7rem }
+.frame { position: relative; padding: 1.5rem 0.9rem 2.8rem 3.7rem }
 svg { overflow: visible }
 .survival { display: block; width: 100%; height: 10.5rem }
 text { fill: var(--faded); font-size: 0.72rem; text-anchor: middle }

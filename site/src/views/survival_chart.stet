@@ -2,6 +2,7 @@
 import ../rules/parts { Slot }
 import ../rules/survival { Curve }
 import ../rules/wear { Observation }
+import ./chart_keys { ChartKeys }
 import ./plot { across, band, down, staircase, tick_size }
 import ./words { percent, thousands }
 
@@ -9,7 +10,7 @@ const ticks = 5
 
 // `promised` marks the end of a warranty, and `customers` is a second curve, made from returns.
 pub view SurvivalChart(tests: List<Observation>, promised: Int? = none, customers: Curve? = none) {
-  // How far across the chart the pointer is, from 0 to 1.
+  // How far across the chart the pointer or the keyboard has gone, from 0 to 1.
   var pointer: F64? = none
 
   live curve = Curve(tests)
@@ -58,6 +59,14 @@ pub view SurvivalChart(tests: List<Observation>, promised: Int? = none, customer
           />
         }
       </svg>
+      <ChartKeys
+        label="Read the survival chart"
+        position={@sittings / 100}
+        last={@width / 100}
+        caption="{@sittings.with_commas()} sittings"
+        on.move={@pointer = F64(100 * value) / F64(@width)}
+        on.blur={@pointer = none}
+      />
     </div>
     <figcaption>
       <Legend has_customers={customers is not none}/>

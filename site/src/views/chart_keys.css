@@ -1,0 +1,4 @@
+.chart-keys { position: absolute; inset: 0 -0.4rem 0.15rem; border-radius: var(--radius); pointer-events: none }
+.chart-keys:focus-within { outline: 2px solid var(--teal) }
+.chart-keys:not(:focus-within) small { display: none }
+small { position: absolute; top: -0.8rem; right: 0.75rem; padding: 0 0.5rem; border-radius: var(--radius); background: var(--teal); color: var(--sheet); font-weight: 600 }
