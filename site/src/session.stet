@@ -23,15 +23,18 @@ pub fn is_up_to_date() -> Bool {
   not @is_stale
 }
 
-// Plays those of the moves that are allowed.
-pub fn play_all(moves: [Move]) {
+// Plays those of the moves that are allowed, asking after each whether to stop, and then saves.
+pub fn play_until(moves: [Move], should_stop: fn() -> Bool) {
   if not is_up_to_date() { return }
   for move in moves {
     if @factory.play(move) { @record.record(move) }
+    if should_stop() { break }
   }
 
   @stored.set(@record)
 }
+
+pub fn play_all(moves: [Move]) { play_until(moves, () => false) }
 
 pub fn play(move: Move) { play_all([move]) }
 

@@ -30,17 +30,24 @@ task tick {
     // Nobody should come back from another tab to find that they've gone bankrupt.
     if session.is_stale or not Window.is_visible() { pause() }
     speed = if @is_fast { 3 } else { 1 }
-    for _ in 0..speed * days_a_tick(session.stage) {
-      if @is_running { play(:pass_day) }
-    }
+    if @is_running { play(:pass_day, times: speed * days_a_tick(session.stage)) }
   }
 }
 
-// Plays a move after which the clock may have to stop.
-pub fn play(move: Move) {
+// Plays a move after which the clock may have to stop, and repeats it only until then. The repeats
+// share one save, since writing out a long game for each would freeze the page.
+pub fn play(move: Move, times: Int = 1) {
   stage = session.stage
-  was_in_credit = session.cash >= 0
-  session.play(move)
+  var was_in_credit = session.cash >= 0
+  session.play_until(List.filled(times, move), () => {
+    pause_at_news(stage, was_in_credit)
+    was_in_credit = session.cash >= 0
+    not @is_running
+  })
+}
+
+// The arguments are from before the latest move.
+fn pause_at_news(stage: Stage, was_in_credit: Bool) {
   if session.stage != stage {
     pause()
     @is_fast = false

@@ -74,3 +74,12 @@ test "the sliders are the latest model's, and their new terms last through a rel
   wait(1.1s)
   expect tab.texts(css(".figures dd"))[..2] == ["$8,330", "119 sold"]
 }
+
+test "the clock stops on the day of an overdraft, partway through a tick, and that day is saved" {
+  tab = open_factory(1, days(197) + launch(:cafes, 70, 3))
+  tab.click("Fast forward")
+  tab.click("Keep selling")
+  wait(5s)
+  tab.reload()
+  expect text_of(tab, "#date, #cash") == "22 Jul 1955 | −$200"
+}
