@@ -1,4 +1,4 @@
-import test_tabs { css, wait }
+import test_tabs { css, open_tab, wait }
 import ./helpers { days, launch, open_factory, saved_game, text_of }
 import ./rules/game { Move }
 
@@ -98,4 +98,17 @@ test "whatever a tab was in the middle of, catching up leaves it as a reload wou
   caught_up = tab.screen()
   tab.reload()
   expect caught_up == tab.screen()
+}
+
+test "each newcomer and each new factory gets suppliers of its own" {
+  var saves = Set<Text?>()
+  for browser in ["home", "work"] {
+    tab = open_tab("/", browser: browser)
+    for controls in [["Take a seat", "Oak, $17"], ["New factory", "Start over"]] {
+      for control in controls { tab.click(control) }
+      saves.add(tab.stored(:local, "factory"))
+    }
+  }
+
+  expect saves.size == 4
 }

@@ -12,6 +12,9 @@ pub data Outcome { percent_returned: Int, profit: Int }
 pub data Forecast { chairs: Int, margin: Int, lucky: Outcome, as_tested: Outcome, unlucky: Outcome }
 
 pub fn promised_sittings(market: Market, years: Int) -> Int {
+  // The player is told the same limit that a shipment's refunds go by.
+  claim result == market.sittings_a_day * (years * 360)
+
   market.sittings_a_day * days_a_year * years
 }
 

@@ -14,7 +14,11 @@ Run is Json
 pub type Save { seed: Seed, runs: List<Run> = [] }
 pub Save is Json
 
-pub fn Save.new(seed: Seed) -> Save { Save { seed } }
+pub fn Save.new(seed: Seed) -> Save {
+  claim result.seed == seed and result.moves().is_empty()
+
+  Save { seed }
+}
 
 spec fn Save.moves(self) -> [Move] { @runs.flat_map(run => List.filled(run.times, run.move)) }
 

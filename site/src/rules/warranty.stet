@@ -66,12 +66,24 @@ pub fn Batch.seen(self) -> List<Observation> {
   // The returns desk shows as broken just those chairs that were paid for.
   claim every i, seen in result { (seen.broken is not none) == (i < @refunded) }
 
+  // And it blames the part that gave out.
+  claim every i, seen in result {
+    if seen.broken is some(slot) { @chairs[i].life_of(slot) == @chairs[i].life() }
+  }
+
   sittings = @covered_sittings()
   @chairs.map(chair => chair.after(sittings))
 }
 
 // The day on which this part first cost a refund.
 pub fn Batch.first_return(self, slot: Slot) -> Int? {
+  claim (result is not none) == any chair in @chairs[..@refunded] { chair.weakest() == slot }
+
+  // Nobody complains of a break that's still to come, or that came after the warranty.
+  claim if result is some(day) {
+    0 < day - @receipt.sold_on <= min(@age, @receipt.terms.years * 360)
+  }
+
   chair = try @chairs[..@refunded].first_where(returned => returned.weakest() == slot)
   @receipt.sold_on + chair.life().ceil_div(@receipt.sittings_a_day)
 }
