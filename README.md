@@ -10,10 +10,27 @@ been tried in Chromium.
     stet prove          # proves the claims
     stet test           # runs the tests, some of them in Chromium
 
+## Questions for the owner
+
+The spec is silent on these.
+
+- **Should a bankrupt factory's warranties be paid?** Bankruptcy ends the game at once, so chairs that
+  are still covered never earn their refunds. They could play out, and add to a final debt.
+- **May a factory retire in debt?** It can owe up to $20,000, and is ranked Rock Bottom. That could
+  count as bankrupt.
+- **Should a withdrawal ship part of a month?** Those days' rent is paid and nothing is sold, even on
+  the 29th, and the question doesn't say so. They could ship their share.
+- **Should Pause have a button of its own?** When the last sample breaks, it becomes "Test 4 samples",
+  so a late press buys more. A rig's Stop becomes Load in the same way.
+- **How much may a player lose?** A reload forgets an offer that hasn't been launched. A browser that's
+  killed can lose its last minute of saves. A save that can't be read is kept as `factory.unread`, and
+  a new factory opens without saying why. The first two need a change to how the game is stored.
+
 ## How to play
 
 1. In the **Test lab**, choose legs, joints and a seat, and load the rigs. The survival chart shows
-   how many samples are left after so many sittings. Every day of testing costs rent.
+   how many samples are left after so many sittings. Point at any chart to read it, or tab to it and
+   use the arrow keys. Every day of testing costs rent.
 2. In **Sales**, choose homes, cafés or schools, a price and a warranty. A launch stops the tests,
    and the model sells for a year. You can change its terms or withdraw it meanwhile.
 3. Watch the **Returns** and the **Books**, and design the next chair. Buyers pay less for parts that
@@ -21,25 +38,30 @@ been tried in Chromium.
 
 You're bankrupt if you owe more than $20,000. Otherwise your score is the cash that's left when the
 lease and the last warranty have ended. Each factory's suppliers hide different flaws, which you're
-shown at the end. The game saves itself in the browser.
+shown at the end. Shipments and refunds come in overnight, so the books count those dated 1 January
+in the year that has just ended.
+
+The game saves itself in the browser. A tab that has fallen behind another has to catch up before it
+can play, and that cancels any question that it was asking.
 
 ## The rules that it keeps
 
 | Rule | Proved | Only tested |
 |-|-|-|
-| A chair fails at its weakest part. | It stands until the first of its three parts wears out, and that part gets the blame. | How each part's life is drawn. |
+| A chair fails at its weakest part. | It stands until the first of its three parts wears out, and that part gets the blame, in a test's results and in a shipment's. | How each part's life is drawn. |
 | Rigs and customers share one hidden wear model. | Every chair on a rig and every chair sold is the one that `wear.build` gives for its design, its serial number and this factory's seed. Each serial number goes to exactly one test or customer, so no chair is skipped or used twice. No move changes the seed. | That late serial numbers get chairs like the early ones, and that the rigs' curve and the customers' come out alike. That the page's words don't give the suppliers away. |
-| A test that's stopped early is a survival up to that point. | A sample gets 400 sittings a day, and comes off its rig only when it's stopped, when it's broken and replaced, at a launch, or when the lease closes the factory. It's then noted just as it stands, and no move loses or rewrites a note. A design's results have each of its tests once, finished or not. The table behind the chart counts a chair at every sitting that it reached and at none after, and as a break only if it broke. | The percentages, which are the Kaplan-Meier estimate, and their 80% range. That each chart is given the right design's results. |
-| Each chair can earn one refund, only within its original warranty. | A shipment's refunds are its price times the number of its chairs that have broken within its warranty. No move changes the price, warranty or date of a sale. Refunds never come to more than sales. The chairs counted as covered are those that still stand and have warranty left. | Each model's totals, and the customers' letters. |
-| A sale gets the terms on offer. | A launch sells the design on the board, to the market and on the terms that it's given. New terms change only the model on sale. That ships a month's orders every 30 days, on that day's terms, and nothing else sells a chair. | How many chairs are ordered, and what a market thinks of a design. That the page passes on what you chose. |
+| A test that's stopped early is a survival up to that point. | A sample gets 400 sittings a day, and comes off its rig only when it's stopped, when it's broken and replaced, at a launch, or when the lease closes the factory. It's then noted just as it stands, and no move loses or rewrites a note. A design's results have each of its tests once, finished or not. The table behind the chart counts a chair at every sitting that it reached and at none after, and as a break only if it broke. | The percentages, which are the Kaplan-Meier estimate, and their 80% range. That a stopped test counts in both up to its last sitting, and that neither ever rises. That each chart is given the right design's results. |
+| Each chair can earn one refund, only within its original warranty. | A shipment's refunds are its price times the number of its chairs that have broken within its warranty. No move changes the price, warranty or date of a sale. Refunds never come to more than sales. The chairs counted as covered are those that still stand and have warranty left. A shipment has a complaint about a part just when that has cost a refund, dated within the warranty and not after today. | Each model's totals. A letter's exact date, and its words. |
+| A sale gets the terms on offer. | A launch sells the design on the board, to the market and on the terms that it's given. New terms change only the model on sale. That ships a month's orders every 30 days, on that day's terms, and nothing else sells a chair. | How many chairs are ordered, how often each market sits, and what it thinks of a design. That the page passes on what you chose. |
 | Every day of testing delays the launch. | A day of testing moves the date on by one, and sells nothing. No sample is on a rig while a model is on sale, or while the factory is winding up or retired. | When the page's clock runs and stops. |
-| You pay for what you use. | Cash is $40,000 plus sales, less refunds and costs. Each rig, sample, chair and day's rent is charged once, and nothing else is. | The catalog's prices, and the books' split into years and quarters. |
+| You pay for what you use. | Cash is $40,000 plus sales, less refunds and costs. Each rig, sample and chair is charged once, as is each day's rent until the factory closes, and nothing else is. | The catalog's prices, and the books' split into years and quarters. |
 | The bank or the lease ends the game. | You're bankrupt exactly when you owe over $20,000, even while winding up. Otherwise a model sells until it's withdrawn, or its year or the lease has no shipment left. The factory then closes if it's too late for a new model to ship, as it does while testing. You retire on the first day that ends with it closed and no chair covered. | The score and the rank that the page shows. |
 | A move is taken if it's allowed. | Which moves are allowed, that each of those is taken, and that any other changes nothing. | That the page's buttons make the right moves. |
-| A saved game comes back as it was. | A save keeps every move that it's given, in order. Even one that's been edited by hand gives a game that obeys the bank and the lease. | That the page records each move, that loading gives the same game, and sharing it between tabs. |
+| A saved game comes back as it was. | A save starts empty, and keeps its seed and every move that it's given, in order. Even one that's been edited by hand gives a game that obeys the bank and the lease. The page saves only after its check for a newer game has passed. | That the page records each move, and that loading gives the same game. That the check finds another tab's save. Browsers have no lock on this storage, so two tabs that save within milliseconds can still lose a move. |
 
 The proofs are about calls that return, and don't rule out a panic. They stop at the edge of rules/,
-so everything that the page draws or stores is only tested. A save's seed, prices and warranties are
+so everything that the page draws or stores is only tested. The exception is the check before a save,
+whose proof relies on Stet's experimental model of a page. A save's seed, prices and warranties are
 checked at run time as it's read, and so is any sum or index that isn't proved to be in range.
 
 One test plays 60 whole games beside a plain model of the factory, comparing the books every day,

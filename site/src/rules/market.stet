@@ -49,7 +49,7 @@ pub data Opinion { market: Market, looks: Int, boredom: Int, distrust: Int }
 
 pub const boredom_per_part = 6
 
-// `repeats` counts the design's parts that this market has bought from the factory before.
+// `repeats` counts the design's parts that the factory has offered this market before.
 pub fn Opinion.new(market: Market, design: Design, repeats: Int, percent_returned: Int) -> Opinion {
   looks = plain_chair_worth + design.parts().sum(part => market.appeal(part))
   Opinion { market, looks, boredom: repeats * boredom_per_part, distrust: percent_returned / 2 }
