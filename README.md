@@ -10,22 +10,6 @@ been tried in Chromium.
     stet prove          # proves the claims
     stet test           # runs the tests, some of them in Chromium
 
-## Questions for the owner
-
-The spec is silent on these.
-
-- **Should a bankrupt factory's warranties be paid?** Bankruptcy ends the game at once, so chairs that
-  are still covered never earn their refunds. They could play out, and add to a final debt.
-- **May a factory retire in debt?** It can owe up to $20,000, and is ranked Rock Bottom. That could
-  count as bankrupt.
-- **Should a withdrawal ship part of a month?** Those days' rent is paid and nothing is sold, even on
-  the 29th, and the question doesn't say so. They could ship their share.
-- **Should Pause have a button of its own?** When the last sample breaks, it becomes "Test 4 samples",
-  so a late press buys more. A rig's Stop becomes Load in the same way.
-- **How much may a player lose?** A reload forgets an offer that hasn't been launched. A browser that's
-  killed can lose its last minute of saves. A save that can't be read is kept as `factory.unread`, and
-  a new factory opens without saying why. The first two need a change to how the game is stored.
-
 ## How to play
 
 1. In the **Test lab**, choose legs, joints and a seat, and load the rigs. The survival chart shows
@@ -36,13 +20,16 @@ The spec is silent on these.
 3. Watch the **Returns** and the **Books**, and design the next chair. Buyers pay less for parts that
    they've been offered before, and less again if your chairs keep coming back.
 
-You're bankrupt if you owe more than $20,000. Otherwise your score is the cash that's left when the
-lease and the last warranty have ended. Each factory's suppliers hide different flaws, which you're
-shown at the end. Shipments and refunds come in overnight, so the books count those dated 1 January
-in the year that has just ended.
+You're bankrupt if you owe more than $20,000. That ends the game at once, and running warranties are
+never paid. Otherwise your score is the cash that's left when the lease and the last warranty have
+ended. A factory may retire owing up to $20,000, ranked Rock Bottom.
 
-The game saves itself in the browser. A tab that has fallen behind another has to catch up before it
-can play, and that cancels any question that it was asking.
+Each factory's suppliers hide different flaws, which you're shown at the end. Shipments and refunds
+come in overnight, so the books count those dated 1 January in the year that has just ended.
+
+The game saves itself in the browser. A reload forgets an offer that hasn't been launched, and a
+killed browser can lose its last minute. A tab that has fallen behind another has to catch up before
+it can play, and that cancels any question that it was asking.
 
 ## The rules that it keeps
 

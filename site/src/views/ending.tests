@@ -1,6 +1,7 @@
 import test_tabs { css, wait }
 import ../helpers { days, launch, open_factory, ten_years, text_of }
 import ../rules/game { Move }
+import ../rules/market { Market }
 
 with test_tabs
 
@@ -48,4 +49,17 @@ test "testing ends once it's too late to sell anything" {
   tab.click("Keep testing")
   wait(1m)
   expect text_of(tab, "#date") == "2 Dec 1964" and tab.is_visible("Wait for the post")
+}
+
+test "a factory can retire in debt" {
+  set_time_limit(2m)
+  var moves = List<Move>()
+  for year in 0..10 { moves += launch(Market.all[year % 3], 68, 3) + days(360) }
+  tab = open_factory(5, moves)
+  tab.click("Wait for the post")
+  wait(1m)
+  tab.click("Wait for the post")  // The clock stopped once, to warn of the overdraft.
+  wait(1m)
+  expect tab.is_visible("You retire with −$768")
+  expect text_of(tab, "#date, #rank") == "1 Jan 1968 | Rock Bottom"
 }
