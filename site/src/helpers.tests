@@ -36,3 +36,8 @@ pub fn open_factory(seed: Seed, moves: [Move] = []) -> BrowserTab {
 
 // The texts of all the elements that match, on one line.
 pub fn text_of(tab: BrowserTab, selector: Str) -> Text { tab.texts(css(selector)).join(" | ") }
+
+// The button on a rig that has this word on it. Rigs are numbered from 1, as on the page.
+pub fn rig_button(number: Int, word: Str) -> Text {
+  css(".rigs li:nth-child({number}) button", showing: word)
+}
