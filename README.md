@@ -20,6 +20,10 @@ been tried in Chromium.
 3. Watch the **Returns** and the **Books**, and design the next chair. Buyers pay less for parts that
    they've been offered before, and less again if your chairs keep coming back.
 
+Pause and each Stop are buttons of their own. They keep their places, and do nothing when there's
+nothing to stop, so a late press never spends money or starts the clock. Pause, Stop, Load and the
+buttons beside them keep the keyboard's focus when their job is done.
+
 You're bankrupt if you owe more than $20,000. That ends the game at once, and running warranties are
 never paid. Otherwise your score is the cash that's left when the lease and the last warranty have
 ended. A factory may retire owing up to $20,000, ranked Rock Bottom.
@@ -41,6 +45,7 @@ it can play, and that cancels any question that it was asking.
 | Each chair can earn one refund, only within its original warranty. | A shipment's refunds are its price times the number of its chairs that have broken within its warranty. No move changes the price, warranty or date of a sale. Refunds never come to more than sales. The chairs counted as covered are those that still stand and have warranty left. A shipment has a complaint about a part just when that has cost a refund, dated within the warranty and not after today. | Each model's totals. A letter's exact date, and its words. |
 | A sale gets the terms on offer. | A launch sells the design on the board, to the market and on the terms that it's given. New terms change only the model on sale. That ships a month's orders every 30 days, on that day's terms, and nothing else sells a chair. | How many chairs are ordered, how often each market sits, and what it thinks of a design. That the page passes on what you chose. |
 | Every day of testing delays the launch. | A day of testing moves the date on by one, and sells nothing. No sample is on a rig while a model is on sale, or while the factory is winding up or retired. | When the page's clock runs and stops. |
+| Pause and Stop never spend money or start the clock. | Stopping a rig costs nothing, and doesn't move the date. | What the buttons do, that they keep their places and the focus, and that no button that spends or starts takes those places. That's measured in Chromium, at several widths from 320 to 1,920 pixels. |
 | You pay for what you use. | Cash is $40,000 plus sales, less refunds and costs. Each rig, sample and chair is charged once, as is each day's rent until the factory closes, and nothing else is. | The catalog's prices, and the books' split into years and quarters. |
 | The bank or the lease ends the game. | You're bankrupt exactly when you owe over $20,000, even while winding up. Otherwise a model sells until it's withdrawn, or its year or the lease has no shipment left. The factory then closes if it's too late for a new model to ship, as it does while testing. You retire on the first day that ends with it closed and no chair covered. | The score and the rank that the page shows. |
 | A move is taken if it's allowed. | Which moves are allowed, that each of those is taken, and that any other changes nothing. | That the page's buttons make the right moves. |

@@ -29,7 +29,6 @@ main { padding: 0.75rem var(--margin) 2rem }
 :where(.panel > header, .rigs) button:where(:not(.primary, :hover)) { background: var(--sheet) }
 .onward { background: var(--mustard) }
 .onward:hover { background: #f7cf63 }
-.clock { min-width: 12.5rem }
 button.icon[aria-pressed="true"] { border-color: var(--ink); background: var(--mustard) }
 
 .desk { display: grid; grid-template-columns: 22.5rem minmax(0, 1fr); gap: 1rem; align-items: start }
@@ -50,6 +49,13 @@ button.icon[aria-pressed="true"] { border-color: var(--ink); background: var(--m
 h2 { font-family: var(--font-heading); font-size: 1.1rem }
 .panel > header { display: flex; flex-wrap: wrap; gap: 0.5rem; align-items: center }
 .panel > header > :first-child { margin-inline-end: auto }
+
+/* Nothing in a header with the clock is sized by words that change, so Pause stays where it is. */
+.panel > .timed { align-items: start }
+.timed > :first-child { flex: 1 1 13rem }
+.timed > h2 { padding-block: 0.3rem }
+.clock-buttons { display: flex; flex-wrap: wrap; gap: 0.5rem; margin-inline-start: auto }
+.clock { width: 13.5rem }
 
 .with-post { display: flex; flex-wrap: wrap; gap: 1rem; align-items: start }
 .with-post > .panel { flex: 3 1 26rem; min-width: 0 }
@@ -112,6 +118,10 @@ h2 { font-family: var(--font-heading); font-size: 1.1rem }
 
 @media (width < 60rem) {
   .desk { grid-template-columns: minmax(0, 1fr) }
-  .clock, .onward { flex-grow: 1 }
+  .onward { flex-grow: 1 }
   .main-first > :first-child { order: 1 }
+}
+
+@media (width < 40rem) {
+  .clock-buttons, .pause, .clock { flex-grow: 1 }
 }

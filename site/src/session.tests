@@ -1,5 +1,5 @@
 import test_tabs { css, open_tab, wait }
-import ./helpers { days, launch, open_factory, saved_game, text_of }
+import ./helpers { days, launch, open_factory, rig_button, saved_game, text_of }
 import ./rules/game { Move }
 
 with test_tabs
@@ -21,7 +21,8 @@ fn ways_to_save() -> List<(List<Move>, List<Text>)> {
     (testing, ["Steel, $13"]),
     (testing, [css("td button")]),
     (testing, ["Buy a rig · $2,500"]),
-    (testing, [css(".rigs li:nth-child(2) button")]),
+    (testing, [rig_button(1, "Stop")]),
+    (testing, [rig_button(2, "Load")]),
     (testing, ["Stop all"]),
     (testing, ["Keep testing"]),
     (testing, ["Sales", "Launch this chair"]),

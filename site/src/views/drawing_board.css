@@ -20,3 +20,8 @@ legend { margin: 0 0 0.3rem; padding: 0; font-weight: 700 }
 .parts { display: grid; grid-template-columns: repeat(5, minmax(0, 1fr)); gap: 0.3rem }
 .parts b { font-size: 0.74rem }
 .pitch { margin: 0.35rem 0 0; font: italic 0.85rem var(--font-heading); color: var(--faded) }
+
+/* The rigs are below the board here, and mustn't move when a longer pitch wraps. */
+@media (width < 40rem) {
+  .pitch { min-height: 2lh }
+}

@@ -22,7 +22,7 @@ table rank(cash: Int) -> Str {
 }
 
 pub view Ending() {
-  <div class="desk main-first">
+  <div class="desk main-first ending">
     <ModelList/>
     <div class="pile">
       if session.factory.is_over() {
@@ -38,7 +38,7 @@ pub view Ending() {
 
 view WindingUp() {
   <section class="panel">
-    <header>
+    <header class="timed">
       <h2>"The factory is shut. The warranties aren't."</h2>
       <ClockButtons label="Wait for the post" on.start={ticker.start()}/>
     </header>

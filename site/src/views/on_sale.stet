@@ -37,7 +37,7 @@ pub view OnSale(model: Model) {
     </div>
     <div class="pile">
       <section class="panel" aria-label="On sale">
-        <header>
+        <header class="timed">
           <h2 id="progress">"On sale: month {@month} of {months_of_sales(model.launched_on)}"</h2>
           <ClockButtons label="Keep selling" on.start={ticker.start()}/>
         </header>

@@ -1,6 +1,10 @@
+/* No label and no new rig changes the size of anything here, so each Stop stays where it is. */
+.rig-buttons { display: flex; gap: 0.5rem; width: 100% }
+.rig-buttons :global(.buy) { width: 9rem }
+
 .rigs {
-  display: flex;
-  flex-wrap: wrap;
+  display: grid;
+  grid-template-columns: repeat(5, minmax(0, 7.6rem));
   justify-content: space-evenly;
   gap: 0.8rem 0.3rem;
   margin: 0;
@@ -10,7 +14,7 @@
   list-style: none;
 }
 
-li { display: grid; flex: 1 1 4.8rem; justify-items: center; align-content: start; gap: 0.15rem; min-width: 0; max-width: 7.6rem; margin: 0 }
+li { position: relative; display: grid; grid-template-columns: 100%; justify-items: center; gap: 0.15rem; margin: 0 }
 
 .counter {
   min-width: 4.2rem;
@@ -22,10 +26,24 @@ li { display: grid; flex: 1 1 4.8rem; justify-items: center; align-content: star
   text-align: center;
 }
 
-.other-design { font-size: 0.7rem; text-align: center }
+.other-design {
+  position: absolute;
+  top: 0;
+  margin-top: 25%;
+  padding: 0.1rem 0.25rem;
+  border: 1px solid var(--ink);
+  border-radius: 4px;
+  background: var(--sheet);
+  color: var(--ink);
+  font-size: 0.7rem;
+  line-height: 1.2;
+  text-align: center;
+}
+
 .state { font-size: 0.72rem; white-space: nowrap }
-li button { min-width: 4.2rem; padding-inline: 0.35rem; font-size: 0.74rem }
+li :global(button) { width: min(100%, 5rem); margin-block: 0.1rem; padding-inline: 0; font-size: 0.74rem }
 
 @media (width < 40rem) {
-  li { flex: 0 0 23.5% }
+  .rig-buttons :global(button) { flex-grow: 1 }
+  .rigs { grid-template-columns: repeat(4, minmax(0, 1fr)) }
 }

@@ -6,6 +6,7 @@ import ../rules/lab { Sample, sittings_a_day }
 import ../session
 import ../ticker
 import ./clock { ClockButtons }
+import ./control { Control }
 import ./words { dollars }
 
 live lab = session.factory.lab
@@ -25,10 +26,9 @@ fn stop_all() {
   for rig in 0..@lab.rigs.size { ticker.play(:stop(rig)) }
 }
 
-// A double click would otherwise pay for a sample and throw it away.
-fn load_or_stop(rig: Int, event: PointerEvent) {
-  if event.click_count > 1 { return }
-  if @lab.is_busy(rig) { ticker.play(:stop(rig)) } else { session.play(:load(rig)) }
+// A dud can break between the two halves of a double click, which would then buy another.
+fn load(rig: Int, press: PointerEvent) {
+  if press.click_count <= 1 { session.play(:load(rig)) }
 }
 
 pub view Rigs() {
@@ -41,24 +41,32 @@ pub view Rigs() {
   }
 
   <section class="panel" aria-label="Test rigs">
-    <header>
+    <header class="timed">
       <div>
         <h2>"Test rigs"</h2>
         <p class="hint">
           "A day is {sittings_a_day} sittings, {dollars(rent_a_day)} in rent, and no sales."
         </p>
       </div>
-      if @lab.rigs.size < most_rigs {
-        <button disabled={not session.factory.allows(:buy_rig)} on.click={session.play(:buy_rig)}>
-          "Buy a rig · {dollars(rig_price)}"
-        </button>
-      }
-      <button disabled={@lab.is_idle()} on.click={stop_all()}>"Stop all"</button>
       <ClockButtons
         label={@start_label}
         is_disabled={@lab.is_idle() and @loadable == 0}
         on.start={start_testing()}
       />
+      <div class="rig-buttons">
+        <Control is_ready={not @lab.is_idle()} on.press={stop_all()}>"Stop all"</Control>
+        <Control
+          class="buy"
+          is_ready={session.factory.allows(:buy_rig)}
+          on.press={session.play(:buy_rig)}
+        >
+          if @lab.rigs.size < most_rigs {
+            "Buy a rig · {dollars(rig_price)}"
+          } else {
+            "The lab is full"
+          }
+        </Control>
+      </div>
     </header>
     <ol class="rigs">
       for rig, sample in @lab.rigs key rig { <Rig rig={rig} sample={sample}/> }
@@ -88,14 +96,16 @@ view Rig(rig: Int, sample: Sample?) {
         "Empty"
       }
     </span>
-    <button
+    <Control class="small" is_ready={@is_busy} on.press={ticker.play(:stop(rig))}>
+      "Stop"<span class="sr-only">", rig {rig + 1}"</span>
+    </Control>
+    <Control
       class="small"
-      disabled={not @is_busy and not session.factory.allows(:load(rig))}
-      on.click={load_or_stop(rig, event)}
+      is_ready={session.factory.allows(:load(rig))}
+      on.press={load(rig, value)}
     >
-      if @is_busy { "Stop" } else { "Load {dollars(session.design.sample_cost())}" }
-      <span class="sr-only">", rig {rig + 1}"</span>
-    </button>
+      "Load {dollars(session.design.sample_cost())}"<span class="sr-only">", rig {rig + 1}"</span>
+    </Control>
     if sample is some(loaded) and loaded.design != session.design {
       <small class="other-design">{loaded.design.label()}</small>
     }

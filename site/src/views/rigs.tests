@@ -1,7 +1,7 @@
 // In factory 1, the first chair's joints break at sitting 17,366, and the next three last longer.
 // In factory 2, the first four seats all go by sitting 13,823.
 import test_tabs { css, wait }
-import ../helpers { days, open_factory, text_of }
+import ../helpers { days, open_factory, rig_button, text_of }
 
 with test_tabs
 
@@ -9,7 +9,7 @@ test "testing costs samples and days, and shows what broke" {
   tab = open_factory(1)
   tab.click("Test 4 samples · $1,040")
   wait(2.1s)
-  tab.click(css(".rigs li:nth-child(2) button"))
+  tab.click(rig_button(2, "Stop"))
   wait(8s)
   tab.click("Pause")
   wait(5s)
@@ -36,7 +36,7 @@ test "the clock stops with the last test, at a reload, and while the page is hid
   tab.click("Keep testing")
   wait(1.1s)
   match each("stop", "reload", "hide") {
-    "stop" => tab.click(css(".rigs li:nth-child(1) button"))
+    "stop" => tab.click(rig_button(1, "Stop"))
     "reload" => tab.reload()
     else => tab.hide()
   }
@@ -63,7 +63,7 @@ test "a poor factory loads what it can afford, and is warned when it's overdrawn
 
 test "a double click loads one sample, and leaves it on the rig" {
   tab = open_factory(1)
-  tab.double_click(css(".rigs li:nth-child(1) button"))
+  tab.double_click(rig_button(1, "Load"))
   expect text_of(tab, "#cash, .state") == "$39,740 | Standing | Empty | Empty | Empty"
 }
 

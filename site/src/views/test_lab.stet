@@ -17,13 +17,14 @@ pub view TestLab(on.sell) {
   <div class="desk">
     <DrawingBoard/>
     <div class="pile">
+      <Rigs/>
+      // Above the rigs, this would push their buttons into each other's places.
       if session.cash < 0 {
         <p class="alert warning" id="overdrawn">
           "Launch soon. The first sales take {days_a_month} days, which is {dollars(days_a_month * rent_a_day)} in rent, "
           "and the bank will lend you {dollars(overdraft + session.cash)} more."
         </p>
       }
-      <Rigs/>
       <section class="panel" aria-label="Survival">
         <header>
           <div>
