@@ -1,4 +1,4 @@
-import test_tabs { css, wait }
+import test_tabs { BrowserTab, css, wait }
 import ../helpers { days, launch, open_factory, text_of }
 import ../rules/game { Move }
 
@@ -82,4 +82,36 @@ test "the clock stops on the day of an overdraft, partway through a tick, and th
   wait(5s)
   tab.reload()
   expect text_of(tab, "#date, #cash") == "22 Jul 1955 | −$200"
+}
+
+fn ask_to_withdraw(tab: BrowserTab) -> Text {
+  tab.click("Withdraw this model")
+  question = text_of(tab, "dialog[open] p")
+  tab.click("Cancel")
+  question
+}
+
+test "withdrawing says what the next shipment is, and then sends none of it" {
+  tab = open_factory(2, launch(:cafes, 70, 3) + days(29))
+  expect ask_to_withdraw(tab)
+    == "The next shipment won't be sent. It's due in 1 day, and on today's terms it's 256 chairs "
+      + "for $17,920. The chairs that you've sold keep their warranties."
+
+  tab.click("Withdraw this model")
+  tab.click("Withdraw it")
+  expect text_of(tab, "#date, #cash, #outstanding") == "30 Jan 1955 | $34,200 | 0"
+}
+
+test "the question about withdrawing follows the date and the terms" {
+  tab = open_factory(2, launch(:cafes, 70, 3) + days(30))
+  expect ask_to_withdraw(tab)
+    .contains("in 30 days, and on today's terms it's 256 chairs for $17,920.")
+  tab.close()
+
+  later = open_factory(2, launch(:cafes, 70, 3) + days(40))
+  later.type("Price", "60")
+  expect ask_to_withdraw(later)
+    .contains("in 20 days, and on today's terms it's 299 chairs for $17,940.")
+  later.type("Price", "300")
+  expect ask_to_withdraw(later).contains("in 20 days, and on today's terms there are no orders.")
 }
