@@ -1,6 +1,9 @@
 import test_tabs { BrowserTab, css, wait }
 import ../helpers { days, launch, open_factory, text_of }
-import ../rules/game { Move }
+import ../rules/game { Game, Move }
+import ../rules/market { Market }
+import ../rules/warranty { Terms }
+import ./words { dollars }
 
 with test_tabs
 
@@ -114,4 +117,32 @@ test "the question about withdrawing follows the date and the terms" {
     .contains("in 20 days, and on today's terms it's 299 chairs for $17,940.")
   later.type("Price", "300")
   expect ask_to_withdraw(later).contains("in 20 days, and on today's terms there are no orders.")
+}
+
+// These are few enough days that rent alone can't close the factory before it ships.
+type Wait = Int where 0 <= it < 100
+
+test "the question describes the shipment that goes out if the model stays on sale" (
+  market: Market,
+  terms: Terms,
+  days_testing: Wait,
+  days_selling: Wait,
+) {
+  set_time_limit(4m)
+  earlier = launch(:homes, 90, 5) + [Move.withdraw] + days(days_testing)
+  moves = earlier + launch(market, 60, 3) + days(days_selling) + [Move.revise(terms)]
+  tab = open_factory(1, moves)
+  question = ask_to_withdraw(tab)
+  tab.close()
+
+  var game = Game(1)
+  for move in moves { expect game.play(move) }
+  (asked_on, shipments, sales) = (game.today(), game.register.batches.size, game.books().sales)
+  while game.register.batches.size == shipments { expect game.play(:pass_day) }
+  chairs = game.register.batches[shipments].size()
+  expect question.contains("due in {(game.today() - asked_on).with_noun("day", "days")},")
+  expect question.contains("no orders") == (chairs == 0)
+  expect question.contains(
+    " {chairs.with_noun("chair", "chairs")} for {dollars(game.books().sales - sales)}."
+  ) == (chairs > 0)
 }
