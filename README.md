@@ -16,7 +16,9 @@ been tried in Chromium.
    how many samples are left after so many sittings. Point at any chart to read it, or tab to it and
    use the arrow keys. Every day of testing costs rent.
 2. In **Sales**, choose homes, cafés or schools, a price and a warranty. A launch stops the tests,
-   and the model sells for a year. You can change its terms or withdraw it meanwhile.
+   and the model sells for a year. You can change its terms or withdraw it meanwhile. Part of a
+   month ships nothing, so before you withdraw, you're told when the next shipment is due, and its
+   chairs and sales on today's terms.
 3. Watch the **Returns** and the **Books**, and design the next chair. Buyers pay less for parts that
    they've been offered before, and less again if your chairs keep coming back.
 
@@ -44,6 +46,7 @@ it can play, and that cancels any question that it was asking.
 | A test that's stopped early is a survival up to that point. | A sample gets 400 sittings a day, and comes off its rig only when it's stopped, when it's broken and replaced, at a launch, or when the lease closes the factory. It's then noted just as it stands, and no move loses or rewrites a note. A design's results have each of its tests once, finished or not. The table behind the chart counts a chair at every sitting that it reached and at none after, and as a break only if it broke. | The percentages, which are the Kaplan-Meier estimate, and their 80% range. That a stopped test counts in both up to its last sitting, and that neither ever rises. That each chart is given the right design's results. |
 | Each chair can earn one refund, only within its original warranty. | A shipment's refunds are its price times the number of its chairs that have broken within its warranty. No move changes the price, warranty or date of a sale. Refunds never come to more than sales. The chairs counted as covered are those that still stand and have warranty left. A shipment has a complaint about a part just when that has cost a refund, dated within the warranty and not after today. | Each model's totals. A letter's exact date, and its words. |
 | A sale gets the terms on offer. | A launch sells the design on the board, to the market and on the terms that it's given. New terms change only the model on sale. That ships a month's orders every 30 days, on that day's terms, and nothing else sells a chair. | How many chairs are ordered, how often each market sits, and what it thinks of a design. That the page passes on what you chose. |
+| The shipment that you're told a withdrawal loses is the one that would have gone out. | It's due in 1 to 30 days. While the terms stand, each day brings it a day nearer and ships nothing else, and then it goes out with just those chairs and sales. The exception is a factory that goes bankrupt first, which the question doesn't foresee. | That the question shows those figures. |
 | Every day of testing delays the launch. | A day of testing moves the date on by one, and sells nothing. No sample is on a rig while a model is on sale, or while the factory is winding up or retired. | When the page's clock runs and stops. |
 | Pause and Stop never spend money or start the clock. | Stopping a rig costs nothing, and doesn't move the date. | What the buttons do, that they keep their places and the focus, and that no button that spends or starts takes those places. That's measured in Chromium, at several widths from 320 to 1,920 pixels. |
 | You pay for what you use. | Cash is $40,000 plus sales, less refunds and costs. Each rig, sample and chair is charged once, as is each day's rent until the factory closes, and nothing else is. | The catalog's prices, and the books' split into years and quarters. |

@@ -1,7 +1,9 @@
 // Which part of the factory is on the screen.
 import widgets/dialog
+import ./rules/shipment { Shipment, next_shipment }
 import ./session
 import ./ticker
+import ./views/words { dollars }
 
 pub table Room | label: Str {
   lab          | "Test lab"
@@ -38,9 +40,27 @@ pub fn start_over() {
 }
 
 // The steps that can't be undone, and so are asked about first.
-pub table Question | title: Str                 | accept: Str   | detail: Str {
-  withdraw         | "Stop selling this model?" | "Withdraw it" | "The chairs that you've sold keep their warranties."
-  start_over       | "Open a new factory?"      | "Start over"  | "This one will be lost, and the next has different suppliers."
+pub table Question | title: Str                 | accept: Str {
+  withdraw         | "Stop selling this model?" | "Withdraw it"
+  start_over       | "Open a new factory?"      | "Start over"
+}
+
+fn Question.detail(self) -> Text {
+  match self {
+    :withdraw => "The next shipment won't be sent. {describe(next_shipment(session.factory))} "
+      + "The chairs that you've sold keep their warranties."
+    :start_over => "This one will be lost, and the next has different suppliers."
+  }
+}
+
+fn describe(shipment: Shipment) -> Text {
+  orders = if shipment.chairs == 0 {
+    "there are no orders"
+  } else {
+    "it's {shipment.chairs.with_noun("chair", "chairs")} for {dollars(shipment.sales)}"
+  }
+
+  "It's due in {shipment.days_to_go.with_noun("day", "days")}, and on today's terms {orders}."
 }
 
 pub action ask(question: Question) {
@@ -49,7 +69,7 @@ pub action ask(question: Question) {
   ticker.pause()
   is_accepted = await dialog.confirm(
     question.title,
-    detail: question.detail,
+    detail: question.detail(),
     accept: question.accept,
     is_destructive: question == :start_over,
   )
