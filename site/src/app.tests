@@ -5,8 +5,11 @@ import ./rules/wear { Seed }
 
 with test_tabs
 
+const apology = "Your saved factory couldn't be read"
+
 test "a newcomer is told how to play, and someone coming back can ask" {
   tab = open_tab("/")
+  expect not tab.is_visible(apology)
   tab.click("Take a seat")
   tab.click("Oak, $17")
   tab.reload()
@@ -40,12 +43,19 @@ test "two tabs take turns at one factory, and neither loses the other's moves" {
   expect text_of(first, "#date, #cash") == "6 Jan 1955 | $35,460"
 }
 
-test "a save that can't be read gives a new factory" {
+test "a save that can't be read is owned up to and kept, and gives a new factory" {
+  text = each("splinters", `{"seed":-1}`)
   tab = open_blank_tab()
-  tab.store(:local, "factory", each("splinters", `{"seed":-1}`))
+  tab.store(:local, "factory", text)
   tab.visit("/")
+  expect tab.is_visible(apology) and tab.has_text(css("dialog[open]"), "This is a new one")
   tab.click("Take a seat")
   expect text_of(tab, "#cash") == "$40,000"
+
+  tab.click("Oak, $17")
+  tab.reload()
+  expect tab.count(css("dialog[open]")) == 0 and tab.attribute("Oak, $17", "aria-pressed") == "true"
+  expect tab.stored(:local, "factory.unread") == text
 }
 
 fn read_every_room(seed: Seed, moves: [Move]) -> List<Text> {
