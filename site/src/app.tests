@@ -1,5 +1,5 @@
 import test_tabs { css, open_blank_tab, open_tab, wait }
-import ./helpers { days, launch, open_factory, text_of }
+import ./helpers { days, launch, open_factory, saved_game, text_of }
 import ./rules/game { Move }
 import ./rules/wear { Seed }
 
@@ -56,6 +56,45 @@ test "a save that can't be read is owned up to and kept, and gives a new factory
   tab.reload()
   expect tab.count(css("dialog[open]")) == 0 and tab.attribute("Oak, $17", "aria-pressed") == "true"
   expect tab.stored(:local, "factory.unread") == text
+}
+
+// A good save, and each way that one can go bad.
+fn saves() -> List<Text> {
+  good = saved_game(1, launch(:cafes, 70, 3) + days(5))
+  var texts: List<Text> = [good, "null", "[]", "\{}", good + "!"]
+  for size in 0..good.size by 25 { texts.push(good.first_bytes(size)) }
+  for (right, wrong) in [("70", "7000"), ("cafes", "pubs"), ("pass_day", "nap"), (":5", ":0")] {
+    texts.push(good.replace(right, wrong))
+  }
+
+  texts
+}
+
+test "whatever was saved, either it comes back or the page says so until a new factory is saved" {
+  set_time_limit(2m)
+  text = saves()[each(0..saves().size)]
+  tab = open_blank_tab()
+  tab.store(:local, "factory", text)
+  tab.visit("/")
+  for _ in 0..2 {
+    is_back = text_of(tab, "#date") == "6 Jan 1955"
+    expect tab.is_visible(apology) != is_back
+    if not is_back { tab.click("Take a seat") }
+    expect tab.count(css("dialog[open]")) == 0 and tab.stored(:local, "factory") == text
+    tab.reload()
+  }
+}
+
+test "once one tab has saved the new factory, another stops apologizing" {
+  first = open_blank_tab()
+  first.store(:local, "factory", "splinters")
+  first.visit("/")
+  second = open_tab("/")
+  expect second.is_visible(apology)
+  first.click("Take a seat")
+  first.click("Oak, $17")
+  second.click("Carry on here")
+  expect second.count(css("dialog[open]")) == 0
 }
 
 fn read_every_room(seed: Seed, moves: [Move]) -> List<Text> {
