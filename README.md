@@ -37,6 +37,10 @@ The game saves itself in the browser. A reload forgets an offer that hasn't been
 killed browser can lose its last minute. A tab that has fallen behind another has to catch up before
 it can play, and that cancels any question that it was asking.
 
+If a save can't be read, the page says so in place of its welcome, and opens a new factory. It says
+so on each visit until that factory has been saved, and the old text is then kept as
+`factory.unread`.
+
 ## The rules that it keeps
 
 | Rule | Proved | Only tested |
@@ -52,7 +56,7 @@ it can play, and that cancels any question that it was asking.
 | You pay for what you use. | Cash is $40,000 plus sales, less refunds and costs. Each rig, sample and chair is charged once, as is each day's rent until the factory closes, and nothing else is. | The catalog's prices, and the books' split into years and quarters. |
 | The bank or the lease ends the game. | You're bankrupt exactly when you owe over $20,000, even while winding up. Otherwise a model sells until it's withdrawn, or its year or the lease has no shipment left. The factory then closes if it's too late for a new model to ship, as it does while testing. You retire on the first day that ends with it closed and no chair covered. | The score and the rank that the page shows. |
 | A move is taken if it's allowed. | Which moves are allowed, that each of those is taken, and that any other changes nothing. | That the page's buttons make the right moves. |
-| A saved game comes back as it was. | A save starts empty, and keeps its seed and every move that it's given, in order. Even one that's been edited by hand gives a game that obeys the bank and the lease. The page saves only after its check for a newer game has passed. | That the page records each move, and that loading gives the same game. That the check finds another tab's save. Browsers have no lock on this storage, so two tabs that save within milliseconds can still lose a move. |
+| A saved game comes back as it was. | A save starts empty, and keeps its seed and every move that it's given, in order. Even one that's been edited by hand gives a game that obeys the bank and the lease. The page saves only after its check for a newer game has passed. | That the page records each move, and that loading gives the same game. That it tells you of a save that it can't read. That the check finds another tab's save. Browsers have no lock on this storage, so two tabs that save within milliseconds can still lose a move. |
 
 The proofs are about calls that return, and don't rule out a panic. They stop at the edge of rules/,
 so everything that the page draws or stores is only tested. The exception is the check before a save,

@@ -9,6 +9,7 @@ import ./ticker
 import ./views/accounts { Accounts }
 import ./views/ending { Ending }
 import ./views/help { Help }
+import ./views/lost_save { LostSave }
 import ./views/masthead { Masthead }
 import ./views/offer { Offer }
 import ./views/on_sale { OnSale }
@@ -25,7 +26,9 @@ live room = if navigation.room == :lab and not @is_lab_open { Room.sales } else 
 
 live refunded = session.factory.register.refunded()
 
-var is_helping = not session.is_saved
+// These are settled as the page opens. A save that's spoiled later doesn't cost this tab its game.
+var is_apologizing = session.is_unreadable
+var is_helping = not session.is_saved and not session.is_unreadable
 
 fn show_help() {
   ticker.pause()
@@ -67,6 +70,8 @@ view Notices() {
       <p>"This factory has been played in another tab."</p>
       <button class="primary" on.click={navigation.catch_up()}>"Carry on here"</button>
     </dialog.AlertDialog>
+  } else if @is_apologizing and not session.is_saved {
+    <LostSave on.close={@is_apologizing = false}/>
   } else if @is_helping {
     <Help on.close={@is_helping = false}/>
   } else if navigation.is_reviewing and session.factory.models.last() is some(model) {

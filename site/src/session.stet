@@ -12,6 +12,7 @@ pub var factory: Game = @record.replay()
 pub var is_stale = false
 
 pub live is_saved = @stored.found is not none
+pub live is_unreadable = @stored.is_unreadable
 pub live today = @factory.today()
 pub live cash = @factory.cash()
 pub live stage = @factory.stage
