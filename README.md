@@ -57,11 +57,13 @@ so on each visit until that factory has been saved, and the old text is then kep
 | The bank or the lease ends the game. | You're bankrupt exactly when you owe over $20,000, even while winding up. Otherwise a model sells until it's withdrawn, or its year or the lease has no shipment left. The factory then closes if it's too late for a new model to ship, as it does while testing. You retire on the first day that ends with it closed and no chair covered. | The score and the rank that the page shows. |
 | A move is taken if it's allowed. | Which moves are allowed, that each of those is taken, and that any other changes nothing. | That the page's buttons make the right moves. |
 | A saved game comes back as it was. | A save starts empty, and keeps its seed and every move that it's given, in order. Even one that's been edited by hand gives a game that obeys the bank and the lease. The page saves only after its check for a newer game has passed. | That the page records each move, and that loading gives the same game. That it tells you of a save that it can't read. That the check finds another tab's save. Browsers have no lock on this storage, so two tabs that save within milliseconds can still lose a move. |
+| The clock saves once a tick, however many days that is. | Nothing is saved from the loop that plays a tick's days. The compiler refuses code that could. | That each tick ends with its days saved. It's unchecked that a tick runs that loop and saves just once, since Stet can't count a page's saves. |
 
 The proofs are about calls that return, and don't rule out a panic. They stop at the edge of rules/,
-so everything that the page draws or stores is only tested. The exception is the check before a save,
-whose proof relies on Stet's experimental model of a page. A save's seed, prices and warranties are
-checked at run time as it's read, and so is any sum or index that isn't proved to be in range.
+so everything that the page draws or stores is only tested. The exceptions are the loop that can't
+save, and the check before a save, whose proof relies on Stet's experimental model of a page. A
+save's seed, prices and warranties are checked at run time as it's read, and so is any sum or index
+that isn't proved to be in range.
 
 One test plays 60 whole games beside a plain model of the factory, comparing the books every day,
 and has to reach every kind of ending. Another checks that some testing earns more than none, and

@@ -27,12 +27,18 @@ pub fn is_up_to_date() -> Bool {
 // Plays those of the moves that are allowed, asking after each whether to stop, and then saves.
 pub fn play_until(moves: [Move], should_stop: fn() -> Bool) {
   if not is_up_to_date() { return }
+  play_unsaved(moves, should_stop)
+  @stored.set(@record)
+}
+
+fn play_unsaved(moves: [Move], should_stop: fn() -> Bool) {
+  // Writing out a long game after each move would freeze the page on fast forward.
+  claim never uses Storage.set
+
   for move in moves {
     if @factory.play(move) { @record.record(move) }
     if should_stop() { break }
   }
-
-  @stored.set(@record)
 }
 
 pub fn play_all(moves: [Move]) { play_until(moves, () => false) }

@@ -1,6 +1,7 @@
 import test_tabs { css, open_tab, wait }
 import ./helpers { days, launch, open_factory, rig_button, saved_game, text_of }
 import ./rules/game { Move }
+import ./rules/warranty { Terms }
 
 with test_tabs
 
@@ -112,4 +113,28 @@ test "each newcomer and each new factory gets suppliers of its own" {
   }
 
   expect saves.size == 4
+}
+
+// A test can't count the writes within a tick. The claim in `play_unsaved` rules those out.
+test "a long game sells for a year on fast forward in 20 ticks, and each of them is saved" {
+  set_time_limit(2m)
+  var moves = launch(:cafes, 70, 3)
+  for _ in 0..1_280 {
+    moves += [
+      Move.revise(Terms { price: 71, years: 3 }),
+      Move.revise(Terms { price: 70, years: 3 }),
+    ]
+  }
+
+  tab = open_factory(2, moves)
+  tab.click("Fast forward")
+  tab.click("Keep selling")
+  wait(100ms)
+  for tick in 1..=20 {
+    wait(200ms)
+    expect tab.stored(:local, "factory") == saved_game(2, moves + days(18 * tick))
+  }
+
+  wait(1m)
+  expect text_of(tab, "#date, #cash") == "1 Jan 1956 | $103,098"
 }
