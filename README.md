@@ -41,6 +41,36 @@ If a save can't be read, the page says so in place of its welcome, and opens a n
 so on each visit until that factory has been saved, and the old text is then kept as
 `factory.unread`.
 
+## What the figures mean
+
+**A design's curve** rests on its samples and on its sold chairs, from every model and market. A
+refunded chair broke at its sitting. Any other sold chair is a survivor up to today or its
+warranty's end, whichever came first. The lab's and the offer's charts, their likely range and the
+offer's first three outcomes go by it. Only samples get markers and go in the notebook, and Returns
+sets a model's customers against the tests alone.
+
+**The parts book**, in the lab, gives each part that you can order a curve of its own, from every
+chair that had it. When another part broke first, this one survived up to and including that
+sitting. Past the most sittings seen, a share is unknown, unless it had reached zero. A part is
+untried until something has sat on it, though its new chairs are already counted. You can chart any
+tried part without changing your design.
+
+**Going by its parts** multiplies the three parts' shares at each sitting. It's the second line on
+the lab's and the offer's charts, as far as all three are known, and it's the offer's fourth
+outcome. A part that isn't known as far as the warranty's end counts at its last share, or at 100%
+if it's untried. The outcome then says "at least" and names the part, unless the product is zero.
+Parts can wear differently in other company, so this never alters the design's own curve or range.
+
+**The terms on sale** show what share comes back on that warranty, by the design's curve and by its
+parts. Each says "at least" where it isn't known that far.
+
+**Refunds to come** are what the covered chairs are expected to cost. Each counts for its own price,
+times 1 − (share standing at its warranty's end ÷ share standing at its sittings so far), on its
+design's curve. Past what's known the curve stays level, and the sum says "at least". Each model
+shows its sum, to the nearest dollar, and the worst case, in which every covered chair comes back.
+The total of those rounded sums is beside the cash until the game ends. After a bankruptcy, each
+model still shows what it left owing. Cash, the bank and the score ignore all of these estimates.
+
 ## The rules that it keeps
 
 | Rule | Proved | Only tested |
