@@ -2,55 +2,68 @@
 // standing when we stopped watching counts as a survivor up to that point, and not at all after it.
 import ./wear { Observation }
 
+// Chairs of which the same has been seen. A shipment's survivors are one group, so a curve takes
+// no longer for there being thousands of them.
+pub data Group { seen: Observation, chairs: Int } where chairs >= 1
+
+pub fn one_by_one(seen: [Observation]) -> List<Group> {
+  seen.map(chair => Group { seen: chair, chairs: 1 })
+}
+
 // A number of sittings at which some chair broke or was last seen. `at_risk` chairs got that far.
 pub data Row { sittings: Int, at_risk: Int, broke: Int }
 
-spec fn count_reaching(seen: [Observation], sittings: Int) -> Int {
-  seen.count(chair => chair.sittings >= sittings)
+spec fn count_reaching(groups: [Group], sittings: Int) -> Int {
+  groups.sum(group => if group.seen.sittings >= sittings { group.chairs } else { 0 })
 }
 
-spec fn count_breaking(seen: [Observation], sittings: Int) -> Int {
-  seen.count(chair => chair.sittings == sittings and chair.broken is not none)
+spec fn count_breaking(groups: [Group], sittings: Int) -> Int {
+  groups.sum(group => {
+    if group.seen.sittings == sittings and group.seen.broken is not none { group.chairs } else { 0 }
+  })
 }
 
-pub fn risk_table(seen: [Observation]) -> List<Row> {
-  claim every row in result { row.at_risk == count_reaching(seen, row.sittings) }
+pub fn risk_table(groups: [Group]) -> List<Row> {
+  claim every row in result { row.at_risk == count_reaching(groups, row.sittings) }
 
-  claim every row in result { row.broke == count_breaking(seen, row.sittings) }
+  claim every row in result { row.broke == count_breaking(groups, row.sittings) }
 
-  claim every chair in seen {
-    any row in result { row.sittings == chair.sittings }
+  claim every group in groups {
+    any row in result { row.sittings == group.seen.sittings }
   }
 
   claim every i in 1..result.size { result[i - 1].sittings < result[i].sittings }
 
-  ordered = seen.sorted_by(chair => chair.sittings)
-  var rows = List<Row>()
-  for at, chair in ordered {
+  ordered = groups.sorted_by(group => group.seen.sittings)
+  var rows = List<Row>(), at_risk = ordered.sum(group => group.chairs)
+  for at, group in ordered {
     invariant if at == 0 {
       rows.is_empty()
     } else {
-      rows.size > 0 and rows[rows.size - 1].sittings == ordered[at - 1].sittings
+      rows.size > 0 and rows[rows.size - 1].sittings == ordered[at - 1].seen.sittings
     }
 
     invariant every j in 0..rows.size {
       every i in 0..j { rows[i].sittings < rows[j].sittings }
     }
 
+    invariant at_risk == ordered[at..].sum(later => later.chairs)
     invariant every row in rows { row.at_risk == count_reaching(ordered, row.sittings) }
     invariant every row in rows { row.broke == count_breaking(ordered[..at], row.sittings) }
     invariant every done in ordered[..at] {
-      any row in rows { row.sittings == done.sittings }
+      any row in rows { row.sittings == done.seen.sittings }
     }
 
-    if rows.is_empty() or rows[rows.size - 1].sittings < chair.sittings {
-      prove count_reaching(ordered[..at], chair.sittings) == 0
-      prove count_reaching(ordered[at..], chair.sittings) == ordered.size - at
-      prove count_breaking(ordered[..at], chair.sittings) == 0
-      rows.push(Row { sittings: chair.sittings, at_risk: ordered.size - at, broke: 0 })
+    sittings = group.seen.sittings
+    if rows.is_empty() or rows[rows.size - 1].sittings < sittings {
+      prove count_reaching(ordered[..at], sittings) == 0
+      prove count_reaching(ordered[at..], sittings) == at_risk
+      prove count_breaking(ordered[..at], sittings) == 0
+      rows.push(Row { sittings, at_risk, broke: 0 })
     }
 
-    if chair.broken is not none { rows[rows.size - 1].broke += 1 }
+    if group.seen.broken is not none { rows[rows.size - 1].broke += group.chairs }
+    at_risk -= group.chairs
   }
 
   rows
@@ -66,9 +79,11 @@ pub data Step { from: Int, to: Int, standing: Estimate, at_end: Estimate }
 // `last` is the estimate at `reach`, which is the most sittings that any chair has had.
 pub data Curve { steps: List<Step>, reach: Int, last: Estimate }
 
-pub fn Curve.new(seen: [Observation]) -> Curve {
+pub fn Curve.new(seen: [Observation]) -> Curve { Curve.of_groups(one_by_one(seen)) }
+
+pub fn Curve.of_groups(groups: [Group]) -> Curve {
   var steps = List<Step>(), reach = 0, last = Estimate { share: 1.0, low: 0.0, high: 1.0 }
-  for row in risk_table(seen) {
+  for row in risk_table(groups) {
     // This is Peto's effective sample size, which falls as tests are stopped.
     evidence = F64(row.at_risk) / last.share
     surviving = F64(row.at_risk - row.broke) / F64(row.at_risk)
@@ -84,7 +99,7 @@ pub fn Curve.new(seen: [Observation]) -> Curve {
 // Past the longest test there's no evidence, so every chair might be broken.
 pub fn Curve.at(self, sittings: Int) -> Estimate {
   if sittings > @reach { return Estimate { ..@last, low: 0.0 } }
-  step = @steps.first_where(next => sittings <= next.to) else return @last
+  step = @steps.get(@steps.partition_point(earlier => earlier.to < sittings)) else return @last
   if sittings < step.to { step.standing } else { step.at_end }
 }
 

@@ -12,7 +12,7 @@ test "a stopped test counts until it was stopped, and not after" {
 }
 
 test "a test stopped at the sitting that broke another chair survived that sitting" {
-  expect risk_table([stopped(50), broke(50), broke(50)])
+  expect risk_table(one_by_one([stopped(50), broke(50), broke(50)]))
     == [Row { sittings: 50, at_risk: 3, broke: 2 }]
 }
 
@@ -90,4 +90,10 @@ test "more sittings never leave more chairs standing, at either end of the range
     expect later.share <= earlier.share and later.high <= earlier.high
     expect later.low <= earlier.low + 1e-9
   }
+}
+
+test "a group counts just as its chairs would one by one" (tests: Tests) {
+  groups = observe(tests).map(seen => Group { seen, chairs: 1 + seen.sittings % 3 })
+  chairs = groups.flat_map(group => List.filled(group.chairs, group.seen))
+  expect Curve.of_groups(groups) == Curve(chairs)
 }

@@ -2,6 +2,7 @@
 import json { Json }
 import ./calendar { days_a_year }
 import ./parts { Design, Slot }
+import ./survival { Group }
 import ./wear { Chair, Observation, Seed }
 
 pub type Price = Int where 20 <= it <= 300
@@ -73,6 +74,25 @@ pub fn Batch.seen(self) -> List<Observation> {
 
   sittings = @covered_sittings()
   @chairs.map(chair => chair.after(sittings))
+}
+
+// The same as `seen`, with the survivors in one group.
+pub fn Batch.groups(self) -> List<Group> {
+  // Each chair is there once, and as it was when it was last seen. So nothing here depends on a
+  // break that's still to come, or that came after the warranty.
+  spec warranted = @receipt.sittings_a_day * min(@age, @receipt.terms.years * 360)
+  claim every seen: Observation {
+    result.sum(group => if group.seen == seen { group.chairs } else { 0 })
+      == @chairs.count(chair => chair.after(warranted) == seen)
+  }
+
+  sittings = @covered_sittings()
+  var groups = @chairs[..@refunded].map(chair => Group { seen: chair.after(sittings), chairs: 1 })
+  if @refunded < @chairs.size {
+    groups.push(Group { seen: Observation { sittings }, chairs: @chairs.size - @refunded })
+  }
+
+  groups
 }
 
 // The day on which this part first cost a refund.

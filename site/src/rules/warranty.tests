@@ -36,3 +36,16 @@ test "each sale keeps its own price and warranty" {
   pass_days(edit register, 600)
   expect register.refunds() == 40
 }
+
+test "a shipment's survivors are one group, and there's none if it has no survivors" {
+  var register = Register()
+  register.sell(0, Terms { price: 50, years: 1 }, 10, chairs_lasting([9_000, 20, 3_601]))
+  register.sell(0, Terms { price: 50, years: 1 }, 10, chairs_lasting([20]))
+  register.sell(0, Terms { price: 50, years: 1 }, 10, [])
+  pass_days(edit register, 500)
+  broken = Group { seen: Observation { sittings: 20, broken: :joints }, chairs: 1 }
+  standing = Group { seen: Observation { sittings: 3_600 }, chairs: 2 }
+  expect register.batches[0].groups() == [broken, standing]
+  expect register.batches[1].groups() == [broken]
+  expect register.batches[2].groups().is_empty()
+}
