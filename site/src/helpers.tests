@@ -41,3 +41,29 @@ pub fn text_of(tab: BrowserTab, selector: Str) -> Text { tab.texts(css(selector)
 pub fn rig_button(number: Int, word: Str) -> Text {
   css(".rigs li:nth-child({number}) button", showing: word)
 }
+
+// Loads the first so many rigs.
+pub fn samples(count: Size) -> List<Move> { List.filled_by(count, rig => Move.load(rig)) }
+
+// Two years of selling the first design with a leather seat, and then back to the cane one.
+pub fn leather_years() -> List<Move> {
+  sales = launch(:homes, 100, 5) + days(360) + launch(:cafes, 100, 4) + days(360)
+  [Move.choose(:leather)] + sales + [Move.choose(:cane)]
+}
+
+// A test of four samples, and then a year in cafés and a year in homes.
+pub fn two_models() -> List<Move> {
+  samples(4) + days(60) + launch(:cafes, 95, 4) + days(360) + launch(:homes, 95, 6) + days(360)
+}
+
+// Moves the keyboard to so many sittings on the chart that's inside this element.
+pub fn read_chart_at(tab: BrowserTab, selector: Str, sittings: Int) {
+  tab.type(css("{selector} .chart-keys input"), "{sittings / 100}")
+}
+
+pub fn offer_to_cafes(tab: BrowserTab, years: Years) {
+  tab.click("Sales")
+  tab.click("Cafés")
+  tab.type("Price", "80")
+  tab.type("Warranty", "{years}")
+}

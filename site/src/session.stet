@@ -1,6 +1,7 @@
 // The game that this tab is playing, and its copy in the browser's storage.
 import storage
 import ./rules/game { Game, Move }
+import ./rules/knowledge { Knowledge }
 import ./rules/save { Save }
 
 live stored = storage.slot("factory", Save(0), on.outside_change: @is_stale = true)
@@ -17,6 +18,7 @@ pub live today = @factory.today()
 pub live cash = @factory.cash()
 pub live stage = @factory.stage
 pub live design = @factory.design
+pub live known = Knowledge(@factory)
 
 // A tab can miss the news of another's save, so it looks for itself before each of its own.
 pub fn is_up_to_date() -> Bool {

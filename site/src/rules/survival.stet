@@ -73,8 +73,9 @@ pub fn risk_table(groups: [Group]) -> List<Row> {
 pub data Estimate { share: F64, low: F64, high: F64 }
 
 // A level stretch of the curve. `at_end` is the estimate after exactly `to` sittings, where the
-// chairs that broke there have gone, and those that were stopped there still count.
-pub data Step { from: Int, to: Int, standing: Estimate, at_end: Estimate }
+// chairs that broke there have gone, and those that were stopped there still count. `at_risk` chairs
+// got that far.
+pub data Step { from: Int, to: Int, at_risk: Int, standing: Estimate, at_end: Estimate }
 
 // `last` is the estimate at `reach`, which is the most sittings that any chair has had.
 pub data Curve { steps: List<Step>, reach: Int, last: Estimate }
@@ -89,7 +90,7 @@ pub fn Curve.of_groups(groups: [Group]) -> Curve {
     surviving = F64(row.at_risk - row.broke) / F64(row.at_risk)
     standing = last.next(last.share, evidence)
     last = standing.next(last.share * surviving, evidence)
-    steps.push(Step { from: reach, to: row.sittings, standing, at_end: last })
+    steps.push(Step { from: reach, to: row.sittings, at_risk: row.at_risk, standing, at_end: last })
     reach = row.sittings
   }
 
@@ -99,9 +100,18 @@ pub fn Curve.of_groups(groups: [Group]) -> Curve {
 // Past the longest test there's no evidence, so every chair might be broken.
 pub fn Curve.at(self, sittings: Int) -> Estimate {
   if sittings > @reach { return Estimate { ..@last, low: 0.0 } }
-  step = @steps.get(@steps.partition_point(earlier => earlier.to < sittings)) else return @last
+  step = @step_at(sittings) else return @last
   if sittings < step.to { step.standing } else { step.at_end }
 }
+
+pub fn Curve.chairs_reaching(self, sittings: Int) -> Int { @step_at(sittings)?.at_risk else 0 }
+
+fn Curve.step_at(self, sittings: Int) -> Step? {
+  @steps.get(@steps.partition_point(step => step.to < sittings))
+}
+
+// Once every chair has broken, it's known that none stands at any later sitting.
+pub fn Curve.is_known_at(self, sittings: Int) -> Bool { sittings <= @reach or @last.share == 0.0 }
 
 // This many standard deviations either way make an 80% interval.
 const deviations = 1.2816

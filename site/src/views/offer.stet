@@ -1,10 +1,10 @@
-// Choosing who to sell to and on what terms, beside what the tests say of the risk.
+// Choosing who to sell to and on what terms, beside what is known of the risk.
 import ../art/scene { Scene }
 import ../navigation
 import ../rules/forecast { Forecast, Outcome, promised_sittings }
 import ../rules/game { months_of_sales }
+import ../rules/knowledge { Evidence }
 import ../rules/market { Market }
-import ../rules/survival { Curve }
 import ../rules/warranty { Terms }
 import ../session
 import ../ticker
@@ -17,11 +17,10 @@ var chosen = Market.cafes
 var draft = Terms { price: 80, years: 3 }
 
 live opinion = session.factory.opinion(@chosen)
-live tests = session.factory.lab.results(session.design)
-live curve = Curve(@tests)
+live evidence = session.known.of_design(session.design)
 live months = months_of_sales(session.today)
 live promised = promised_sittings(@chosen, @draft.years)
-live odds = Forecast(session.design, @opinion, @draft, @months, @curve)
+live odds = Forecast(session.design, @opinion, @draft, @months, @evidence.curve)
 
 fn launch() {
   session.play(:launch(@chosen, @draft))
@@ -36,17 +35,19 @@ pub view Offer() {
       <Scene market={@chosen} design={session.design} chairs={List.filled(10, none)}/>
       <div>
         <h2>"The gamble on {session.design.label()}"</h2>
-        <p id="coverage">{coverage(@curve, @promised)}</p>
+        <p id="coverage">{coverage(@evidence, @promised)}</p>
       </div>
-      <SurvivalChart tests={@tests} promised={@promised}/>
+      <SurvivalChart evidence={@evidence} promised={@promised}/>
       <dl class="figures">
         <Chance label="Profit if you're lucky" outcome={@odds.lucky}/>
         <Chance
           label={
-            if @curve.reach < @promised {
+            if @evidence.curve.reach < @promised {
               "If nothing else breaks"
-            } else {
+            } else if @evidence.customers.is_empty() {
               "If the tests are typical"
+            } else {
+              "If past chairs are typical"
             }
           }
           outcome={@odds.as_tested}
@@ -107,17 +108,21 @@ table character(market: Market) -> Str {
   :schools => "Schools buy in bulk, and care more for the warranty than the looks."
 }
 
-fn coverage(tested: Curve, sittings: Int) -> Text {
-  if tested.reach == 0 {
+fn coverage(evidence: Evidence, sittings: Int) -> Text {
+  curve = evidence.curve
+  if curve.reach == 0 {
     return "Nothing has sat on this chair. The whole warranty is a guess."
   }
 
-  if tested.at(sittings).share == 0.0 {
-    return "Your tests say that no chair will outlast this warranty."
+  is_only_tested = evidence.customers.is_empty()
+  if curve.at(sittings).share == 0.0 {
+    source = if is_only_tested { "Your tests say" } else { "What you've seen says" }
+    return "{source} that no chair will outlast this warranty."
   }
 
-  if tested.reach >= sittings { return "Your longest test covers the whole warranty." }
-  "Your longest test covers {100 * tested.reach / sittings}% of this warranty. The rest is a guess."
+  longest = if is_only_tested { "Your longest test" } else { "What you've seen" }
+  if curve.reach >= sittings { return "{longest} covers the whole warranty." }
+  "{longest} covers {100 * curve.reach / sittings}% of this warranty. The rest is a guess."
 }
 
 view Chance(label: Str, outcome: Outcome) {

@@ -1,5 +1,5 @@
 import test_tabs { BrowserTab, css, wait }
-import ../helpers { days, open_factory, ten_years, text_of }
+import ../helpers { days, leather_years, offer_to_cafes, open_factory, ten_years, text_of }
 import ../rules/game { Move }
 
 with test_tabs
@@ -91,4 +91,21 @@ test "a longer warranty isn't forecast to bring fewer chairs back" {
   expect text_of(tab, ".figures .hint") == "8% come back | 25% come back | 57% come back"
   tab.type("Warranty", "10")
   expect text_of(tab, ".figures .hint") == "8% come back | 25% come back | 100% come back"
+}
+
+test "a design whose chairs all came back is offered on what they showed" {
+  tab = open_factory(
+    77,
+    helpers.launch(:cafes, 80, 2) + days(60) + [Move.withdraw] + leather_years(),
+  )
+  basis = "This rests on no samples and 304 customers' chairs."
+  expect text_of(tab, "#date, .basis") == "1 Mar 1957 | {basis}"
+  expect tab.count(css(".marker")) == 0 and not tab.is_visible("Lab notebook")
+
+  offer_to_cafes(tab, 8)
+  expect text_of(tab, ".basis") == basis
+  expect text_of(tab, "#coverage")
+    == "What you've seen says that no chair will outlast this warranty."
+  expect text_of(tab, ".figures dd")
+    == "−$144,576 | 99% come back | −$146,880 | 100% come back | −$146,880 | 100% come back"
 }

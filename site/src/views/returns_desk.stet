@@ -2,6 +2,7 @@
 import ../art/scene { Scene }
 import ../navigation
 import ../rules/game { Model }
+import ../rules/knowledge { Evidence }
 import ../rules/parts { Slot }
 import ../rules/report { Record }
 import ../rules/returns { complaints, seen_of, typical_ten }
@@ -32,6 +33,7 @@ pub view ReturnsDesk() {
 
 view Postmortem(position: Int, model: Model) {
   live seen = seen_of(session.factory, position)
+  live tests = Evidence(session.factory.lab.results(model.design))
 
   <div class="pile">
     <section class="panel" aria-label="Returns">
@@ -48,7 +50,7 @@ view Postmortem(position: Int, model: Model) {
       <Scene market={model.opinion.market} design={model.design} chairs={typical_ten(@seen)}/>
       <ModelFigures record={Record(session.factory, position)}/>
       <p id="verdict">{verdict(model, @seen)}</p>
-      <SurvivalChart tests={session.factory.lab.results(model.design)} customers={Curve(@seen)}/>
+      <SurvivalChart evidence={@tests} customers={Curve(@seen)}/>
     </section>
     <div class="letters">
       for i, complaint in complaints(session.factory, position) key i {

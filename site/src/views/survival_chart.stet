@@ -1,19 +1,19 @@
 // The survival chart. Its curves stretch to fit, while its words and markers keep their size.
+import ../rules/knowledge { Evidence }
 import ../rules/parts { Slot }
 import ../rules/survival { Curve }
-import ../rules/wear { Observation }
 import ./chart_keys { ChartKeys }
 import ./plot { across, band, down, staircase, tick_size }
-import ./words { percent, thousands }
+import ./words { counted, percent, thousands }
 
 const ticks = 5
 
 // `promised` marks the end of a warranty, and `customers` is a second curve, made from returns.
-pub view SurvivalChart(tests: List<Observation>, promised: Int? = none, customers: Curve? = none) {
+pub view SurvivalChart(evidence: Evidence, promised: Int? = none, customers: Curve? = none) {
   // How far across the chart the pointer or the keyboard has gone, from 0 to 1.
   var pointer: F64? = none
 
-  live curve = Curve(tests)
+  live curve = evidence.curve
   live tick =
     tick_size(max(max(@curve.reach, customers?.reach else 0), max(promised else 0, 20_000)), ticks)
   live width = @tick * ticks
@@ -36,14 +36,14 @@ pub view SurvivalChart(tests: List<Observation>, promised: Int? = none, customer
           top={down(@curve.last.high)}
           is_shown={@curve.last.share > 0.0}
         />
-        <Axes tick={@tick} tests={tests}/>
+        <Axes tick={@tick} evidence={evidence}/>
         <svg viewBox="0 0 100 100" preserveAspectRatio="none">
           <path class="band" d={band(@curve, @width)}/>
           <path class="tested" d={staircase(@curve, @width)}/>
           if customers is some(returns) { <path class="customers" d={staircase(returns, @width)}/> }
         </svg>
         if promised is some(end) { <Promise x={across(end, @width)}/> }
-        for i, test in tests key i {
+        for i, test in evidence.samples key i {
           <Marker
             x={across(test.sittings, @width)}
             y={down(@curve.at(test.sittings).share)}
@@ -70,7 +70,8 @@ pub view SurvivalChart(tests: List<Observation>, promised: Int? = none, customer
     </div>
     <figcaption>
       <Legend has_customers={customers is not none}/>
-      <p class="reading">{reading(@curve, @sittings)}</p>
+      if customers is none { <p class="hint basis">{basis(evidence)}</p> }
+      <p class="reading">{reading(evidence, @sittings)}</p>
       if customers is some(returns) and returns.reach > 0 {
         at = if @pointer is none { returns.reach } else { min(@sittings, returns.reach) }
         <p class="reading">
@@ -81,25 +82,35 @@ pub view SurvivalChart(tests: List<Observation>, promised: Int? = none, customer
   </figure>
 }
 
-fn reading(curve: Curve, sittings: Int) -> Text {
+fn basis(evidence: Evidence) -> Text {
+  samples = counted(evidence.samples.size, "sample", "samples")
+  "This rests on {samples} and {counted(evidence.sold(), "customer's chair", "customers' chairs")}."
+}
+
+fn reading(evidence: Evidence, sittings: Int) -> Text {
+  curve = evidence.curve
   if curve.reach == 0 { return "No rig has sat on this design." }
   standing = curve.at(sittings)
-  start = "After {sittings.with_commas()} sittings on the rigs:"
-  if sittings > curve.reach and standing.share > 0.0 { return "{start} nobody knows." }
+  place = if evidence.customers.is_empty() { " on the rigs" } else { "" }
+  start = "After {sittings.with_commas()} sittings{place}:"
+  if not curve.is_known_at(sittings) { return "{start} nobody knows." }
   "{start} {percent(standing.share)} standing (likely {percent(standing.low)} to {percent(standing.high)})."
 }
 
-view Axes(tick: Int, tests: List<Observation>) {
+view Axes(tick: Int, evidence: Evidence) {
   for level in 0..=100 by 25 {
     <line class="grid" x2="100%" y1="{level}%" y2="{level}%"/>
     <text class="side" x="-8" y="{level}%" dy="4">"{100 - level}%"</text>
   }
   <text class="side" x="-14" y="100%" dy="19">"sittings"</text>
-  <text class="side" x="-14" y="100%" dy="35">"samples"</text>
+  <text class="side" x="-14" y="100%" dy="35">
+    if evidence.customers.is_empty() { "samples" } else { "chairs" }
+  </text>
   for i in 0..=ticks {
     <text class="tick" x="{across(i, ticks)}%" y="100%" dy="19">{thousands(i * tick)}</text>
+    chairs = evidence.curve.chairs_reaching(i * tick)
     <text class="remaining" x="{across(i, ticks)}%" y="100%" dy="35">
-      "{tests.count(test => test.sittings >= i * tick)}"
+      if chairs < 10_000 { {chairs.with_commas()} } else { {thousands(chairs)} }
     </text>
   }
 }

@@ -1,5 +1,5 @@
 import test_tabs { BrowserTab, css }
-import ../helpers { days, open_factory, text_of }
+import ../helpers { days, launch, open_factory, read_chart_at, text_of, two_models }
 import ../rules/game { Move }
 
 with test_tabs
@@ -53,4 +53,32 @@ test "the keyboard reads the chart too" {
     == "After 100 sittings on the rigs: 100% standing (likely 65% to 100%)."
   tab.press("tab")
   expect tab.has_text(css(".reading"), "After 20,000 sittings")
+}
+
+test "the lab's chart counts the customers of every model, and marks only the samples" {
+  tab = open_factory(12, two_models())
+  expect text_of(tab, "#date, .basis")
+    == "1 Mar 1957 | This rests on 4 samples and 4,332 customers' chairs."
+  expect tab.count(css(".marker")) == 4
+  expect tab.texts(css(".side")).last() == "chairs"
+  expect tab.texts(css(".remaining")).first() == "4,336"
+  read_chart_at(tab, "figure", 8_600)
+  expect text_of(tab, ".reading") == "After 8,600 sittings: 98% standing (likely 97% to 98%)."
+  read_chart_at(tab, "figure", 10_800)
+  expect text_of(tab, ".reading") == "After 10,800 sittings: 96% standing (likely 66% to 97%)."
+  expect tab.texts(css("tbody td"))[..2] == ["Pine · Bolts · Cane", "4"]
+
+  // Returns keeps the two apart.
+  tab.click(css("[role=tab]:nth-child(3)"))
+  expect tab.texts(css(".remaining")).first() == "4"
+  expect tab.has_text(css(".reading"), "sittings on the rigs")
+}
+
+test "a design that only customers have sat on isn't said to have been tested" {
+  tab = open_factory(1, launch(:cafes, 70, 3) + days(360))
+  expect text_of(tab, "#equivalent")
+    == "The longest use seen equals 1.7 years in a home, 0.9 in a café or 0.6 in a school."
+  tab.click("Sales")
+  expect text_of(tab, "#coverage")
+    == "What you've seen covers 30% of this warranty. The rest is a guess."  // 4,950 of 16,200
 }

@@ -11,7 +11,7 @@ import ./survival_chart { SurvivalChart }
 import ./words { dollars }
 
 pub view TestLab(on.sell) {
-  live tests = session.factory.lab.results(session.design)
+  live evidence = session.known.of_design(session.design)
   live longest = session.factory.lab.longest_test(session.design)
 
   <div class="desk">
@@ -29,25 +29,26 @@ pub view TestLab(on.sell) {
         <header>
           <div>
             <h2>"Survival of {session.design.label()}"</h2>
-            <p class="hint" id="equivalent">{equivalent(@longest)}</p>
+            <p class="hint" id="equivalent">{equivalent(@evidence.curve.reach, @longest)}</p>
           </div>
           <button class="onward" on.click={on.sell()}>
             "Set price and warranty"<Icon name={icons.arrow_right}/>
           </button>
         </header>
-        <SurvivalChart tests={@tests}/>
+        <SurvivalChart evidence={@evidence}/>
       </section>
       <Notebook/>
     </div>
   </div>
 }
 
-fn equivalent(sittings: Int) -> Text {
+fn equivalent(sittings: Int, longest_test: Int) -> Text {
   if sittings == 0 {
     return "Test some samples to see how long they last, or sell it blind."
   }
 
-  "The longest test equals {years_in(:homes, sittings)} years in a home, "
+  longest = if sittings == longest_test { "The longest test" } else { "The longest use seen" }
+  "{longest} equals {years_in(:homes, sittings)} years in a home, "
     + "{years_in(:cafes, sittings)} in a café or {years_in(:schools, sittings)} in a school."
 }
 

@@ -9,7 +9,13 @@ expect dollars(-1_200) == "−$1,200" and dollars(0) == "$0"
 
 pub fn percent(share: F64) -> Text { "{(100.0 * share).to_fixed(0)}%" }
 
-// For an axis, whose ticks are whole thousands.
+pub fn counted(count: Int, one: Str, many: Str) -> Text {
+  if count == 0 { "no {many}" } else { count.with_noun(one, many) }
+}
+
+expect counted(0, "leg", "legs") == "no legs" and counted(1_000, "leg", "legs") == "1,000 legs"
+
+// For an axis, which has room only for whole thousands.
 pub fn thousands(amount: Int) -> Text {
   if amount == 0 { "0" } else { "{amount / 1_000}k" }
 }
