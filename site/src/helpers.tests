@@ -67,3 +67,14 @@ pub fn offer_to_cafes(tab: BrowserTab, years: Years) {
   tab.type("Price", "80")
   tab.type("Warranty", "{years}")
 }
+
+// Cafés get 182 chairs for a year. Two years on, 84 have broken, but only 3 under warranty.
+pub fn short_warranty() -> List<Move> {
+  launch(:cafes, 60, 1) + days(30) + [Move.withdraw] + leather_years()
+}
+
+// Tests of two designs, which share only their bolts.
+pub fn new_legs_and_seat() -> List<Move> {
+  change: List<Move> = [:stop(1), :stop(2), :choose(:steel), :choose(:plywood)]
+  samples(3) + days(44) + change + samples(4) + days(60)
+}

@@ -2,7 +2,7 @@
 // seed, so an estimate that's made from it can't use what the player hasn't seen.
 import ./game { Game }
 import ./lab { Note }
-import ./parts { Design }
+import ./parts { Design, Part, Slot }
 import ./survival { Curve, Group, one_by_one }
 import ./warranty { Receipt }
 import ./wear { Observation }
@@ -37,9 +37,28 @@ pub fn Evidence.new(take samples: List<Observation>, take customers: List<Group>
 
 pub fn Evidence.sold(self) -> Int { @customers.sum(group => group.chairs) }
 
+pub fn Evidence.breaks(self) -> Int {
+  @samples.count(seen => seen.broken is not none)
+    + @customers.sum(group => if group.seen.broken is none { 0 } else { group.chairs })
+}
+
 pub fn Knowledge.of_design(self, design: Design) -> Evidence {
   Evidence(
     @tests.filter(test => test.design == design).map(test => test.seen),
     customers: @sales.filter(sale => sale.design == design).flat_map(sale => sale.groups),
   )
+}
+
+pub fn Knowledge.of_part(self, part: Part) -> Evidence {
+  tests = @tests.filter(test => test.design.part(part.slot) == part)
+  groups = @sales.filter(sale => sale.design.part(part.slot) == part).flat_map(sale => sale.groups)
+  Evidence(
+    tests.map(test => seen_of_part(test.seen, part.slot)),
+    customers: groups.map(group => Group { ..group, seen: seen_of_part(group.seen, part.slot) }),
+  )
+}
+
+// If another part broke first, this one survived up to and including that sitting.
+fn seen_of_part(chair: Observation, slot: Slot) -> Observation {
+  if chair.broken == slot { chair } else { Observation { sittings: chair.sittings } }
 }

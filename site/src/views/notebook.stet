@@ -54,7 +54,7 @@ pub view Notebook() {
   live pages = data_table.table(@entries, entry => entry.design, @columns, is_paged: false)
 
   if @entries.is_empty() { return }
-  <section class="panel">
+  <section class="panel notebook">
     <h2>"Lab notebook"</h2>
     <data_table.Table table={@pages} label="Tested designs" style.max-height="26rem">
       view cell(entry, field) {

@@ -1,24 +1,31 @@
 // The survival chart. Its curves stretch to fit, while its words and markers keep their size.
 import ../rules/knowledge { Evidence }
-import ../rules/parts { Slot }
+import ../rules/parts { Part, Slot }
 import ../rules/survival { Curve }
 import ./chart_keys { ChartKeys }
 import ./plot { across, band, down, staircase, tick_size }
-import ./words { counted, percent, thousands }
+import ./words { counted, part_name, percent, thousands }
 
 const ticks = 5
 
 // `promised` marks the end of a warranty, and `customers` is a second curve, made from returns.
-pub view SurvivalChart(evidence: Evidence, promised: Int? = none, customers: Curve? = none) {
+// `part` is given if the chart is of one part, and not of whole chairs.
+pub view SurvivalChart(
+  evidence: Evidence,
+  promised: Int? = none,
+  customers: Curve? = none,
+  part: Part? = none,
+) {
   // How far across the chart the pointer or the keyboard has gone, from 0 to 1.
   var pointer: F64? = none
 
+  live subject = if part is some(one) { " for {part_name(one)}" } else { "" }
   live curve = evidence.curve
   live tick =
     tick_size(max(max(@curve.reach, customers?.reach else 0), max(promised else 0, 20_000)), ticks)
   live width = @tick * ticks
   live sittings = match @pointer {
-    some(part) => 100 * (part * F64(@width) / 100.0).round().to_int_clamped(0, @width / 100)
+    some(way) => 100 * (way * F64(@width) / 100.0).round().to_int_clamped(0, @width / 100)
     none => @curve.reach
   }
 
@@ -27,7 +34,7 @@ pub view SurvivalChart(evidence: Evidence, promised: Int? = none, customers: Cur
       <svg
         class="survival"
         role="img"
-        aria-label="Survival chart"
+        aria-label="Survival chart{@subject}"
         on.pointermove={@pointer = event.x / event.width}
         on.pointerleave={@pointer = none}
       >
@@ -60,7 +67,7 @@ pub view SurvivalChart(evidence: Evidence, promised: Int? = none, customers: Cur
         }
       </svg>
       <ChartKeys
-        label="Read the survival chart"
+        label="Read the survival chart{@subject}"
         position={@sittings / 100}
         last={@width / 100}
         caption="{@sittings.with_commas()} sittings"
@@ -69,7 +76,7 @@ pub view SurvivalChart(evidence: Evidence, promised: Int? = none, customers: Cur
       />
     </div>
     <figcaption>
-      <Legend has_customers={customers is not none}/>
+      <Legend part={part} has_customers={customers is not none}/>
       if customers is none { <p class="hint basis">{basis(evidence)}</p> }
       <p class="reading">{reading(evidence, @sittings)}</p>
       if customers is some(returns) and returns.reach > 0 {
@@ -134,9 +141,13 @@ view Marker(x: F64, y: F64, broken: Slot?) {
   <circle class="marker" data-slot={broken?.name} cx="{x}%" cy="{y}%" r="5.5"/>
 }
 
-view Legend(has_customers: Bool) {
+view Legend(part: Part?, has_customers: Bool) {
   <p class="legend">
-    for slot in Slot.all { <span data-slot={slot.name}>"{slot.label} broke"</span> }
+    for slot in Slot.all {
+      if part is none or part?.slot == slot {
+        <span data-slot={slot.name}>"{slot.label} broke"</span>
+      }
+    }
     <span class="key-standing">"Last seen standing"</span>
     <span class="key-band">"Likely range"</span>
     if has_customers { <span class="key-customers">"Customers' chairs"</span> }

@@ -6,6 +6,7 @@ import ../rules/market { Market }
 import ../session
 import ./drawing_board { DrawingBoard }
 import ./notebook { Notebook }
+import ./parts_book { PartsBook }
 import ./rigs { Rigs }
 import ./survival_chart { SurvivalChart }
 import ./words { dollars }
@@ -38,6 +39,7 @@ pub view TestLab(on.sell) {
         <SurvivalChart evidence={@evidence}/>
       </section>
       <Notebook/>
+      <PartsBook key={session.factory.seed}/>
     </div>
   </div>
 }

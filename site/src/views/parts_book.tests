@@ -1,0 +1,59 @@
+import test_tabs { BrowserTab, css }
+import ../helpers { days, open_factory, read_chart_at, samples, text_of }
+import ../helpers { new_legs_and_seat, short_warranty }
+
+with test_tabs
+
+// The book's line for a part, after its name.
+fn line_for(tab: BrowserTab, part: Str) -> Text {
+  cells = tab.texts(css(".parts-book tbody td"))
+  at = cells.find(part) else panic("that part isn't in the book")
+  cells[at + 1..at + 7].join(" | ")
+}
+
+test "a break that came after its warranty isn't in the book" {
+  tab = open_factory(2, short_warranty())
+  expect text_of(tab, "#date") == "1 Feb 1957"
+  expect line_for(tab, "Cane seat") == "182 | 2 | 5,400 | unknown | unknown | unknown"
+  expect line_for(tab, "Pine legs") == "4,250 | 18 | 5,520 | unknown | unknown | unknown"
+}
+
+test "a part survives until another breaks, and one that has always broken is known to be gone" {
+  tab = open_factory(2, samples(4) + days(35))
+  expect line_for(tab, "Cane seat") == "4 | 4 | 13,823 | 75% | 0% | 0%"
+  expect line_for(tab, "Pine legs") == "4 | 0 | 13,823 | 100% | unknown | unknown"
+  expect line_for(tab, "Bolted joints") == "4 | 0 | 13,823 | 100% | unknown | unknown"
+  expect line_for(tab, "Oak legs") == "0 | 0 | untried | unknown | unknown | unknown"
+}
+
+test "a part's record comes from every design that had it" {
+  tab = open_factory(1, new_legs_and_seat())
+  expect line_for(tab, "Bolted joints") == "7 | 1 | 24,000 | 100% | 86% | unknown"
+}
+
+test "the book lists the parts that can be ordered, and a part is untried until it's sat on" {
+  tab = open_factory(1, samples(2))
+  expect tab.count(css(".parts-book tbody tr")) == 9 and tab.is_disabled("Chart a part")
+  expect line_for(tab, "Pine legs") == "2 | 0 | untried | unknown | unknown | unknown"
+  tab.close()
+
+  later = open_factory(2, short_warranty())
+  expect later.count(css(".parts-book tbody tr")) == 10 and later.is_visible("Hairpin legs")
+}
+
+test "any tried part can be charted from the keyboard, and the design stays as it is" {
+  tab = open_factory(1, new_legs_and_seat())
+  saved = tab.stored(:local, "factory")
+  expect text_of(tab, ".parts-book option")
+    == "Chart a part… | Pine legs | Steel legs | Bolted joints | Plywood seat | Cane seat"
+  tab.press_in("Chart a part", "down")
+  expect text_of(tab, ".parts-book .basis") == "This rests on 3 samples and no customers' chairs."
+
+  tab.type("Chart a part", "Bolted joints")
+  read_chart_at(tab, ".parts-book", 17_500)
+  expect text_of(tab, ".parts-book .reading")
+    == "After 17,500 sittings on the rigs: 86% standing (likely 62% to 96%)."
+  expect tab.count(css(".parts-book .marker")) == 7 and tab.count(css(".parts-book .band")) == 1
+  expect text_of(tab, ".board [aria-pressed=true] b") == "Steel | Bolts | Plywood"
+  expect tab.stored(:local, "factory") == saved
+}
