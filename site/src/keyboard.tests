@@ -29,14 +29,14 @@ test "in each room, the keyboard gets the same readings from the survival chart 
   var pointed = List<Text>()
   for tenth in 1..=9 {
     tab.point_at(chart, tab.bounding_box(chart).width * F64(tenth) / 10.0, 40.0)
-    pointed.push(text_of(tab, ".reading"))
+    pointed.push(text_of(tab, ".reading, .parts-reading"))
   }
 
   tab.hover(css("h1"))
   tab_into(tab, "figure")
   for reading in pointed {
     tab.press("PageUp")
-    expect text_of(tab, ".reading") == reading
+    expect text_of(tab, ".reading, .parts-reading") == reading
   }
 }
 

@@ -1,5 +1,6 @@
 // The game that this tab is playing, and its copy in the browser's storage.
 import storage
+import ./rules/by_parts { ByParts }
 import ./rules/game { Game, Move }
 import ./rules/knowledge { Knowledge }
 import ./rules/save { Save }
@@ -19,6 +20,10 @@ pub live cash = @factory.cash()
 pub live stage = @factory.stage
 pub live design = @factory.design
 pub live known = Knowledge(@factory)
+
+// What's known of the design on the drawing board, which is also that of any model on sale.
+pub live evidence = @known.of_design(@design)
+pub live by_parts = ByParts(@known, @design)
 
 // A tab can miss the news of another's save, so it looks for itself before each of its own.
 pub fn is_up_to_date() -> Bool {

@@ -9,7 +9,7 @@ import ./warranty { Terms }
 pub data Outcome { percent_returned: Int, profit: Int }
 
 // `margin` is the profit, after materials and rent, if nothing comes back.
-pub data Forecast { chairs: Int, margin: Int, lucky: Outcome, as_tested: Outcome, unlucky: Outcome }
+pub data Forecast { chairs: Int, sales: Int, margin: Int, lucky: Outcome, as_tested: Outcome, unlucky: Outcome }
 
 pub fn promised_sittings(market: Market, years: Int) -> Int {
   // The player is told the same limit that a shipment's refunds go by.
@@ -31,11 +31,17 @@ pub fn Forecast.new(
   sales = chairs * terms.price
   Forecast {
     chairs,
+    sales,
     margin,
     lucky: outcome(standing.high, sales, margin),
     as_tested: outcome(standing.share, sales, margin),
     unlucky: outcome(standing.low, sales, margin),
   }
+}
+
+// The same offer, if another share of its chairs outlasts the warranty.
+pub fn Forecast.outcome_at(self, share_standing: F64) -> Outcome {
+  outcome(share_standing, @sales, @margin)
 }
 
 fn outcome(share_standing: F64, sales: Int, margin: Int) -> Outcome {

@@ -10,17 +10,17 @@ import ../session
 import ../ticker
 import ./survival_chart { SurvivalChart }
 import ./terms { TermsFields }
-import ./words { dollars }
+import ./words { come_back, dollars, not_known_that_far }
 
 // These are kept here so that a half-made offer outlasts a trip back to the lab.
 var chosen = Market.cafes
 var draft = Terms { price: 80, years: 3 }
 
 live opinion = session.factory.opinion(@chosen)
-live evidence = session.known.of_design(session.design)
 live months = months_of_sales(session.today)
 live promised = promised_sittings(@chosen, @draft.years)
-live odds = Forecast(session.design, @opinion, @draft, @months, @evidence.curve)
+live odds = Forecast(session.design, @opinion, @draft, @months, session.evidence.curve)
+live unknown = session.by_parts.unknown_at(@promised)
 
 fn launch() {
   session.play(:launch(@chosen, @draft))
@@ -35,16 +35,16 @@ pub view Offer() {
       <Scene market={@chosen} design={session.design} chairs={List.filled(10, none)}/>
       <div>
         <h2>"The gamble on {session.design.label()}"</h2>
-        <p id="coverage">{coverage(@evidence, @promised)}</p>
+        <p id="coverage">{coverage(session.evidence, @promised)}</p>
       </div>
-      <SurvivalChart evidence={@evidence} promised={@promised}/>
+      <SurvivalChart evidence={session.evidence} by_parts={session.by_parts} promised={@promised}/>
       <dl class="figures">
         <Chance label="Profit if you're lucky" outcome={@odds.lucky}/>
         <Chance
           label={
-            if @evidence.curve.reach < @promised {
+            if session.evidence.curve.reach < @promised {
               "If nothing else breaks"
-            } else if @evidence.customers.is_empty() {
+            } else if session.evidence.customers.is_empty() {
               "If the tests are typical"
             } else {
               "If past chairs are typical"
@@ -53,7 +53,17 @@ pub view Offer() {
           outcome={@odds.as_tested}
         />
         <Chance label="If you're unlucky" outcome={@odds.unlucky}/>
+        <Chance
+          label="Going by its parts"
+          outcome={@odds.outcome_at(session.by_parts.share_at(@promised))}
+          is_at_least={not @unknown.is_empty()}
+        />
       </dl>
+      if not @unknown.is_empty() {
+        <p class="hint" id="unknown-parts">
+          "By its parts it could be worse. {not_known_that_far(@unknown)}"
+        </p>
+      }
     </section>
   </div>
 }
@@ -125,10 +135,10 @@ fn coverage(evidence: Evidence, sittings: Int) -> Text {
   "{longest} covers {100 * curve.reach / sittings}% of this warranty. The rest is a guess."
 }
 
-view Chance(label: Str, outcome: Outcome) {
+view Chance(label: Str, outcome: Outcome, is_at_least: Bool = false) {
   <div>
     <dt>{label}</dt>
     <dd class.loss={outcome.profit < 0}>{dollars(outcome.profit)}</dd>
-    <dd class="hint">"{outcome.percent_returned}% come back"</dd>
+    <dd class="hint">{come_back(outcome.percent_returned, is_at_least)}</dd>
   </div>
 }

@@ -1,5 +1,6 @@
 import test_tabs { BrowserTab, css, wait }
 import ../helpers { days, leather_years, offer_to_cafes, open_factory, ten_years, text_of }
+import ../helpers { new_legs_and_seat, samples, short_warranty }
 import ../rules/game { Move }
 
 with test_tabs
@@ -26,6 +27,7 @@ test "the forecast follows the market, the price and the warranty" {
   expect text_of(tab, "#coverage") == "Your longest test covers the whole warranty."
   expect text_of(tab, ".figures dd")
     == "$30,668 | 8% come back | −$5,196 | 25% come back | −$72,703 | 57% come back"
+      + " | −$5,196 | 25% come back"
   expect tab.attribute(css("line.promise"), "x1") == "90%"
 }
 
@@ -79,7 +81,8 @@ test "tests that were stopped just as they'd covered the warranty still vouch fo
   tab.click("Sales")
   tab.click("Schools")
   tab.type("Warranty", "2")
-  expect text_of(tab, ".figures .hint") == "8% come back | 25% come back | 57% come back"
+  expect text_of(tab, ".figures .hint")
+    == "8% come back | 25% come back | 57% come back | 25% come back"
 }
 
 test "a longer warranty isn't forecast to bring fewer chairs back" {
@@ -88,9 +91,11 @@ test "a longer warranty isn't forecast to bring fewer chairs back" {
   tab.click("Sales")
   tab.click("Schools")
   tab.type("Warranty", "2")
-  expect text_of(tab, ".figures .hint") == "8% come back | 25% come back | 57% come back"
+  expect text_of(tab, ".figures .hint")
+    == "8% come back | 25% come back | 57% come back | 25% come back"
   tab.type("Warranty", "10")
-  expect text_of(tab, ".figures .hint") == "8% come back | 25% come back | 100% come back"
+  expect text_of(tab, ".figures .hint")
+    == "8% come back | 25% come back | 100% come back | at least 25% come back"
 }
 
 test "a design whose chairs all came back is offered on what they showed" {
@@ -108,4 +113,38 @@ test "a design whose chairs all came back is offered on what they showed" {
     == "What you've seen says that no chair will outlast this warranty."
   expect text_of(tab, ".figures dd")
     == "−$144,576 | 99% come back | −$146,880 | 100% come back | −$146,880 | 100% come back"
+      + " | −$146,880 | 100% come back"
+}
+
+// The fourth outcome, and any parts that it names.
+fn by_its_parts(tab: BrowserTab) -> Text {
+  text_of(tab, ".figures > :nth-child(4) dd, #unknown-parts")
+    .replace("By its parts it could be worse. Not known that far: ", "")
+}
+
+test "breaks that came after their warranty change no outcome" {
+  tab = open_factory(2, short_warranty())
+  offer_to_cafes(tab, 2)
+  expect text_of(tab, ".figures .hint")
+    == "1% come back | 2% come back | 100% come back | at least 2% come back"
+  expect by_its_parts(tab).ends_with("| Pine legs, Bolted joints, Cane seat.")
+}
+
+test "an untried part counts as sound and is named, unless another is sure to break" {
+  tab = open_factory(2, samples(4) + days(35) + [Move.choose(:oak)])
+  offer_to_cafes(tab, 2)
+  expect tab.texts(css(".figures .hint"))[..3] == ["0% come back", "0% come back", "100% come back"]
+  expect by_its_parts(tab) == "−$107,712 | at least 75% come back | Oak legs."
+  expect tab.has_text(css("figure"), "parts can wear differently in other company")
+  tab.type("Warranty", "3")
+  expect by_its_parts(tab) == "−$175,680 | 100% come back"
+}
+
+test "a design that has never been built is priced by its parts" {
+  tab = open_factory(1, new_legs_and_seat() + [Move.choose(:pine)])
+  offer_to_cafes(tab, 3)
+  expect text_of(tab, "#coverage").starts_with("Nothing has sat on this chair.")
+  expect by_its_parts(tab) == "$8,736 | 0% come back"
+  tab.type("Warranty", "4")
+  expect by_its_parts(tab) == "$21,788 | at least 14% come back | Pine legs."
 }

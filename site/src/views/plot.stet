@@ -1,4 +1,5 @@
 // The geometry of the charts. Both axes run from 0 to 100, with y pointing down.
+import ../rules/by_parts { ByParts }
 import ../rules/survival { Curve }
 
 // Returns a round number, of which `count` are enough to reach `most`.
@@ -27,6 +28,20 @@ pub fn staircase(curve: Curve, width: Int) -> Text {
   }
 
   path + "V{down(curve.last.share)}"
+}
+
+// This steps down wherever one of the parts does, and ends where the first of them isn't known.
+pub fn staircase_by_parts(parts: ByParts, width: Int) -> Text {
+  reach = parts.reach()
+  steps = parts.legs.steps + parts.joints.steps + parts.seat.steps
+  var path = "M0 0", from = 0
+  for to in steps.map(step => step.to).sorted() {
+    if not (from < to <= reach) { continue }
+    path += "V{down(parts.share_at(to - 1))}H{across(to, width)}"
+    from = to
+  }
+
+  path + "V{down(parts.share_at(reach))}"
 }
 
 // The area between a curve's high and low estimates.

@@ -11,6 +11,7 @@ path { fill: none; stroke-width: 3; stroke-linejoin: round; vector-effect: non-s
 .band { fill: #1f6f782e }
 .tested { stroke: var(--teal) }
 .customers { stroke: var(--ink) }
+.by-parts { stroke: var(--ink); stroke-width: 2; stroke-dasharray: 6 4 }
 .marker { fill: var(--sheet); stroke: var(--teal); stroke-width: 2 }
 .marker[data-slot] { fill: var(--slot); stroke: var(--sheet); stroke-width: 1.5 }
 .unknown { fill: #26282b12 }
@@ -21,4 +22,5 @@ path { fill: none; stroke-width: 3; stroke-linejoin: round; vector-effect: non-s
 .key-standing::before { border: 2px solid var(--teal) }
 .legend .key-band::before { border-radius: 0; background: #1f6f7844 }
 .legend .key-customers::before { width: 1.2em; height: 3px; border-radius: 0; background: var(--ink); vertical-align: middle }
-.reading { margin-top: 0.4rem; font-size: 0.9rem; font-weight: 600 }
+.legend .key-parts::before { width: 1.5em; height: 0; border-top: 2px dashed var(--ink); border-radius: 0; vertical-align: middle }
+.reading, .parts-reading { margin-top: 0.4rem; font-size: 0.9rem; font-weight: 600 }

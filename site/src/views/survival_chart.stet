@@ -1,10 +1,11 @@
 // The survival chart. Its curves stretch to fit, while its words and markers keep their size.
+import ../rules/by_parts { ByParts }
 import ../rules/knowledge { Evidence }
 import ../rules/parts { Part, Slot }
 import ../rules/survival { Curve }
 import ./chart_keys { ChartKeys }
-import ./plot { across, band, down, staircase, tick_size }
-import ./words { counted, part_name, percent, thousands }
+import ./plot { across, band, down, staircase, staircase_by_parts, tick_size }
+import ./words { counted, other_company, part_name, percent, thousands }
 
 const ticks = 5
 
@@ -14,6 +15,7 @@ pub view SurvivalChart(
   evidence: Evidence,
   promised: Int? = none,
   customers: Curve? = none,
+  by_parts: ByParts? = none,
   part: Part? = none,
 ) {
   // How far across the chart the pointer or the keyboard has gone, from 0 to 1.
@@ -21,8 +23,8 @@ pub view SurvivalChart(
 
   live subject = if part is some(one) { " for {part_name(one)}" } else { "" }
   live curve = evidence.curve
-  live tick =
-    tick_size(max(max(@curve.reach, customers?.reach else 0), max(promised else 0, 20_000)), ticks)
+  live reach = max(@curve.reach, max(customers?.reach else 0, by_parts?.reach() else 0))
+  live tick = tick_size(max(@reach, max(promised else 0, 20_000)), ticks)
   live width = @tick * ticks
   live sittings = match @pointer {
     some(way) => 100 * (way * F64(@width) / 100.0).round().to_int_clamped(0, @width / 100)
@@ -47,6 +49,9 @@ pub view SurvivalChart(
         <svg viewBox="0 0 100 100" preserveAspectRatio="none">
           <path class="band" d={band(@curve, @width)}/>
           <path class="tested" d={staircase(@curve, @width)}/>
+          if by_parts is some(parts) {
+            <path class="by-parts" d={staircase_by_parts(parts, @width)}/>
+          }
           if customers is some(returns) { <path class="customers" d={staircase(returns, @width)}/> }
         </svg>
         if promised is some(end) { <Promise x={across(end, @width)}/> }
@@ -76,7 +81,7 @@ pub view SurvivalChart(
       />
     </div>
     <figcaption>
-      <Legend part={part} has_customers={customers is not none}/>
+      <Legend part={part} has_customers={customers is not none} has_parts={by_parts is not none}/>
       if customers is none { <p class="hint basis">{basis(evidence)}</p> }
       <p class="reading">{reading(evidence, @sittings)}</p>
       if customers is some(returns) and returns.reach > 0 {
@@ -84,6 +89,12 @@ pub view SurvivalChart(
         <p class="reading">
           "After {at.with_commas()} sittings in use: {percent(returns.at(at).share)} standing."
         </p>
+      }
+      if by_parts is some(parts) {
+        <p class="parts-reading">
+          {reading_by_parts(parts, if @pointer is none { parts.reach() } else { @sittings })}
+        </p>
+        <p class="hint">{other_company}</p>
       }
     </figcaption>
   </figure>
@@ -102,6 +113,17 @@ fn reading(evidence: Evidence, sittings: Int) -> Text {
   start = "After {sittings.with_commas()} sittings{place}:"
   if not curve.is_known_at(sittings) { return "{start} nobody knows." }
   "{start} {percent(standing.share)} standing (likely {percent(standing.low)} to {percent(standing.high)})."
+}
+
+fn reading_by_parts(parts: ByParts, sittings: Int) -> Text {
+  untried = parts.unknown_at(1)
+  if sittings == 0 and not untried.is_empty() {
+    return "By its parts: nothing has sat on {untried.map(part_name).join(", ")}."
+  }
+
+  start = "By its parts, after {sittings.with_commas()} sittings:"
+  if not parts.unknown_at(sittings).is_empty() { return "{start} nobody knows." }
+  "{start} {percent(parts.share_at(sittings))} standing."
 }
 
 view Axes(tick: Int, evidence: Evidence) {
@@ -141,7 +163,7 @@ view Marker(x: F64, y: F64, broken: Slot?) {
   <circle class="marker" data-slot={broken?.name} cx="{x}%" cy="{y}%" r="5.5"/>
 }
 
-view Legend(part: Part?, has_customers: Bool) {
+view Legend(part: Part?, has_customers: Bool, has_parts: Bool) {
   <p class="legend">
     for slot in Slot.all {
       if part is none or part?.slot == slot {
@@ -150,6 +172,7 @@ view Legend(part: Part?, has_customers: Bool) {
     }
     <span class="key-standing">"Last seen standing"</span>
     <span class="key-band">"Likely range"</span>
+    if has_parts { <span class="key-parts">"Going by its parts"</span> }
     if has_customers { <span class="key-customers">"Customers' chairs"</span> }
   </p>
 }

@@ -1,5 +1,6 @@
 import test_tabs { BrowserTab, css }
 import ../helpers { days, launch, open_factory, read_chart_at, text_of, two_models }
+import ../helpers { new_legs_and_seat, samples }
 import ../rules/game { Move }
 
 with test_tabs
@@ -81,4 +82,23 @@ test "a design that only customers have sat on isn't said to have been tested" {
   tab.click("Sales")
   expect text_of(tab, "#coverage")
     == "What you've seen covers 30% of this warranty. The rest is a guess."  // 4,950 of 16,200
+}
+
+// One of seven bolts broke at 17,366 sittings, and the pine has only been seen to 17,600.
+test "both charts draw a design by its parts, as far as all three are known" {
+  tab = open_factory(1, new_legs_and_seat() + [Move.choose(:pine)])
+  tab.click(each("Test lab", "Sales"))
+  expect tab.attribute(css("path.by-parts"), "d") == "M0 0V0H86.83V14.29H88V14.29"
+  expect tab.attribute(css("path.tested"), "d") == "M0 0V0"
+  expect text_of(tab, ".parts-reading") == "By its parts, after 17,600 sittings: 86% standing."
+  read_chart_at(tab, "figure", 17_700)
+  expect text_of(tab, ".parts-reading") == "By its parts, after 17,700 sittings: nobody knows."
+}
+
+test "with an untried part there's no line, though a chair is known not to outlast another part" {
+  tab = open_factory(2, samples(4) + days(35) + [Move.choose(:oak)])
+  expect tab.attribute(css("path.by-parts"), "d") == "M0 0V0"
+  expect text_of(tab, ".parts-reading") == "By its parts: nothing has sat on Oak legs."
+  read_chart_at(tab, "figure", 13_900)
+  expect text_of(tab, ".parts-reading") == "By its parts, after 13,900 sittings: 0% standing."
 }

@@ -12,7 +12,6 @@ import ./survival_chart { SurvivalChart }
 import ./words { dollars }
 
 pub view TestLab(on.sell) {
-  live evidence = session.known.of_design(session.design)
   live longest = session.factory.lab.longest_test(session.design)
 
   <div class="desk">
@@ -30,13 +29,13 @@ pub view TestLab(on.sell) {
         <header>
           <div>
             <h2>"Survival of {session.design.label()}"</h2>
-            <p class="hint" id="equivalent">{equivalent(@evidence.curve.reach, @longest)}</p>
+            <p class="hint" id="equivalent">{equivalent(session.evidence.curve.reach, @longest)}</p>
           </div>
           <button class="onward" on.click={on.sell()}>
             "Set price and warranty"<Icon name={icons.arrow_right}/>
           </button>
         </header>
-        <SurvivalChart evidence={@evidence}/>
+        <SurvivalChart evidence={session.evidence} by_parts={session.by_parts}/>
       </section>
       <Notebook/>
       <PartsBook key={session.factory.seed}/>

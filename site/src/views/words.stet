@@ -9,6 +9,10 @@ expect dollars(-1_200) == "−$1,200" and dollars(0) == "$0"
 
 pub fn percent(share: F64) -> Text { "{(100.0 * share).to_fixed(0)}%" }
 
+pub fn come_back(percent_returned: Int, is_at_least: Bool) -> Text {
+  "{if is_at_least { "at least " } else { "" }}{percent_returned}% come back"
+}
+
 pub fn counted(count: Int, one: Str, many: Str) -> Text {
   if count == 0 { "no {many}" } else { count.with_noun(one, many) }
 }
@@ -22,6 +26,12 @@ pub fn thousands(amount: Int) -> Text {
 
 pub fn part_name(part: Part) -> Text {
   if part == :bolts { "Bolted joints" } else { "{part.label} {part.slot.name}" }
+}
+
+pub const other_company = "Going by its parts is rough: parts can wear differently in other company."
+
+pub fn not_known_that_far(parts: [Part]) -> Text {
+  "Not known that far: {parts.map(part_name).join(", ")}."
 }
 
 pub fn model_name(position: Int, design: Design) -> Text {
