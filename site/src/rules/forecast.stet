@@ -44,7 +44,11 @@ pub fn Forecast.outcome_at(self, share_standing: F64) -> Outcome {
   outcome(share_standing, @sales, @margin)
 }
 
+pub fn percent_back(share_standing: F64) -> Int {
+  100 - (100.0 * share_standing).round().to_int_clamped(0, 100)
+}
+
 fn outcome(share_standing: F64, sales: Int, margin: Int) -> Outcome {
-  percent_returned = 100 - (100.0 * share_standing).round().to_int_clamped(0, 100)
+  percent_returned = percent_back(share_standing)
   Outcome { percent_returned, profit: margin - sales * percent_returned / 100 }
 }

@@ -2,6 +2,7 @@
 import ../art/scene { Scene }
 import ../navigation
 import ../rules/calendar { days_a_month }
+import ../rules/forecast { percent_back, promised_sittings }
 import ../rules/game { Model, months_of_sales }
 import ../rules/report { Record }
 import ../rules/returns { seen_of, typical_ten }
@@ -12,7 +13,7 @@ import ./model_figures { ModelFigures }
 import ./model_list { ModelList }
 import ./takings { Takings }
 import ./terms { TermsFields }
-import ./words { model_name }
+import ./words { come_back, model_name, not_known_that_far, other_company }
 
 pub view OnSale(model: Model) {
   live position = session.factory.models.size - 1
@@ -28,6 +29,7 @@ pub view OnSale(model: Model) {
           opinion={model.opinion}
           on.change={session.play(:revise(value))}
         />
+        <Risk promised={promised_sittings(model.opinion.market, model.terms.years)}/>
         <p class="hint">
           "A change is only for new sales. Every chair keeps the terms that it was sold on."
         </p>
@@ -52,4 +54,29 @@ pub view OnSale(model: Model) {
       <Takings/>
     </div>
   </div>
+}
+
+// The share that comes back on a warranty of so many sittings.
+view Risk(promised: Int) {
+  live curve = session.evidence.curve
+  live unknown = session.by_parts.unknown_at(promised)
+
+  <dl class="facts risk">
+    <div>
+      <dt>"By this design"</dt>
+      <dd>
+        {come_back(percent_back(@curve.at(promised).share), not @curve.is_known_at(promised))}
+      </dd>
+    </div>
+    <div>
+      <dt>"By its parts"</dt>
+      <dd>
+        {come_back(percent_back(session.by_parts.share_at(promised)), not @unknown.is_empty())}
+      </dd>
+    </div>
+  </dl>
+  <p class="hint">
+    if not @unknown.is_empty() { "{not_known_that_far(@unknown)} " }
+    {other_company}
+  </p>
 }

@@ -1,5 +1,5 @@
 import test_tabs { BrowserTab, css, wait }
-import ../helpers { days, launch, open_factory, text_of }
+import ../helpers { days, launch, new_legs_and_seat, open_factory, samples, text_of }
 import ../rules/game { Game, Move }
 import ../rules/market { Market }
 import ../rules/warranty { Terms }
@@ -145,4 +145,23 @@ test "the question describes the shipment that goes out if the model stays on sa
   expect question.contains(
     " {chairs.with_noun("chair", "chairs")} for {dollars(game.books().sales - sales)}."
   ) == (chairs > 0)
+}
+
+test "the terms show what comes back on their warranty, and follow it" {
+  tab = open_factory(2, samples(4) + days(35) + launch(:cafes, 80, 2))
+  expect text_of(tab, ".risk dd") == "75% come back | 75% come back"
+  tab.type("Warranty", "1")
+  expect text_of(tab, ".risk dd") == "0% come back | 0% come back"
+
+  // No test got this far, but none was left standing.
+  tab.type("Warranty", "10")
+  expect text_of(tab, ".risk dd") == "100% come back | 100% come back"
+}
+
+test "each of the terms' two shares says for itself when it isn't known that far" {
+  tab = open_factory(1, new_legs_and_seat() + [Move.choose(:pine)] + launch(:cafes, 80, 3))
+  expect text_of(tab, ".risk dd") == "at least 0% come back | 0% come back"
+  tab.type("Warranty", "4")
+  expect text_of(tab, ".risk dd") == "at least 0% come back | at least 14% come back"
+  expect tab.has_text(css("[aria-label=Terms]"), "Not known that far: Pine legs.")
 }
