@@ -158,7 +158,7 @@ test "an ending puts no hazard where Pause or a Stop was, however far the lab wa
 test "Pause stays put as the months go by, and the first refunds come in" {
   set_time_limit(4m)
   tab = open_factory(2, launch(:schools, 60, 2))
-  tab.resize(each(1280, 390, 320), 800)
+  tab.resize(each(1280, 1024, 820, 512, 390, 320), 800)
   tab.click("Keep selling")
   pause = tab.bounding_box("Pause")
   for _ in 0..11 {

@@ -3,6 +3,7 @@ import storage
 import ./rules/by_parts { ByParts }
 import ./rules/game { Game, Move }
 import ./rules/knowledge { Knowledge }
+import ./rules/refunds
 import ./rules/save { Save }
 
 live stored = storage.slot("factory", Save(0), on.outside_change: @is_stale = true)
@@ -20,6 +21,7 @@ pub live cash = @factory.cash()
 pub live stage = @factory.stage
 pub live design = @factory.design
 pub live known = Knowledge(@factory)
+pub live to_come = refunds.by_model(@known, @factory.models.size)
 
 // What's known of the design on the drawing board, which is also that of any model on sale.
 pub live evidence = @known.of_design(@design)

@@ -7,8 +7,9 @@ import ./survival { Curve, Group, one_by_one }
 import ./warranty { Receipt }
 import ./wear { Observation }
 
-// What's been seen of one shipment.
-pub data Sale { design: Design, receipt: Receipt, groups: List<Group> }
+// What's been seen of one shipment. Its survivors were last seen after so many `sittings`, and
+// `covered` of them could still come back.
+pub data Sale { design: Design, receipt: Receipt, groups: List<Group>, sittings: Int, covered: Int }
 
 pub data Knowledge { tests: List<Note>, sales: List<Sale> }
 
@@ -19,6 +20,8 @@ pub fn Knowledge.new(game: Game) -> Knowledge {
       design: game.models[batch.receipt.model].design,
       receipt: batch.receipt,
       groups: batch.groups(),
+      sittings: batch.covered_sittings(),
+      covered: batch.outstanding(),
     }),
   }
 }

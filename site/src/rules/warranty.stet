@@ -54,7 +54,7 @@ pub fn Batch.refunds(self) -> Int {
 // Whether a chair that broke tomorrow would still be refunded.
 pub fn Batch.is_covered(self) -> Bool { @age < @receipt.terms.years * days_a_year }
 
-fn Batch.covered_sittings(self) -> Int {
+pub fn Batch.covered_sittings(self) -> Int {
   @receipt.sittings_a_day * min(@age, @receipt.terms.years * days_a_year)
 }
 

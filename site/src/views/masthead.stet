@@ -1,6 +1,8 @@
 // The title, and the figures that are always in sight.
 import ../rules/calendar { closing_day, date_text, days_a_year }
+import ../rules/refunds
 import ../session
+import ./to_come { Expected }
 import ./words { dollars }
 
 pub view Masthead(children: view()) {
@@ -20,7 +22,13 @@ pub view Masthead(children: view()) {
       <div>
         <dt>"Cash"</dt><dd id="cash" class.overdrawn={session.cash < 0}>{dollars(session.cash)}</dd>
       </div>
-      <div>
+      if not session.factory.is_over() {
+        <div class="owed">
+          <dt>"Refunds to come"</dt>
+          <dd id="to-come"><Expected to_come={refunds.total(session.to_come)}/></dd>
+        </div>
+      }
+      <div class="covered">
         <dt>"Under warranty"</dt>
         <dd id="outstanding">{session.factory.register.outstanding().with_commas()}</dd>
       </div>

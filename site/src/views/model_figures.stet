@@ -1,7 +1,12 @@
 import ../rules/report { Record }
+import ../session
+import ./to_come { Expected }
 import ./words { dollars }
 
-pub view ModelFigures(record: Record) {
+pub view ModelFigures(position: Int) {
+  to_come = session.to_come.get(position) else return
+  record = Record(session.factory, position)
+
   <dl class="figures">
     <div>
       <dt>"Sales"</dt>
@@ -19,6 +24,11 @@ pub view ModelFigures(record: Record) {
       <dt>"Earned"</dt>
       <dd class.loss={record.earned() < 0}>{dollars(record.earned())}</dd>
       <dd class="hint">"after materials, before rent"</dd>
+    </div>
+    <div class="to-come">
+      <dt>"Refunds to come"</dt>
+      <dd><Expected to_come={to_come}/></dd>
+      <dd class="hint">"worst case {dollars(to_come.worst)}"</dd>
     </div>
   </dl>
 }

@@ -5,7 +5,8 @@ import ../rules/game { Model }
 import ../rules/report { Record }
 import ../session
 import ./plot { across }
-import ./words { model_name }
+import ./to_come { Expected }
+import ./words { dollars, model_name }
 
 pub view ModelList(selected: Int? = none) {
   <section class="panel models" aria-label="Models">
@@ -37,6 +38,12 @@ view Summary(position: Int, model: Model) {
     <small>
       "{model.opinion.market.label}: {@record.refunded.with_commas()} of {@record.sold.with_commas()} refunded"
     </small>
+    if session.to_come.get(position) is some(to_come) {
+      <span class="to-come">
+        "Refunds to come: "<span class="expected"><Expected to_come={to_come}/></span>
+      </span>
+      <span class="to-come">"Worst case: {dollars(to_come.worst)}"</span>
+    }
     if @record.sold > 0 {
       <span class="bar">
         <span class="refunded" style.width="{across(@record.refunded, @record.sold)}%"></span>

@@ -4,7 +4,6 @@ import ../navigation
 import ../rules/calendar { days_a_month }
 import ../rules/forecast { percent_back, promised_sittings }
 import ../rules/game { Model, months_of_sales }
-import ../rules/report { Record }
 import ../rules/returns { seen_of, typical_ten }
 import ../session
 import ../ticker
@@ -49,7 +48,7 @@ pub view OnSale(model: Model) {
           design={model.design}
           chairs={@chairs[..min(@chairs.size, @month)]}
         />
-        <ModelFigures record={Record(session.factory, @position)}/>
+        <ModelFigures position={@position}/>
       </section>
       <Takings/>
     </div>

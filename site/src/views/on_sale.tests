@@ -15,7 +15,7 @@ test "a model sells for a year, and then it's back to the lab" {
   tab.click("Launch this chair")
   wait(3.1s)
   expect text_of(tab, "#progress") == "On sale: month 4 of 12"
-  expect text_of(tab, ".figures dd:not(.hint)") == "$53,760 | $0 | $33,792"
+  expect text_of(tab, ".figures dd:not(.hint)") == "$53,760 | $0 | $33,792 | at least $0"
   expect text_of(tab, "#cash, #outstanding") == "$55,792 | 768"
   expect text_of(tab, ".amount") == "$60k | $40k | $20k | $0 | −$20k"
   expect tab.attribute(css("rect.up"), "height") == "67.2%"

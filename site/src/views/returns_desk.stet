@@ -4,7 +4,6 @@ import ../navigation
 import ../rules/game { Model }
 import ../rules/knowledge { Evidence }
 import ../rules/parts { Slot }
-import ../rules/report { Record }
 import ../rules/returns { complaints, seen_of, typical_ten }
 import ../rules/survival { Curve }
 import ../rules/wear { Observation }
@@ -48,7 +47,7 @@ view Postmortem(position: Int, model: Model) {
         </p>
       </header>
       <Scene market={model.opinion.market} design={model.design} chairs={typical_ten(@seen)}/>
-      <ModelFigures record={Record(session.factory, position)}/>
+      <ModelFigures position={position}/>
       <p id="verdict">{verdict(model, @seen)}</p>
       <SurvivalChart evidence={@tests} customers={Curve(@seen)}/>
     </section>

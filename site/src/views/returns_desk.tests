@@ -33,7 +33,7 @@ test "the returns expose the weakness that a short test missed" {
   tab = open_returns()
   expect Slot.all.map(broken_by) == [19, 1, 232]
   expect text_of(tab, "#causes span") == "Pine legs: 19 | Bolted joints: 1 | Cane seat: 232"
-  expect text_of(tab, ".figures dd:not(.hint)") == "$215,040 | $17,640 | $117,528"
+  expect text_of(tab, ".figures > :not(.to-come) dd:not(.hint)") == "$215,040 | $17,640 | $117,528"
   expect tab.is_visible("252 back, 2,820 still covered")
   expect text_of(tab, "#verdict")
     == "Your tests had reached 4,000 sittings at the launch. 98% of the returns broke later than that."

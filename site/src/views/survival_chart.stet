@@ -132,9 +132,11 @@ view Axes(tick: Int, evidence: Evidence) {
     <text class="side" x="-8" y="{level}%" dy="4">"{100 - level}%"</text>
   }
   <text class="side" x="-14" y="100%" dy="19">"sittings"</text>
-  <text class="side" x="-14" y="100%" dy="35">
-    if evidence.customers.is_empty() { "samples" } else { "chairs" }
-  </text>
+  if evidence.customers.is_empty() {
+    <text class="side" x="-14" y="100%" dy="35">"samples"</text>
+  } else {
+    <text class="side" x="-22" y="100%" dy="35">"chairs"</text>
+  }
   for i in 0..=ticks {
     <text class="tick" x="{across(i, ticks)}%" y="100%" dy="19">{thousands(i * tick)}</text>
     chairs = evidence.curve.chairs_reaching(i * tick)
