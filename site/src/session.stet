@@ -3,6 +3,7 @@ import storage
 import ./rules/by_parts { ByParts }
 import ./rules/game { Game, Move }
 import ./rules/knowledge { Knowledge }
+import ./rules/parts { Part }
 import ./rules/refunds
 import ./rules/save { Save }
 
@@ -21,11 +22,12 @@ pub live cash = @factory.cash()
 pub live stage = @factory.stage
 pub live design = @factory.design
 pub live known = Knowledge(@factory)
+pub live parts = Map.of(Part.all, part => (part, @known.of_part(part)))
 pub live to_come = refunds.by_model(@known, @factory.models.size)
 
 // What's known of the design on the drawing board, which is also that of any model on sale.
 pub live evidence = @known.of_design(@design)
-pub live by_parts = ByParts(@known, @design)
+pub live by_parts = ByParts(@parts, @design)
 
 // A tab can miss the news of another's save, so it looks for itself before each of its own.
 pub fn is_up_to_date() -> Bool {

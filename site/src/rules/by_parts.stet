@@ -1,16 +1,16 @@
 // A design's survival going by its parts, which is the product of their three shares.
-import ./knowledge { Knowledge }
+import ./knowledge { Evidence }
 import ./parts { Design, Part }
 import ./survival { Curve }
 
-pub data ByParts { design: Design, legs: Curve, joints: Curve, seat: Curve }
+pub data ByParts { design: Design, legs: Frozen<Curve>, joints: Frozen<Curve>, seat: Frozen<Curve> }
 
-pub fn ByParts.new(known: Knowledge, design: Design) -> ByParts {
+pub fn ByParts.new(parts: Map<Part, Evidence>, design: Design) -> ByParts {
   ByParts {
     design,
-    legs: known.of_part(design.legs).curve,
-    joints: known.of_part(design.joints).curve,
-    seat: known.of_part(design.seat).curve,
+    legs: parts[design.legs].curve,
+    joints: parts[design.joints].curve,
+    seat: parts[design.seat].curve,
   }
 }
 

@@ -9,7 +9,14 @@ import ./warranty { Terms }
 pub data Outcome { percent_returned: Int, profit: Int }
 
 // `margin` is the profit, after materials and rent, if nothing comes back.
-pub data Forecast { chairs: Int, sales: Int, margin: Int, lucky: Outcome, as_tested: Outcome, unlucky: Outcome }
+pub data Forecast {
+  chairs: Int,
+  sales: Int,
+  margin: Int,
+  lucky: Outcome,
+  as_tested: Outcome,
+  unlucky: Outcome,
+}
 
 pub fn promised_sittings(market: Market, years: Int) -> Int {
   // The player is told the same limit that a shipment's refunds go by.

@@ -3,61 +3,75 @@
 import ./game { Game }
 import ./lab { Note }
 import ./parts { Design, Part, Slot }
-import ./survival { Curve, Group, one_by_one }
+import ./survival { Curve, Group }
 import ./warranty { Receipt }
 import ./wear { Observation }
 
-// What's been seen of one shipment. Its survivors were last seen after so many `sittings`, and
-// `covered` of them could still come back.
-pub data Sale { design: Design, receipt: Receipt, groups: List<Group>, sittings: Int, covered: Int }
+// One shipment. Its survivors were last seen after so many `sittings`, and `covered` of them could
+// still come back.
+pub data Sale { design: Design, receipt: Receipt, sittings: Int, covered: Int }
 
-pub data Knowledge { tests: List<Note>, sales: List<Sale> }
+// Chairs of one design, of which the same has been seen.
+data Sighting { design: Design, group: Group }
+
+// `sightings` has every chair, whether tested or sold. They're sorted once here, since that's the
+// slowest part of making a curve.
+pub type Knowledge { tests: List<Note>, pub readonly sales: List<Sale>, sightings: List<Sighting> }
+  claim @sightings.is_sorted_by(sighting => sighting.group.seen.sittings)
 
 pub fn Knowledge.new(game: Game) -> Knowledge {
-  Knowledge {
-    tests: game.lab.notes(),
-    sales: game.register.batches.map(batch => Sale {
-      design: game.models[batch.receipt.model].design,
-      receipt: batch.receipt,
-      groups: batch.groups(),
-      sittings: batch.covered_sittings(),
-      covered: batch.outstanding(),
-    }),
+  tests = game.lab.notes()
+  var sales = List<Sale>()
+  var sightings =
+    tests.map(test => Sighting { design: test.design, group: Group { seen: test.seen, chairs: 1 } })
+  for batch in game.register.batches {
+    design = game.models[batch.receipt.model].design
+    sittings = batch.covered_sittings()
+    sales.push(Sale { design, receipt: batch.receipt, sittings, covered: batch.outstanding() })
+    sightings.append(batch.groups().map(group => Sighting { design, group }))
+  }
+
+  sightings.sort_by(sighting => sighting.group.seen.sittings)
+  Knowledge { tests, sales, sightings }
+}
+
+// A curve, and what it rests on. `chairs` and `breaks` count both the samples and those sold. The
+// curve is frozen so that the page can share it, where a copy would be slow.
+pub data Evidence { samples: List<Observation>, chairs: Int, breaks: Int, curve: Frozen<Curve> }
+
+fn Evidence.new(take samples: List<Observation>, groups: [Group]) -> Evidence {
+  proved require survival.is_in_order(groups)
+
+  Evidence {
+    samples,
+    chairs: groups.sum(group => group.chairs),
+    breaks: groups.sum(group => if group.seen.broken is none { 0 } else { group.chairs }),
+    curve: Frozen.of(Curve.of_groups(groups)),
   }
 }
 
-// A curve, and the chairs that it rests on.
-pub type Evidence {
-  pub readonly samples: List<Observation>,
-  pub readonly customers: List<Group>,
-  pub readonly curve: Curve,
+pub fn Evidence.of_samples(samples: [Observation]) -> Evidence {
+  Evidence(samples.list(), survival.in_order(samples))
 }
 
-pub fn Evidence.new(take samples: List<Observation>, take customers: List<Group> = []) -> Evidence {
-  curve = Curve.of_groups(one_by_one(samples) + customers)
-  Evidence { samples, customers, curve }
-}
-
-pub fn Evidence.sold(self) -> Int { @customers.sum(group => group.chairs) }
-
-pub fn Evidence.breaks(self) -> Int {
-  @samples.count(seen => seen.broken is not none)
-    + @customers.sum(group => if group.seen.broken is none { 0 } else { group.chairs })
-}
+pub fn Evidence.sold(self) -> Int { @chairs - @samples.size }
 
 pub fn Knowledge.of_design(self, design: Design) -> Evidence {
   Evidence(
     @tests.filter(test => test.design == design).map(test => test.seen),
-    customers: @sales.filter(sale => sale.design == design).flat_map(sale => sale.groups),
+    @sightings.filter(sighting => sighting.design == design).map(sighting => sighting.group),
   )
 }
 
 pub fn Knowledge.of_part(self, part: Part) -> Evidence {
-  tests = @tests.filter(test => test.design.part(part.slot) == part)
-  groups = @sales.filter(sale => sale.design.part(part.slot) == part).flat_map(sale => sale.groups)
+  slot = part.slot
   Evidence(
-    tests.map(test => seen_of_part(test.seen, part.slot)),
-    customers: groups.map(group => Group { ..group, seen: seen_of_part(group.seen, part.slot) }),
+    @tests
+      .filter(test => test.design.part(slot) == part)
+      .map(test => seen_of_part(test.seen, slot)),
+    @sightings
+      .filter(sighting => sighting.design.part(slot) == part)
+      .map(sighting => Group { ..sighting.group, seen: seen_of_part(sighting.group.seen, slot) }),
   )
 }
 

@@ -10,7 +10,7 @@ pub data ToCome { expected: Int = 0, worst: Int = 0, is_at_least: Bool = false }
 // The refunds to come for each of so many models.
 pub fn by_model(known: Knowledge, models: Size) -> List<ToCome> {
   // Models often share a design, and a curve is slow to work out.
-  var curves = Map<Design, Curve>(), sums = List<ToCome>()
+  var curves = Map<Design, Frozen<Curve>>(), sums = List<ToCome>()
   for model in 0..models {
     sales = known.sales.filter(sale => sale.receipt.model == model and sale.covered > 0)
     if sales.first()?.design is some(design) {

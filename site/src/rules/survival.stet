@@ -6,8 +6,13 @@ import ./wear { Observation }
 // no longer for there being thousands of them.
 pub data Group { seen: Observation, chairs: Int } where chairs >= 1
 
-pub fn one_by_one(seen: [Observation]) -> List<Group> {
-  seen.map(chair => Group { seen: chair, chairs: 1 })
+pub spec fn is_in_order(groups: [Group]) -> Bool {
+  groups.is_sorted_by(group => group.seen.sittings)
+}
+
+// Makes each chair a group of its own.
+pub fn in_order(seen: [Observation]) -> List<Group> {
+  seen.map(chair => Group { seen: chair, chairs: 1 }).sorted_by(group => group.seen.sittings)
 }
 
 // A number of sittings at which some chair broke or was last seen. `at_risk` chairs got that far.
@@ -24,6 +29,7 @@ spec fn count_breaking(groups: [Group], sittings: Int) -> Int {
 }
 
 pub fn risk_table(groups: [Group]) -> List<Row> {
+  proved require is_in_order(groups)
   claim every row in result { row.at_risk == count_reaching(groups, row.sittings) }
 
   claim every row in result { row.broke == count_breaking(groups, row.sittings) }
@@ -34,31 +40,30 @@ pub fn risk_table(groups: [Group]) -> List<Row> {
 
   claim every i in 1..result.size { result[i - 1].sittings < result[i].sittings }
 
-  ordered = groups.sorted_by(group => group.seen.sittings)
-  var rows = List<Row>(), at_risk = ordered.sum(group => group.chairs)
-  for at, group in ordered {
+  var rows = List<Row>(), at_risk = groups.sum(group => group.chairs)
+  for at, group in groups {
     invariant if at == 0 {
       rows.is_empty()
     } else {
-      rows.size > 0 and rows[rows.size - 1].sittings == ordered[at - 1].seen.sittings
+      rows.size > 0 and rows[rows.size - 1].sittings == groups[at - 1].seen.sittings
     }
 
     invariant every j in 0..rows.size {
       every i in 0..j { rows[i].sittings < rows[j].sittings }
     }
 
-    invariant at_risk == ordered[at..].sum(later => later.chairs)
-    invariant every row in rows { row.at_risk == count_reaching(ordered, row.sittings) }
-    invariant every row in rows { row.broke == count_breaking(ordered[..at], row.sittings) }
-    invariant every done in ordered[..at] {
+    invariant at_risk == groups[at..].sum(later => later.chairs)
+    invariant every row in rows { row.at_risk == count_reaching(groups, row.sittings) }
+    invariant every row in rows { row.broke == count_breaking(groups[..at], row.sittings) }
+    invariant every done in groups[..at] {
       any row in rows { row.sittings == done.seen.sittings }
     }
 
     sittings = group.seen.sittings
     if rows.is_empty() or rows[rows.size - 1].sittings < sittings {
-      prove count_reaching(ordered[..at], sittings) == 0
-      prove count_reaching(ordered[at..], sittings) == at_risk
-      prove count_breaking(ordered[..at], sittings) == 0
+      prove count_reaching(groups[..at], sittings) == 0
+      prove count_reaching(groups[at..], sittings) == at_risk
+      prove count_breaking(groups[..at], sittings) == 0
       rows.push(Row { sittings, at_risk, broke: 0 })
     }
 
@@ -73,16 +78,18 @@ pub fn risk_table(groups: [Group]) -> List<Row> {
 pub data Estimate { share: F64, low: F64, high: F64 }
 
 // A level stretch of the curve. `at_end` is the estimate after exactly `to` sittings, where the
-// chairs that broke there have gone, and those that were stopped there still count. `at_risk` chairs
-// got that far.
+// chairs that broke there have gone, and those that were stopped there still count. `at_risk`
+// chairs got that far.
 pub data Step { from: Int, to: Int, at_risk: Int, standing: Estimate, at_end: Estimate }
 
 // `last` is the estimate at `reach`, which is the most sittings that any chair has had.
 pub data Curve { steps: List<Step>, reach: Int, last: Estimate }
 
-pub fn Curve.new(seen: [Observation]) -> Curve { Curve.of_groups(one_by_one(seen)) }
+pub fn Curve.new(seen: [Observation]) -> Curve { Curve.of_groups(in_order(seen)) }
 
 pub fn Curve.of_groups(groups: [Group]) -> Curve {
+  proved require is_in_order(groups)
+
   var steps = List<Step>(), reach = 0, last = Estimate { share: 1.0, low: 0.0, high: 1.0 }
   for row in risk_table(groups) {
     // This is Peto's effective sample size, which falls as tests are stopped.

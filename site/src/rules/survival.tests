@@ -12,7 +12,7 @@ test "a stopped test counts until it was stopped, and not after" {
 }
 
 test "a test stopped at the sitting that broke another chair survived that sitting" {
-  expect risk_table(one_by_one([stopped(50), broke(50), broke(50)]))
+  expect risk_table(in_order([stopped(50), broke(50), broke(50)]))
     == [Row { sittings: 50, at_risk: 3, broke: 2 }]
 }
 
@@ -93,7 +93,8 @@ test "more sittings never leave more chairs standing, at either end of the range
 }
 
 test "a group counts just as its chairs would one by one" (tests: Tests) {
-  groups = observe(tests).map(seen => Group { seen, chairs: 1 + seen.sittings % 3 })
+  groups =
+    in_order(observe(tests)).map(group => Group { ..group, chairs: 1 + group.seen.sittings % 3 })
   chairs = groups.flat_map(group => List.filled(group.chairs, group.seen))
   expect Curve.of_groups(groups) == Curve(chairs)
 }

@@ -44,7 +44,7 @@ pub view Offer() {
           label={
             if session.evidence.curve.reach < @promised {
               "If nothing else breaks"
-            } else if session.evidence.customers.is_empty() {
+            } else if session.evidence.sold() == 0 {
               "If the tests are typical"
             } else {
               "If past chairs are typical"
@@ -124,7 +124,7 @@ fn coverage(evidence: Evidence, sittings: Int) -> Text {
     return "Nothing has sat on this chair. The whole warranty is a guess."
   }
 
-  is_only_tested = evidence.customers.is_empty()
+  is_only_tested = evidence.sold() == 0
   if curve.at(sittings).share == 0.0 {
     source = if is_only_tested { "Your tests say" } else { "What you've seen says" }
     return "{source} that no chair will outlast this warranty."

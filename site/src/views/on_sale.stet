@@ -57,15 +57,13 @@ pub view OnSale(model: Model) {
 
 // The share that comes back on a warranty of so many sittings.
 view Risk(promised: Int) {
-  live curve = session.evidence.curve
   live unknown = session.by_parts.unknown_at(promised)
+  curve = session.evidence.curve
 
   <dl class="facts risk">
     <div>
       <dt>"By this design"</dt>
-      <dd>
-        {come_back(percent_back(@curve.at(promised).share), not @curve.is_known_at(promised))}
-      </dd>
+      <dd>{come_back(percent_back(curve.at(promised).share), not curve.is_known_at(promised))}</dd>
     </div>
     <div>
       <dt>"By its parts"</dt>

@@ -24,8 +24,8 @@ Entry is fields.Fields
 fn Entry.new(part: Part, evidence: Evidence) -> Entry {
   Entry {
     part: part_name(part),
-    chairs: evidence.samples.size + evidence.sold(),
-    breaks: evidence.breaks(),
+    chairs: evidence.chairs,
+    breaks: evidence.breaks,
     longest: evidence.curve.reach,
     at_10k: known_share(evidence.curve, 10_000),
     at_20k: known_share(evidence.curve, 20_000),
@@ -50,7 +50,7 @@ pub view PartsBook() {
     data_table.column("at_40k", "At 40,000"),
   ]
   live catalog = Part.all.filter(part => session.factory.allows(:choose(part)))
-  live book = @catalog.map(part => (part, session.known.of_part(part)))
+  live book = @catalog.map(part => (part, session.parts[part]))
   live tried = @book.filter(((_, evidence)) => evidence.curve.reach > 0)
   live entries = @book.map(((part, evidence)) => Entry(part, evidence))
   live pages = data_table.table(@entries, entry => entry.part, @columns)
@@ -59,7 +59,9 @@ pub view PartsBook() {
     <header>
       <div>
         <h2>"Parts book"</h2>
-        <p class="hint">"The share of each part still standing at so many sittings, in every chair that had it."</p>
+        <p class="hint">
+          "The share of each part still standing at so many sittings, in every chair that had it."
+        </p>
       </div>
       <select aria-label="Chart a part" disabled={@tried.is_empty()} value={edit @charted}>
         <option value="">"Chart a part…"</option>

@@ -1,6 +1,6 @@
 // The geometry of the charts. Both axes run from 0 to 100, with y pointing down.
 import ../rules/by_parts { ByParts }
-import ../rules/survival { Curve }
+import ../rules/survival { Curve, Step }
 
 // Returns a round number, of which `count` are enough to reach `most`.
 pub fn tick_size(most: Int, count: Int) -> Int {
@@ -21,9 +21,16 @@ pub fn across(amount: Int, width: Int) -> F64 { (100.0 * F64(amount) / F64(width
 
 pub fn down(share: F64) -> F64 { (100.0 - 100.0 * share).round_to(2) }
 
+// Customers can give a curve thousands of steps. This leaves out those that lie within one
+// thousandth of the chart's width, which are too narrow to see.
+fn visible_steps(curve: Curve, width: Int) -> List<Step> {
+  grain = width / 1_000
+  curve.steps.filter(step => step.from / grain < step.to / grain or step.to == curve.reach)
+}
+
 pub fn staircase(curve: Curve, width: Int) -> Text {
   var path = "M0 0"
-  for step in curve.steps {
+  for step in visible_steps(curve, width) {
     path += "V{down(step.standing.share)}H{across(step.to, width)}"
   }
 
@@ -33,7 +40,9 @@ pub fn staircase(curve: Curve, width: Int) -> Text {
 // This steps down wherever one of the parts does, and ends where the first of them isn't known.
 pub fn staircase_by_parts(parts: ByParts, width: Int) -> Text {
   reach = parts.reach()
-  steps = parts.legs.steps + parts.joints.steps + parts.seat.steps
+  steps = visible_steps(parts.legs, width)
+    + visible_steps(parts.joints, width)
+    + visible_steps(parts.seat, width)
   var path = "M0 0", from = 0
   for to in steps.map(step => step.to).sorted() {
     if not (from < to <= reach) { continue }
@@ -46,12 +55,13 @@ pub fn staircase_by_parts(parts: ByParts, width: Int) -> Text {
 
 // The area between a curve's high and low estimates.
 pub fn band(curve: Curve, width: Int) -> Text {
+  steps = visible_steps(curve, width)
   var path = "M0 0"
-  for step in curve.steps {
+  for step in steps {
     path += "V{down(step.standing.high)}H{across(step.to, width)}"
   }
 
-  for step in reverse curve.steps {
+  for step in reverse steps {
     path += "V{down(step.standing.low)}H{across(step.from, width)}"
   }
 

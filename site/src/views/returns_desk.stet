@@ -32,7 +32,7 @@ pub view ReturnsDesk() {
 
 view Postmortem(position: Int, model: Model) {
   live seen = seen_of(session.factory, position)
-  live tests = Evidence(session.factory.lab.results(model.design))
+  live tests = Evidence.of_samples(session.factory.lab.results(model.design))
 
   <div class="pile">
     <section class="panel" aria-label="Returns">

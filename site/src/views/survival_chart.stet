@@ -22,13 +22,12 @@ pub view SurvivalChart(
   var pointer: F64? = none
 
   live subject = if part is some(one) { " for {part_name(one)}" } else { "" }
-  live curve = evidence.curve
-  live reach = max(@curve.reach, max(customers?.reach else 0, by_parts?.reach() else 0))
+  live reach = max(evidence.curve.reach, max(customers?.reach else 0, by_parts?.reach() else 0))
   live tick = tick_size(max(@reach, max(promised else 0, 20_000)), ticks)
   live width = @tick * ticks
   live sittings = match @pointer {
     some(way) => 100 * (way * F64(@width) / 100.0).round().to_int_clamped(0, @width / 100)
-    none => @curve.reach
+    none => evidence.curve.reach
   }
 
   <figure>
@@ -41,14 +40,14 @@ pub view SurvivalChart(
         on.pointerleave={@pointer = none}
       >
         <Unknown
-          from={across(@curve.reach, @width)}
-          top={down(@curve.last.high)}
-          is_shown={@curve.last.share > 0.0}
+          from={across(evidence.curve.reach, @width)}
+          top={down(evidence.curve.last.high)}
+          is_shown={evidence.curve.last.share > 0.0}
         />
         <Axes tick={@tick} evidence={evidence}/>
         <svg viewBox="0 0 100 100" preserveAspectRatio="none">
-          <path class="band" d={band(@curve, @width)}/>
-          <path class="tested" d={staircase(@curve, @width)}/>
+          <path class="band" d={band(evidence.curve, @width)}/>
+          <path class="tested" d={staircase(evidence.curve, @width)}/>
           if by_parts is some(parts) {
             <path class="by-parts" d={staircase_by_parts(parts, @width)}/>
           }
@@ -58,7 +57,7 @@ pub view SurvivalChart(
         for i, test in evidence.samples key i {
           <Marker
             x={across(test.sittings, @width)}
-            y={down(@curve.at(test.sittings).share)}
+            y={down(evidence.curve.at(test.sittings).share)}
             broken={test.broken}
           />
         }
@@ -109,7 +108,7 @@ fn reading(evidence: Evidence, sittings: Int) -> Text {
   curve = evidence.curve
   if curve.reach == 0 { return "No rig has sat on this design." }
   standing = curve.at(sittings)
-  place = if evidence.customers.is_empty() { " on the rigs" } else { "" }
+  place = if evidence.sold() == 0 { " on the rigs" } else { "" }
   start = "After {sittings.with_commas()} sittings{place}:"
   if not curve.is_known_at(sittings) { return "{start} nobody knows." }
   "{start} {percent(standing.share)} standing (likely {percent(standing.low)} to {percent(standing.high)})."
@@ -132,7 +131,7 @@ view Axes(tick: Int, evidence: Evidence) {
     <text class="side" x="-8" y="{level}%" dy="4">"{100 - level}%"</text>
   }
   <text class="side" x="-14" y="100%" dy="19">"sittings"</text>
-  if evidence.customers.is_empty() {
+  if evidence.sold() == 0 {
     <text class="side" x="-14" y="100%" dy="35">"samples"</text>
   } else {
     <text class="side" x="-22" y="100%" dy="35">"chairs"</text>

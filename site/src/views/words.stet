@@ -28,7 +28,8 @@ pub fn part_name(part: Part) -> Text {
   if part == :bolts { "Bolted joints" } else { "{part.label} {part.slot.name}" }
 }
 
-pub const other_company = "Going by its parts is rough: parts can wear differently in other company."
+pub const other_company =
+  "Going by its parts is rough: parts can wear differently in other company."
 
 pub fn not_known_that_far(parts: [Part]) -> Text {
   "Not known that far: {parts.map(part_name).join(", ")}."
