@@ -1,11 +1,16 @@
 // The game's rules, written a second time as plainly as they can be, to play beside the real game.
-// It has its own numbers, and borrows only the catalog, `wear.build` and the formula for demand.
+// It has its own numbers, and borrows only the catalog, `wear.build`, the formula for demand and
+// the curve of a plain list of chairs, which survival.tests checks.
 import random { Rng }
 import ./books { Books }
+import ./by_parts { ByParts }
 import ./game { Game, Model, Move, Stage }
+import ./knowledge { Evidence, Knowledge }
 import ./market { Market, Opinion }
 import ./parts { Design, Part, Slot, first_design }
+import ./refunds
 import ./report { Record }
+import ./survival { Curve }
 import ./warranty { Terms }
 import ./wear { Chair, Observation, Seed }
 
@@ -13,7 +18,7 @@ import ./wear { Chair, Observation, Seed }
 data Trial { design: Design, chair: Chair, rig: Int?, seen: Observation }
 
 // One chair that was sold. It's covered up to and including `last_day`.
-data Sale { model: Int, price: Int, breaks_on: Int, last_day: Int }
+data Sale { model: Int, chair: Chair, price: Int, sold_on: Int, breaks_on: Int, last_day: Int }
 
 data Factory {
   seed: Seed,
@@ -158,7 +163,7 @@ fn Factory.sell(edit self) {
     life = min(min(chair.legs, chair.joints), chair.seat)
     breaks_on = today + life.ceil_div(daily_sittings(opinion.market))
     last_day = today + 360 * terms.years
-    @sales.push(Sale { model, price: terms.price, breaks_on, last_day })
+    @sales.push(Sale { model, chair, price: terms.price, sold_on: today, breaks_on, last_day })
     if breaks_on <= last_day { @refunds_by_day.get_or_insert(breaks_on, 0) += terms.price }
     @books.sales += terms.price
     @books.costs.materials += @design.cost()
@@ -179,6 +184,54 @@ fn Factory.record(self, model: Int) -> Record {
     refunds: refunded.sum(sale => sale.price),
     materials: sold.size * @models[model].design.cost(),
   }
+}
+
+fn Factory.sittings_by(self, sale: Sale, day: Int) -> Int {
+  (day - sale.sold_on) * daily_sittings(@models[sale.model].opinion.market)
+}
+
+fn Factory.last_seen(self, sale: Sale) -> Observation {
+  if not @is_refunded(sale) {
+    return Observation { sittings: @sittings_by(sale, min(@books.day, sale.last_day)) }
+  }
+
+  Chair { legs, joints, seat, .. } = sale.chair
+  life = min(min(legs, joints), seat)
+  Observation {
+    sittings: life,
+    broken: if legs == life { :legs } else if joints == life { :joints } else { :seat },
+  }
+}
+
+// Every chair, tested or sold, whose design is wanted.
+fn Factory.chairs(self, is_wanted: fn(Design) -> Bool) -> List<Observation> {
+  sold = @sales.filter(sale => is_wanted(@models[sale.model].design))
+  @trials.filter(trial => is_wanted(trial.design)).map(trial => trial.seen)
+    + sold.map(sale => @last_seen(sale))
+}
+
+fn Factory.chairs_with(self, part: Part) -> List<Observation> {
+  var chairs = @chairs(design => design.parts().has(part))
+  for edit chair in chairs {
+    if chair.broken != part.slot { chair.broken = none }
+  }
+
+  chairs
+}
+
+// The dollars expected, the worst case, and whether a warranty runs past what's known.
+fn Factory.to_come(self, model: Int) -> (F64, Int, Bool) {
+  covered = @sales.filter(sale => sale.model == model and @may_come_back(sale))
+  if covered.is_empty() { return (0.0, 0, false) }
+  curve = Curve(@chairs(design => design == @models[model].design))
+  var expected = 0.0, is_at_least = false
+  for sale in covered {
+    (now, end) = (@sittings_by(sale, @books.day), @sittings_by(sale, sale.last_day))
+    expected += F64(sale.price) * (1.0 - curve.at(end).share / curve.at(now).share)
+    if end > curve.reach and curve.last.share > 0.0 { is_at_least = true }
+  }
+
+  (expected, covered.sum(sale => sale.price), is_at_least)
 }
 
 // A real game and a plain one, which get the same moves.
@@ -214,6 +267,53 @@ fn Pair.take_turn(edit self, move: Move, days: Int) {
   for model in 0..@plain.models.size { expect Record(@game, model) == @plain.record(model) }
 }
 
+fn expect_same(evidence: Evidence, chairs: [Observation]) {
+  expect evidence.chairs == chairs.size
+  expect evidence.breaks == chairs.count(chair => chair.broken is not none)
+  expect evidence.curve.value == Curve(chairs)
+}
+
+fn Pair.compare_estimates(self) {
+  known = Knowledge(@game)
+  for design in Set.of(
+    @plain.trials.map(trial => trial.design) + @plain.models.map(model => model.design)
+  ) {
+    expect_same(known.of_design(design), @plain.chairs(other => other == design))
+  }
+
+  parts = Map.of(Part.all, part => (part, known.of_part(part)))
+  for part, evidence in parts { expect_same(evidence, @plain.chairs_with(part)) }
+
+  // Each chair counts once in each slot, and each break in only one of them.
+  everything = @plain.chairs(_ => true)
+  for slot in Slot.all {
+    expect slot.choices().sum(part => parts[part].chairs) == everything.size
+  }
+
+  expect Part.all.sum(part => parts[part].breaks)
+    == everything.count(chair => chair.broken is not none)
+
+  by_parts = ByParts(parts, @plain.design)
+  for sittings in 0..=90_000 by 3_000 {
+    var share = 1.0, unknown = List<Part>()
+    for part in @plain.design.parts() {
+      curve = parts[part].curve
+      share *= curve.at(min(sittings, curve.reach)).share
+      if sittings > curve.reach { unknown.push(part) }
+    }
+
+    if share == 0.0 { unknown.clear() }
+    expect by_parts.share_at(sittings) == share and by_parts.unknown_at(sittings) == unknown
+  }
+
+  for model, to_come in refunds.by_model(known, @game.models.size) {
+    (expected, worst, is_at_least) = @plain.to_come(model)
+    expect F64(to_come.expected).is_near(expected, 0.500_001)
+    expect (to_come.worst, to_come.is_at_least) == (worst, is_at_least)
+    expect 0 <= to_come.expected <= worst
+  }
+}
+
 fn in_order(results: [Observation]) -> List<Observation> {
   results.sorted_by(seen => (seen.sittings, seen.broken.map(slot => Int(slot)) else -1))
 }
@@ -223,6 +323,7 @@ type Turns = List<(Move, u8)> where it.size <= 30
 test "any moves have the same effect in the plain factory" (seed: Seed, turns: Turns) {
   var pair = Pair(seed)
   for (move, days) in turns { pair.take_turn(move, days % 64) }
+  pair.compare_estimates()
 }
 
 // The price is halfway between the cost and the most that anyone will pay, and the seed limits the
@@ -264,4 +365,17 @@ test "whole games end as they do in the plain factory, in each way that they can
 
   expect endings.has((:winding_up, :retired))
   for stage in [Stage.testing, :selling, :winding_up] { expect endings.has((stage, :bankrupt)) }
+}
+
+test "all through a game, the estimates are those of the plain factory" {
+  set_time_limit(2m)
+  seed = each(0..10)
+  var pair = Pair(seed), rng = random.new(seed)
+  while not pair.game.is_over() {
+    (move, days) = random_turn(edit rng, pair.game)
+    pair.take_turn(move, days)
+    if rng.chance(0.2) { pair.compare_estimates() }
+  }
+
+  pair.compare_estimates()
 }
