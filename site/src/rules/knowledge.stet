@@ -1,15 +1,15 @@
 // All that the factory has seen of its chairs, on the rigs and in use. It holds no chair and no
 // seed, so an estimate that's made from it can't use what the player hasn't seen.
-import ./game { Game }
+import ./game { Game, Model }
 import ./lab { Note }
 import ./parts { Design, Part, Slot }
-import ./survival { Curve, Group }
-import ./warranty { Receipt }
+import ./survival { Curve, Group, count_breaking, count_reaching }
+import ./warranty { Batch, Receipt }
 import ./wear { Observation }
 
 // One shipment. Its survivors were last seen after so many `sittings`, and `covered` of them could
 // still come back.
-pub data Sale { design: Design, receipt: Receipt, sittings: Int, covered: Int }
+pub data Sale { design: Design, receipt: Receipt, sittings: Int, covered: Size }
 
 // Chairs of one design, of which the same has been seen.
 data Sighting { design: Design, group: Group }
@@ -20,19 +20,96 @@ pub type Knowledge { tests: List<Note>, pub readonly sales: List<Sale>, sighting
   claim @sightings.is_sorted_by(sighting => sighting.group.seen.sittings)
 
 pub fn Knowledge.new(game: Game) -> Knowledge {
+  claim result.tests == game.lab.notes_after(0)
+  claim result.sales.size == game.register.batches.size
+  claim every i, sale in result.sales { describes(sale, game.models, game.register.batches[i]) }
+
+  // For each design and each part, every chair counts once at each sitting that it's been seen to
+  // reach, and as a break only where it was seen to break.
+  claim every subject: Subject {
+    every at: Int {
+      reaching(result.sightings, subject, at)
+        == tests_reaching(result.tests, subject, at)
+          + sold_reaching(game.models, game.register.batches, subject, at)
+    }
+  }
+
+  claim every subject: Subject {
+    every at: Int {
+      breaking(result.sightings, subject, at)
+        == tests_breaking(result.tests, subject, at)
+          + sold_breaking(game.models, game.register.batches, subject, at)
+    }
+  }
+
   tests = game.lab.notes()
   var sales = List<Sale>()
   var sightings =
     tests.map(test => Sighting { design: test.design, group: Group { seen: test.seen, chairs: 1 } })
-  for batch in game.register.batches {
+  for done, batch in game.register.batches {
+    invariant sales.size == done
+    invariant every i, sale in sales { describes(sale, game.models, game.register.batches[i]) }
+    invariant every subject: Subject {
+      every at: Int {
+        reaching(sightings, subject, at)
+          == tests_reaching(tests, subject, at)
+            + sold_reaching(game.models, game.register.batches[..done], subject, at)
+      }
+    }
+
+    invariant every subject: Subject {
+      every at: Int {
+        breaking(sightings, subject, at)
+          == tests_breaking(tests, subject, at)
+            + sold_breaking(game.models, game.register.batches[..done], subject, at)
+      }
+    }
+
     design = game.models[batch.receipt.model].design
     sittings = batch.covered_sittings()
     sales.push(Sale { design, receipt: batch.receipt, sittings, covered: batch.outstanding() })
-    sightings.append(batch.groups().map(group => Sighting { design, group }))
+    sightings.append(sightings_of(design, batch))
   }
 
   sightings.sort_by(sighting => sighting.group.seen.sittings)
   Knowledge { tests, sales, sightings }
+}
+
+fn sightings_of(design: Design, batch: Batch) -> List<Sighting> {
+  claim every subject: Subject {
+    every at: Int {
+      reaching(result, subject, at) == if is_in(subject, design) { batch.reaching(at) } else { 0 }
+    }
+  }
+
+  claim every subject: Subject {
+    every at: Int {
+      breaking(result, subject, at)
+        == if is_in(subject, design) { batch.breaking(at, slot_of(subject)) } else { 0 }
+    }
+  }
+
+  groups = batch.groups()
+  sightings = groups.map(group => Sighting { design, group })
+  prove every part: Part {
+    every at: Int {
+      breaking(sightings, :part(part), at)
+        == if is_in(:part(part), design) {
+          survival.count_blaming(groups, at, part.slot)
+        } else {
+          0
+        }
+    }
+  }
+
+  prove every wanted: Design {
+    every at: Int {
+      breaking(sightings, :whole(wanted), at)
+        == if wanted == design { count_breaking(groups, at) } else { 0 }
+    }
+  }
+
+  sightings
 }
 
 // A curve, and what it rests on. `chairs` and `breaks` count both the samples and those sold. The
@@ -57,25 +134,118 @@ pub fn Evidence.of_samples(samples: [Observation]) -> Evidence {
 pub fn Evidence.sold(self) -> Int { @chairs - @samples.size }
 
 pub fn Knowledge.of_design(self, design: Design) -> Evidence {
-  Evidence(
-    @tests.filter(test => test.design == design).map(test => test.seen),
-    @sightings.filter(sighting => sighting.design == design).map(sighting => sighting.group),
-  )
+  tests = @tests.filter(test => test.design == design)
+  Evidence(tests.map(test => test.seen), @design_groups(design))
+}
+
+fn Knowledge.design_groups(self, design: Design) -> List<Group> {
+  claim survival.is_in_order(result)
+  claim every at: Int {
+    count_reaching(result, at) == reaching(@sightings, :whole(design), at)
+  }
+
+  claim every at: Int {
+    count_breaking(result, at) == breaking(@sightings, :whole(design), at)
+  }
+
+  @sightings.filter(one => one.design == design).map(one => one.group)
 }
 
 pub fn Knowledge.of_part(self, part: Part) -> Evidence {
+  tests = @tests.filter(test => test.design.part(part.slot) == part)
+  Evidence(tests.map(test => seen_of_part(test.seen, part.slot)), @part_groups(part))
+}
+
+fn Knowledge.part_groups(self, part: Part) -> List<Group> {
+  claim survival.is_in_order(result)
+  claim every at: Int {
+    count_reaching(result, at) == reaching(@sightings, :part(part), at)
+  }
+
+  claim every at: Int {
+    count_breaking(result, at) == breaking(@sightings, :part(part), at)
+  }
+
   slot = part.slot
-  Evidence(
-    @tests
-      .filter(test => test.design.part(slot) == part)
-      .map(test => seen_of_part(test.seen, slot)),
-    @sightings
-      .filter(sighting => sighting.design.part(slot) == part)
-      .map(sighting => Group { ..sighting.group, seen: seen_of_part(sighting.group.seen, slot) }),
-  )
+  @sightings
+    .filter(one => one.design.part(slot) == part)
+    .map(one => Group { ..one.group, seen: seen_of_part(one.group.seen, slot) })
 }
 
 // If another part broke first, this one survived up to and including that sitting.
 fn seen_of_part(chair: Observation, slot: Slot) -> Observation {
   if chair.broken == slot { chair } else { Observation { sittings: chair.sittings } }
+}
+
+// The rest is for the claims above, and has its own tests of which chairs and breaks count.
+
+spec fn describes(sale: Sale, models: [Model], batch: Batch) -> Bool {
+  Receipt { model, terms, sittings_a_day, .. } = batch.receipt
+  sale.receipt == batch.receipt
+    and sale.design == models[model].design
+    and sale.sittings == sittings_a_day * min(batch.age, terms.years * 360)
+    and sale.covered == batch.still_covered()
+}
+
+// What a curve can be about.
+spec type Subject = whole(Design) | part(Part)
+
+spec fn is_in(subject: Subject, design: Design) -> Bool {
+  match subject {
+    :whole(wanted) => design == wanted
+    :part(part) => design.legs == part or design.joints == part or design.seat == part
+  }
+}
+
+// Any break counts against a design, and only its own against a part.
+spec fn slot_of(subject: Subject) -> Slot? {
+  match subject {
+    :whole(_) => none
+    :part(part) => part.slot
+  }
+}
+
+spec fn is_blamed(subject: Subject, seen: Observation) -> Bool {
+  seen.broken is not none and (slot_of(subject) is none or seen.broken == slot_of(subject))
+}
+
+spec fn reaching(sightings: [Sighting], subject: Subject, at: Int) -> Int {
+  sightings.sum(one => {
+    if is_in(subject, one.design) and one.group.seen.sittings >= at { one.group.chairs } else { 0 }
+  })
+}
+
+spec fn breaking(sightings: [Sighting], subject: Subject, at: Int) -> Int {
+  sightings.sum(one => {
+    is_break = one.group.seen.sittings == at and is_blamed(subject, one.group.seen)
+    if is_in(subject, one.design) and is_break { one.group.chairs } else { 0 }
+  })
+}
+
+spec fn tests_reaching(tests: [Note], subject: Subject, at: Int) -> Int {
+  tests.count(test => is_in(subject, test.design) and test.seen.sittings >= at)
+}
+
+spec fn tests_breaking(tests: [Note], subject: Subject, at: Int) -> Int {
+  tests.count(
+    test => is_in(subject, test.design)
+      and test.seen.sittings == at
+      and is_blamed(subject, test.seen)
+  )
+}
+
+spec fn sold_reaching(models: [Model], batches: [Batch], subject: Subject, at: Int) -> Int {
+  batches.sum(batch => {
+    if is_in(subject, models[batch.receipt.model].design) { batch.reaching(at) } else { 0 }
+  })
+}
+
+spec fn sold_breaking(models: [Model], batches: [Batch], subject: Subject, at: Int) -> Int {
+  batches.sum(batch => {
+    if is_in(subject, models[batch.receipt.model].design) {
+      batch.breaking(at, slot_of(subject))
+    } else {
+      0
+    }
+  })
 }

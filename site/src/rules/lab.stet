@@ -33,7 +33,7 @@ pub type Lab { pub readonly rigs: List<Sample?>, pub readonly notebook: List<Not
   }
 
 // The truth about every test, were they all stopped after so many more sittings.
-spec fn Lab.notes_after(self, more: Size) -> [Note] {
+pub spec fn Lab.notes_after(self, more: Size) -> [Note] {
   @notebook + @rigs.filter_map(rig => rig?.note_after(more))
 }
 

@@ -9,9 +9,15 @@ pub data ToCome { expected: Int = 0, worst: Int = 0, is_at_least: Bool = false }
 
 // The refunds to come for each of so many models.
 pub fn by_model(known: Knowledge, models: Size) -> List<ToCome> {
+  claim result.size == models
+  claim every model, sum in result { sum.worst == at_stake(known, model) }
+
   // Models often share a design, and a curve is slow to work out.
   var curves = Map<Design, Frozen<Curve>>(), sums = List<ToCome>()
   for model in 0..models {
+    invariant sums.size == model
+    invariant every done, sum in sums { sum.worst == at_stake(known, done) }
+
     sales = known.sales.filter(sale => sale.receipt.model == model and sale.covered > 0)
     if sales.first()?.design is some(design) {
       if not curves.has(design) { curves[design] = known.of_design(design).curve }
@@ -22,6 +28,13 @@ pub fn by_model(known: Knowledge, models: Size) -> List<ToCome> {
   }
 
   sums
+}
+
+// Each of this model's covered chairs, at the price that it was sold for.
+spec fn at_stake(known: Knowledge, model: Int) -> Int {
+  known.sales.sum(sale => {
+    if sale.receipt.model == model { sale.covered * sale.receipt.terms.price } else { 0 }
+  })
 }
 
 fn ToCome.new(sales: [Sale], curve: Curve) -> ToCome {
@@ -42,6 +55,9 @@ fn ToCome.new(sales: [Sale], curve: Curve) -> ToCome {
 fn stake(sale: Sale) -> Int { sale.covered * sale.receipt.terms.price }
 
 fn warranty_end(sale: Sale) -> Int {
+  // This is the limit that the shipment's refunds go by.
+  claim result == sale.receipt.sittings_a_day * (sale.receipt.terms.years * 360)
+
   sale.receipt.sittings_a_day * days_a_year * sale.receipt.terms.years
 }
 

@@ -1,5 +1,6 @@
 // The survival chart's arithmetic, which is the Kaplan-Meier estimate. A chair that was still
 // standing when we stopped watching counts as a survivor up to that point, and not at all after it.
+import ./parts { Slot }
 import ./wear { Observation }
 
 // Chairs of which the same has been seen. A shipment's survivors are one group, so a curve takes
@@ -18,13 +19,20 @@ pub fn in_order(seen: [Observation]) -> List<Group> {
 // A number of sittings at which some chair broke or was last seen. `at_risk` chairs got that far.
 pub data Row { sittings: Int, at_risk: Int, broke: Int }
 
-spec fn count_reaching(groups: [Group], sittings: Int) -> Int {
+pub spec fn count_reaching(groups: [Group], sittings: Int) -> Int {
   groups.sum(group => if group.seen.sittings >= sittings { group.chairs } else { 0 })
 }
 
-spec fn count_breaking(groups: [Group], sittings: Int) -> Int {
+pub spec fn count_breaking(groups: [Group], sittings: Int) -> Int {
   groups.sum(group => {
     if group.seen.sittings == sittings and group.seen.broken is not none { group.chairs } else { 0 }
+  })
+}
+
+// Of those, the ones in which this part broke.
+pub spec fn count_blaming(groups: [Group], sittings: Int, slot: Slot) -> Int {
+  groups.sum(group => {
+    if group.seen.sittings == sittings and group.seen.broken == slot { group.chairs } else { 0 }
   })
 }
 

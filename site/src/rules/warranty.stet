@@ -2,7 +2,7 @@
 import json { Json }
 import ./calendar { days_a_year }
 import ./parts { Design, Slot }
-import ./survival { Group }
+import ./survival { Group, count_blaming, count_breaking, count_reaching }
 import ./wear { Chair, Observation, Seed }
 
 pub type Price = Int where 20 <= it <= 300
@@ -76,23 +76,50 @@ pub fn Batch.seen(self) -> List<Observation> {
   @chairs.map(chair => chair.after(sittings))
 }
 
+// The number of chairs that have had this sitting, under warranty and by today.
+pub spec fn Batch.reaching(self, sittings: Int) -> Int {
+  warranted = @receipt.sittings_a_day * min(@age, @receipt.terms.years * 360)
+  @chairs.count(chair => sittings <= warranted and sittings <= chair.life())
+}
+
+// Of those, the ones that it broke. If a slot is given, they're just those whose part there broke.
+pub spec fn Batch.breaking(self, sittings: Int, slot: Slot?) -> Int {
+  warranted = @receipt.sittings_a_day * min(@age, @receipt.terms.years * 360)
+  @chairs.count(chair => {
+    sittings <= warranted and sittings == chair.life() and (slot is none or slot == chair.weakest())
+  })
+}
+
 // The same as `seen`, with the survivors in one group.
 pub fn Batch.groups(self) -> List<Group> {
-  // Each chair is there once, and as it was when it was last seen. So nothing here depends on a
-  // break that's still to come, or that came after the warranty.
-  spec warranted = @receipt.sittings_a_day * min(@age, @receipt.terms.years * 360)
-  claim every seen: Observation {
-    result.sum(group => if group.seen == seen { group.chairs } else { 0 })
-      == @chairs.count(chair => chair.after(warranted) == seen)
+  claim every at: Int { count_reaching(result, at) == @reaching(at) }
+  claim every at: Int { count_breaking(result, at) == @breaking(at, none) }
+  claim every at: Int {
+    every slot: Slot { count_blaming(result, at, slot) == @breaking(at, slot) }
   }
 
   sittings = @covered_sittings()
-  var groups = @chairs[..@refunded].map(chair => Group { seen: chair.after(sittings), chairs: 1 })
+  var groups = @chairs[..@refunded].map(chair => Group {
+    seen: Observation { sittings: chair.life(), broken: chair.weakest() },
+    chairs: 1,
+  })
+
+  prove every at: Int {
+    every slot: Slot { count_blaming(groups, at, slot) == @breaking(at, slot) }
+  } by {
+    breaks_are_refunds(self, at, slot)
+  }
+
   if @refunded < @chairs.size {
     groups.push(Group { seen: Observation { sittings }, chairs: @chairs.size - @refunded })
   }
 
   groups
+}
+
+proof fn breaks_are_refunds(batch: Batch, at: Int, slot: Slot) {
+  claim batch.breaking(at, slot)
+    == batch.chairs[..batch.refunded].count(chair => chair.life() == at and chair.weakest() == slot)
 }
 
 // The day on which this part first cost a refund.
@@ -196,7 +223,7 @@ pub fn Register.refunds(self) -> Int {
 }
 
 // The number of chairs that are standing, and have a day or more of their warranty left.
-spec fn Batch.still_covered(self) -> Int {
+pub spec fn Batch.still_covered(self) -> Int {
   @chairs.count(
     chair => chair.life() > @receipt.sittings_a_day * @age and @age < @receipt.terms.years * 360
   )
