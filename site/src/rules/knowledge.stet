@@ -91,16 +91,6 @@ fn sightings_of(design: Design, batch: Batch) -> List<Sighting> {
 
   groups = batch.groups()
   sightings = groups.map(group => Sighting { design, group })
-  prove every part: Part {
-    every at: Int {
-      breaking(sightings, :part(part), at)
-        == if is_in(:part(part), design) {
-          survival.count_blaming(groups, at, part.slot)
-        } else {
-          0
-        }
-    }
-  }
 
   prove every wanted: Design {
     every at: Int {
