@@ -13,7 +13,7 @@ been tried in Chromium.
 ## How to play
 
 1. In the **Test lab**, choose legs, joints and a seat, and load the rigs. The survival chart shows
-   how many samples are left after so many sittings. Point at any chart to read it, or tab to it and
+   how many chairs are left after so many sittings. Point at any chart to read it, or tab to it and
    use the arrow keys. Every day of testing costs rent.
 2. In **Sales**, choose homes, cafés or schools, a price and a warranty. A launch stops the tests,
    and the model sells for a year. You can change its terms or withdraw it meanwhile. Part of a
@@ -78,6 +78,8 @@ model still shows what it left owing. Cash, the bank and the score ignore all of
 | A chair fails at its weakest part. | It stands until the first of its three parts wears out, and that part gets the blame, in a test's results and in a shipment's. | How each part's life is drawn. |
 | Rigs and customers share one hidden wear model. | Every chair on a rig and every chair sold is the one that `wear.build` gives for its design, its serial number and this factory's seed. Each serial number goes to exactly one test or customer, so no chair is skipped or used twice. No move changes the seed. | That late serial numbers get chairs like the early ones, and that the rigs' curve and the customers' come out alike. That the page's words don't give the suppliers away. |
 | A test that's stopped early is a survival up to that point. | A sample gets 400 sittings a day, and comes off its rig only when it's stopped, when it's broken and replaced, at a launch, or when the lease closes the factory. It's then noted just as it stands, and no move loses or rewrites a note. A design's results have each of its tests once, finished or not. The table behind the chart counts a chair at every sitting that it reached and at none after, and as a break only if it broke. | The percentages, which are the Kaplan-Meier estimate, and their 80% range. That a stopped test counts in both up to its last sitting, and that neither ever rises. That each chart is given the right design's results. |
+| Every chair counts once for its design and once for each of its parts, and only as far as it's been seen. | The table behind a design's or a part's curve counts each sample and sold chair that had it, once at each sitting that it has reached, and a sold chair only within its warranty. A break counts for the design and for just the part that broke. One that's still to come, or that came after its warranty, adds nothing to that table. | The totals of chairs and breaks, and the markers. The product of the parts' shares, which parts it names, and when a figure says "at least". That each chart and figure is given the right curve, and nothing hidden. |
+| Refunds to come go by each chair's own terms. | A model's worst case is the price paid for each of its chairs that's standing and still covered. Cash, and so the bank, goes by the refunds paid and by no estimate. | The sum that's expected, that it's between $0 and the worst case, and the total. |
 | Each chair can earn one refund, only within its original warranty. | A shipment's refunds are its price times the number of its chairs that have broken within its warranty. No move changes the price, warranty or date of a sale. Refunds never come to more than sales. The chairs counted as covered are those that still stand and have warranty left. A shipment has a complaint about a part just when that has cost a refund, dated within the warranty and not after today. | Each model's totals. A letter's exact date, and its words. |
 | A sale gets the terms on offer. | A launch sells the design on the board, to the market and on the terms that it's given. New terms change only the model on sale. That ships a month's orders every 30 days, on that day's terms, and nothing else sells a chair. | How many chairs are ordered, how often each market sits, and what it thinks of a design. That the page passes on what you chose. |
 | The shipment that you're told a withdrawal loses is the one that would have gone out. | It's due in 1 to 30 days. While the terms stand, each day brings it a day nearer and ships nothing else, and then it goes out with just those chairs and sales. The exception is a factory that goes bankrupt first, which the question doesn't foresee. | That the question shows those figures. |
@@ -96,13 +98,21 @@ save's seed, prices and warranties are checked at run time as it's read, and so 
 that isn't proved to be in range.
 
 One test plays 60 whole games beside a plain model of the factory, comparing the books every day,
-and has to reach every kind of ending. Another checks that some testing earns more than none, and
+and has to reach every kind of ending. Ten more games compare the curves and the refunds to come
+with that model's, which works them out chair by chair. Another test checks that some testing earns more than none, and
 more than too much.
+
+The clock's pace is measured by hand. A tick on fast forward has 200 ms. In a tenth year it took
+about 30 ms of work in Chromium on a desktop machine, and about 90 ms in a factory that had had
+24,000 returns. A factory like that will slow the clock on a slower device.
 
 ## The code
 
 In site/src, rules/ has the game and its claims, with no vars or views. session.stet, ticker.stet and
 navigation.stet hold the state, views/ has the screens, and art/ has the drawings.
+
+Every estimate is made from rules/knowledge.stet's `Knowledge`, which has what's been seen and none
+of the hidden model. No estimate is saved, and no move reads one.
 
 rules/promises.stet says what each move has to do, and rules/plain_factory.tests is the plain model.
 Both repeat the game's numbers on purpose, so a change to a rule has to be made there too. A save is

@@ -21,6 +21,17 @@ test "a newcomer is told how to play, and someone coming back can ask" {
   expect text_of(tab, "#date") == "1 Jan 1955"
 }
 
+test "the help explains the estimates, and the keyboard can open that" {
+  tab = open_factory(1)
+  tab.click("How to play")
+  expect not tab.is_visible(css("details ul"))
+  tab.press_in("Take a seat", "tab")
+  tab.press("enter")
+  expect tab.is_visible(css("details ul"))
+  expect text_of(tab, "details b")
+    == "A design's curve | The parts book | Going by its parts | Refunds to come | “At least”"
+}
+
 test "starting over asks first" {
   tab = open_factory(1, days(5))
   tab.click("New factory")
@@ -122,6 +133,28 @@ test "every room fits a phone" {
   for position in 1..=4 {
     tab.click(css("[role=tab]:nth-child({position})"))
     expect not tab.overflows_horizontally(css("html"))
+  }
+}
+
+// Nine years of this sell 57,636 chairs, and 24,268 of them have come back.
+test "a tenth year with a flood of returns fits the smallest phone, and draws only what shows" {
+  set_time_limit(4m)
+  var moves: List<Move> = [:choose(:steel), :choose(:plywood)]
+  for _ in 0..9 { moves += launch(:schools, 70, 10) + days(360) }
+  tab = open_factory(8, moves)
+  tab.resize(320, 740)
+  tab.type("Chart a part", "Bolted joints")
+  expect text_of(tab, ".parts-book .basis")
+    == "This rests on no samples and 57,636 customers' chairs."
+  for line in ["tested", "band"] {
+    expect (tab.attribute(css(".parts-book .{line}"), "d") else panic("there's no line")).size
+      < 25_000
+  }
+
+  for position in 1..=3 {
+    tab.click(css("[role=tab]:nth-child({position})"))
+    expect not tab.overflows_horizontally(css("html"))
+    expect not tab.overflows_horizontally(css(".masthead dl"))
   }
 }
 

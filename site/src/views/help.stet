@@ -28,5 +28,39 @@ pub view Help(on.close) {
       "and never owe the bank more than {dollars(overdraft)}."
     </p>
     <button class="primary" on.click={on.close()}>"Take a seat"</button>
+    <Glossary/>
   </dialog.Dialog>
+}
+
+view Glossary() {
+  <details>
+    <summary>"What the figures mean"</summary>
+    <ul>
+      <li>
+        <b>"A design's curve "</b>
+        "rests on its samples and its customers' chairs. A refunded chair broke. Any other counts "
+        "as standing up to today, or to the end of its warranty if that came first."
+      </li>
+      <li>
+        <b>"The parts book "</b>
+        "follows each part through every chair that had it. When another part broke first, this "
+        "one survived that far. Past the most sittings seen, its share is unknown, unless none was left."
+      </li>
+      <li>
+        <b>"Going by its parts "</b>
+        "multiplies the three parts' shares, so it works for a chair that you've never built. "
+        "But parts can wear differently in other company."
+      </li>
+      <li>
+        <b>"Refunds to come "</b>
+        "add up each covered chair's price, times its chance of breaking in the rest of its warranty. "
+        "In the worst case, they all come back. Your cash, the bank and your score ignore both."
+      </li>
+      <li>
+        <b>"“At least” "</b>
+        "means that a warranty runs past what's known. The figure supposes that nothing breaks "
+        "out there, so the truth may be much worse."
+      </li>
+    </ul>
+  </details>
 }
