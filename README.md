@@ -120,5 +120,6 @@ a seed and a list of moves, so such a change also changes how old saves play out
 old save, as a warning.
 
 The page uses Stet's look, icons, tabs, dialogs, toasts, tooltips and data table. It leaves out
-shortcuts, since there are few commands and each is a button on the screen. Stet has no chart here,
-so those are drawn by hand.
+shortcuts, since there are few commands and each is a button on the screen. The part to chart is
+picked from a plain list and not a combobox, since there are at most 15. Stet has no chart here, so
+those are drawn by hand.
