@@ -22,6 +22,14 @@ been tried in Chromium.
 3. Watch the **Returns** and the **Books**, and design the next chair. Buyers pay less for parts that
    they've been offered before, and less again if your chairs keep coming back.
 
+If you withdraw a model before the day of its first shipment, which is from the day of its launch up
+to 29 days later, its market forgets it. Its parts don't count as offered there, unless another
+model that does count had them too. The drawing board's prices, the offer and your next launch's
+orders all go by this, and the question before you withdraw says when buyers will forget. From the
+30th day a model counts, even if nobody ordered it. Either way the days and the rent are spent, the
+stopped tests stay stopped, and the model keeps its number and its place in your list. The summary
+that follows warns of covered chairs only if the model sold some.
+
 Pause and each Stop are buttons of their own. They keep their places, and do nothing when there's
 nothing to stop, so a late press never spends money or starts the clock. Pause, Stop, Load and the
 buttons beside them keep the keyboard's focus when their job is done.
@@ -36,6 +44,9 @@ come in overnight, so the books count those dated 1 January in the year that has
 The game saves itself in the browser. A reload forgets an offer that hasn't been launched, and a
 killed browser can lose its last minute. A tab that has fallen behind another has to catch up before
 it can play, and that cancels any question that it was asking.
+
+A game that was saved before buyers could forget comes back as it was, so the launches already in it
+keep the orders that they got. Its next launch goes by the rule above, for its earlier models too.
 
 If a save can't be read, the page says so in place of its welcome, and opens a new factory. It says
 so on each visit until that factory has been saved, and the old text is then kept as
@@ -53,7 +64,8 @@ sets a model's customers against the tests alone.
 chair that had it. When another part broke first, this one survived up to and including that
 sitting. Past the most sittings seen, a share is unknown, unless it had reached zero. A part is
 untried until something has sat on it, though its new chairs are already counted. You can chart any
-tried part without changing your design.
+tried part without changing your design. On a phone, an untried part takes one line, with its name,
+"untried", and its chairs if it has any.
 
 **Going by its parts** multiplies the three parts' shares at each sitting. It's the second line on
 the lab's and the offer's charts, as far as all three are known, and it's the offer's fourth
