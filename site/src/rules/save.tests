@@ -54,3 +54,17 @@ test "an old save plays out as it did" {
 
   expect (game.today(), game.register.refunded(), game.cash()) == (1_320, 1_828, 12_046)
 }
+
+// A launch that was withdrawn at once, and then the same one again, as saved before buyers forgot.
+const second_try: [(Str, Int)] = [
+  (`{"launch":["cafes",{"price":80,"years":3}]}`, 1),
+  (`"withdraw"`, 1),
+  (`{"launch":["cafes",{"price":80,"years":3}]}`, 1),
+]
+
+// These figures were recorded from the last version in which every launch was remembered.
+test "a launch in an old save keeps the orders that it got" {
+  game = replay_json(12, second_try + [(`"pass_day"`, 400)])
+  expect game.register.batches.map(batch => batch.size()) == List.filled(12, 133)
+  expect (game.today(), game.register.refunded(), game.cash()) == (400, 8, 45_544)
+}
