@@ -29,13 +29,15 @@ pub type Move =
 
 pub Move is Json
 
-// A design that has been launched. Its `terms` are only for the sales still to come.
+// A design that has been launched. Its `terms` are only for the sales still to come. Its market
+// forgets it if it's withdrawn before its first shipment is due.
 pub data Model {
   design: Design,
   opinion: Opinion,
   launched_on: Int,
   longest_test: Int,
   terms: Terms,
+  is_forgotten: Bool = false,
 }
 
 // `history` has the books as they stood at the start of each month.
@@ -109,13 +111,22 @@ pub fn months_of_sales(launched_on: Int) -> Int {
 }
 
 // What a market would make of the design on the drawing board, if it were launched today.
-pub fn Game.opinion(self, market: Market) -> Opinion {
-  earlier = @models.filter(model => model.opinion.market == market)
+pub fn Game.opinion(self, market: Market, buyers_forget: Bool = true) -> Opinion {
+  earlier = @models.filter(
+    model => model.opinion.market == market and not (buyers_forget and model.is_forgotten)
+  )
   repeats =
     @design.parts().count(part => earlier.any(model => model.design.part(part.slot) == part))
   sold = @register.batches.sum(batch => batch.size())
   returned = @register.refunded()
   Opinion(market, @design, repeats, if sold == 0 { 0 } else { 100 * returned / sold })
+}
+
+// Whether its market would forget the model on sale, if it were withdrawn today.
+pub fn Game.would_be_forgotten(self) -> Bool {
+  require @stage == :selling
+
+  @today() - @models[@models.size - 1].launched_on < days_a_month
 }
 
 pub fn Game.allows(self, move: Move) -> Bool {
@@ -133,8 +144,9 @@ pub fn Game.allows(self, move: Move) -> Bool {
   }
 }
 
-// Returns false, and changes nothing, if the move isn't allowed.
-pub fn Game.play(edit self, move: Move) -> Bool {
+// Returns false, and changes nothing, if the move isn't allowed. `buyers_forget` is false only to
+// replay a save's old moves, whose launches were priced by every earlier model.
+pub fn Game.play(edit self, move: Move, buyers_forget: Bool = true) -> Bool {
   claim result == old @allows(move)
   claim result or identical(self, old self)
   claim if result { promises.runs_the_rigs(old self, move, self) }
@@ -157,9 +169,9 @@ pub fn Game.play(edit self, move: Move) -> Bool {
     :buy_rig => @buy_rig()
     :load(rig) => @load(rig)
     :stop(rig) => @lab.clear(rig)
-    :launch(market, terms) => @launch(market, terms)
+    :launch(market, terms) => @launch(market, terms, buyers_forget)
     :revise(terms) => @models[@models.size - 1].terms = terms
-    :withdraw => @return_to_lab()
+    :withdraw => @withdraw()
     :pass_day => @pass_day()
   }
 
@@ -189,17 +201,22 @@ fn Game.load(edit self, rig: Int) {
   @costs.samples += @design.sample_cost()
 }
 
-fn Game.launch(edit self, market: Market, terms: Terms) {
+fn Game.launch(edit self, market: Market, terms: Terms, buyers_forget: Bool) {
   @lab.clear_all()
   @models.push(Model {
     design: @design,
-    opinion: @opinion(market),
+    opinion: @opinion(market, buyers_forget),
     launched_on: @today(),
     longest_test: @lab.longest_test(@design),
     terms,
   })
 
   @stage = :selling
+}
+
+fn Game.withdraw(edit self) {
+  @models[@models.size - 1].is_forgotten = @would_be_forgotten()
+  @return_to_lab()
 }
 
 // The factory closes once it's too late to sell anything more.

@@ -105,6 +105,34 @@ test "new terms are for the model on sale, and not for an earlier one" {
   expect game.register.batches.map(batch => batch.receipt.terms) == [cheaper]
 }
 
+test "a market forgets a model that's withdrawn up to 29 days after its launch, ordered or not" {
+  var game = Game(1)
+  days = each(0, 1, 29, 30, 31, 60)
+  pass_days(edit game, 45)
+  expect game.play(:launch(:cafes, each(offer, Terms { price: 300, years: 1 })))
+  pass_days(edit game, days)
+  expect game.would_be_forgotten() == (days <= 29) and game.play(:withdraw)
+
+  // The day on which it would have shipped changes nothing.
+  for _ in 0..2 {
+    expect game.opinion(:cafes).boredom == if days <= 29 { 0 } else { 18 }
+    pass_days(edit game, 30)
+  }
+}
+
+test "a forgotten model doesn't wipe out an earlier one's parts, or the record of returns" {
+  var game = Game(2)
+  expect game.play(:launch(:schools, Terms { price: 60, years: 2 }))
+  pass_days(edit game, 500)
+  before = Market.all.map(market => game.opinion(market))
+  expect before.map(opinion => opinion.boredom) == [0, 0, 18] and before[0].distrust > 0
+  for market in Market.all {
+    expect game.play(:launch(market, offer)) and game.play(:withdraw)
+  }
+
+  expect Market.all.map(market => game.opinion(market)) == before
+}
+
 test "the notebook and the rigs are still there after a model is withdrawn" {
   var game = Game(1)
   expect game.play(:buy_rig) and game.play(:load(4))

@@ -27,6 +27,7 @@ data Factory {
   rigs: Int = 4,
   trials: List<Trial> = [],
   models: List<Model> = [],
+  offered: Set<(Market, Part)> = Set(),
   sales: List<Sale> = [],
   refunds_by_day: Map<Int, Int> = Map(),
   books: Books = Books {},
@@ -80,7 +81,11 @@ fn Factory.play(edit self, move: Move) {
     :stop(rig) => @take_off(rig)
     :launch(market, terms) => @launch(market, terms)
     :revise(terms) => @models[@models.size - 1].terms = terms
-    :withdraw => @stage = :testing
+    :withdraw => {
+      edit model = @models[@models.size - 1]
+      model.is_forgotten = @books.day <= model.launched_on + 29
+      @stage = :testing
+    }
     :pass_day => @pass_day()
   }
 
@@ -107,9 +112,7 @@ fn Factory.results(self, design: Design) -> List<Observation> {
 
 fn Factory.launch(edit self, market: Market, terms: Terms) {
   for edit trial in @trials { trial.rig = none }
-  offered =
-    @models.filter(model => model.opinion.market == market).flat_map(model => model.design.parts())
-  repeats = @design.parts().count(part => offered.has(part))
+  repeats = @design.parts().count(part => @offered.has((market, part)))
   percent_returned = 100 * @sales.count(sale => @is_refunded(sale)) / max(@sales.size, 1)
   @models.push(Model {
     design: @design,
@@ -158,6 +161,9 @@ fn Factory.sell(edit self) {
   Model { opinion, launched_on, terms, .. } = @models[model]
   today = @books.day
   if (today - launched_on) % 30 != 0 { return }
+
+  // A market remembers a model's parts once a shipment is due, even if that's empty.
+  for part in @design.parts() { @offered.add((opinion.market, part)) }
   for _ in 0..opinion.monthly_orders(terms) {
     chair = @next_chair()
     life = min(min(chair.legs, chair.joints), chair.seat)
@@ -324,6 +330,18 @@ test "any moves have the same effect in the plain factory" (seed: Seed, turns: T
   var pair = Pair(seed)
   for (move, days) in turns { pair.take_turn(move, days % 64) }
   pair.compare_estimates()
+}
+
+// Random turns seldom withdraw on just these days, or launch to one market again and again.
+type Tries = List<(Part, Market, Terms, u8)> where it.size <= 8
+
+test "markets forget the same launches as in the plain factory" (seed: Seed, tries: Tries) {
+  var pair = Pair(seed)
+  for (part, market, terms, wait) in tries {
+    pair.take_turn(:choose(part), 0)
+    pair.take_turn(:launch(market, terms), [0, 1, 29, 30, 31, 60][wait % 6])
+    pair.take_turn(:withdraw, wait % 5)
+  }
 }
 
 // The price is halfway between the cost and the most that anyone will pay, and the seed limits the

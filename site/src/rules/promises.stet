@@ -44,7 +44,8 @@ pub spec fn runs_the_rigs(was: Game, move: Move, now: Game) -> Bool {
 }
 
 // Only choosing a part changes the drawing board. A model is the design that was on the board, and
-// all that can change after its launch is its terms, while it's the latest.
+// it can only change while it's the latest. It can get new terms, and it's forgotten just when it's
+// withdrawn no more than 29 days after its launch.
 pub spec fn keeps_the_models(was: Game, move: Move, now: Game) -> Bool {
   now.design == (if move is :choose(part) { was.design.using(part) } else { was.design })
     and match move {
@@ -52,10 +53,15 @@ pub spec fn keeps_the_models(was: Game, move: Move, now: Game) -> Bool {
         and now.models == was.models + [model]
         and (model.design, model.opinion.market, model.terms) == (was.design, market, terms)
         and model.launched_on == was.register.today
+        and not model.is_forgotten
       :revise(terms) => was.models.last() is some(model)
         and now.models == was.models.with_item_at(was.models.size - 1, Model { ..model, terms })
-      :choose(_) | :buy_rig | :load(_) | :stop(_) | :withdraw | :pass_day =>
-        now.models == was.models
+      :withdraw => was.models.last() is some(model)
+        and now.models == was.models.with_item_at(was.models.size - 1, Model {
+          ..model,
+          is_forgotten: was.register.today <= model.launched_on + 29,
+        })
+      :choose(_) | :buy_rig | :load(_) | :stop(_) | :pass_day => now.models == was.models
     }
 }
 

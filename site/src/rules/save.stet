@@ -11,7 +11,9 @@ const most_repeats = 10_000
 data Run { move: Move, times: Int } where 1 <= times <= most_repeats
 Run is Json
 
-pub type Save { seed: Seed, runs: List<Run> = [] }
+// The first `old_runs` were played before buyers could forget a model. They're replayed that way,
+// or their launches would get other orders and rewrite the game. It's none if all the runs are old.
+pub type Save { seed: Seed, runs: List<Run> = [], old_runs: Size? = none }
 pub Save is Json
 
 pub fn Save.new(seed: Seed) -> Save {
@@ -25,6 +27,7 @@ spec fn Save.moves(self) -> [Move] { @runs.flat_map(run => List.filled(run.times
 pub fn Save.record(edit self, move: Move) {
   claim @seed == old @seed and @moves() == old @moves() + [move]
 
+  if @old_runs is none { @old_runs = @runs.size }
   if @runs.last() is some(run) and run.move == move and run.times < most_repeats {
     @runs[@runs.size - 1].times += 1
   } else {
@@ -37,8 +40,9 @@ pub fn Save.replay(self) -> Game {
   claim promises.obeys_the_bank(result) and promises.obeys_the_lease(result)
 
   var game = Game(@seed)
-  for run in @runs {
-    for _ in 0..run.times { _ = game.play(run.move) }
+  for i, run in @runs {
+    buyers_forget = @old_runs is some(old_runs) and i >= old_runs
+    for _ in 0..run.times { _ = game.play(run.move, buyers_forget) }
   }
 
   game

@@ -1,3 +1,5 @@
+import ./warranty { Terms }
+
 test "a saved game loads as it was" (seed: Seed, turns: List<(Move, u8)>) {
   var game = Game(seed), save = Save(seed)
   for (move, days) in turns {
@@ -15,10 +17,13 @@ test "a move that's repeated more often than a run can hold is still saved" {
   expect json.decode<Save>(json.encode(save)).runs.map(run => run.times) == [10_000, 1]
 }
 
-fn replay_json(seed: Seed, runs: [(Str, Int)]) -> Game {
+// A save as the first version wrote it.
+fn old_save(seed: Seed, runs: [(Str, Int)]) -> Save {
   list = runs.map(((move, times)) => `{"move":` + move + `,"times":` + "{times}" + `}`).join(",")
-  json.decode<Save>(`{"seed":` + "{seed}" + `,"runs":[` + list + `]}`).replay()
+  json.decode<Save>(`{"seed":` + "{seed}" + `,"runs":[` + list + `]}`)
 }
+
+fn replay_json(seed: Seed, runs: [(Str, Int)]) -> Game { old_save(seed, runs).replay() }
 
 test "a save that's been edited by hand gets only the moves that are allowed" {
   game = replay_json(1, [
@@ -67,4 +72,18 @@ test "a launch in an old save keeps the orders that it got" {
   game = replay_json(12, second_try + [(`"pass_day"`, 400)])
   expect game.register.batches.map(batch => batch.size()) == List.filled(12, 133)
   expect (game.today(), game.register.refunded(), game.cash()) == (400, 8, 45_544)
+}
+
+test "an old save's next launch goes by what buyers have forgotten, and loads that way" {
+  var save = old_save(12, second_try)
+  var game = save.replay()
+  month = List.filled(30, Move.pass_day)
+  for move in [Move.withdraw, Move.launch(:cafes, Terms { price: 80, years: 3 })] + month {
+    expect game.play(move)
+    save.record(move)
+    expect json.decode<Save>(json.encode(save)).replay() == game
+  }
+
+  expect game.models.map(model => model.opinion.boredom) == [0, 18, 0]
+  expect game.register.batches.map(batch => batch.size()) == [212]
 }
