@@ -32,6 +32,13 @@ test "the help explains the estimates, and the keyboard can open that" {
     == "A design's curve | The parts book | Going by its parts | Refunds to come | “At least”"
 }
 
+test "the help says when buyers forget a model" {
+  tab = open_factory(1)
+  tab.click("How to play")
+  expect tab.has_text(css("#forgetting"), "within 29 days of its launch")
+  expect tab.has_text(css("#forgetting"), "From the 30th day it counts, even if nobody ordered it.")
+}
+
 test "starting over asks first" {
   tab = open_factory(1, days(5))
   tab.click("New factory")

@@ -45,10 +45,13 @@ pub table Question | title: Str                 | accept: Str {
   start_over       | "Open a new factory?"      | "Start over"
 }
 
+const forgetting = "Since it hasn't shipped yet, buyers will forget this model."
+
 fn Question.detail(self) -> Text {
   match self {
     :withdraw => "The next shipment won't be sent. {describe(next_shipment(session.factory))} "
       + "The chairs that you've sold keep their warranties."
+      + if session.factory.would_be_forgotten() { " {forgetting}" } else { "" }
     :start_over => "This one will be lost, and the next has different suppliers."
   }
 }

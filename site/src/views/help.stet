@@ -27,6 +27,11 @@ pub view Help(on.close) {
       "You have {dollars(starting_cash)} and a ten-year lease. Retire as rich as you can, "
       "and never owe the bank more than {dollars(overdraft)}."
     </p>
+    <p id="forgetting">
+      "Buyers pay less for parts that you've offered them before. But if you withdraw a model within "
+      "29 days of its launch, before its first shipment, they forget it, and only your other models' "
+      "parts count. From the 30th day it counts, even if nobody ordered it."
+    </p>
     <button class="primary" on.click={on.close()}>"Take a seat"</button>
     <Glossary/>
   </dialog.Dialog>

@@ -98,7 +98,8 @@ test "withdrawing says what the next shipment is, and then sends none of it" {
   tab = open_factory(2, launch(:cafes, 70, 3) + days(29))
   expect ask_to_withdraw(tab)
     == "The next shipment won't be sent. It's due in 1 day, and on today's terms it's 256 chairs "
-      + "for $17,920. The chairs that you've sold keep their warranties."
+      + "for $17,920. The chairs that you've sold keep their warranties. "
+      + "Since it hasn't shipped yet, buyers will forget this model."
 
   tab.click("Withdraw this model")
   tab.click("Withdraw it")
