@@ -77,7 +77,11 @@ pub view PartsBook() {
           "part" => "{entry.part}"
           "chairs" => "{entry.chairs.with_commas()}"
           "breaks" => "{entry.breaks.with_commas()}"
-          "longest" => if entry.longest == 0 { "untried" } else { "{entry.longest.with_commas()}" }
+          "longest" => if entry.longest == 0 {
+            <Untried chairs={entry.chairs}/>
+          } else {
+            "{entry.longest.with_commas()}"
+          }
           "at_10k" => <Share share={entry.at_10k}/>
           "at_20k" => <Share share={entry.at_20k}/>
           else => <Share share={entry.at_40k}/>
@@ -85,6 +89,16 @@ pub view PartsBook() {
       }
     </data_table.Table>
   </section>
+}
+
+// On a phone, this and the name are all that shows of the part's row.
+view Untried(chairs: Int) {
+  <span class="untried">
+    "untried"
+    if chairs > 0 {
+      <span class="its-chairs">" · {chairs.with_noun("chair", "chairs")}"</span>
+    }
+  </span>
 }
 
 view Share(share: F64?) {

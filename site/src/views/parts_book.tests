@@ -1,6 +1,7 @@
 import test_tabs { BrowserTab, css }
-import ../helpers { days, open_factory, read_chart_at, samples, text_of }
+import ../helpers { days, launch, open_factory, read_chart_at, samples, text_of }
 import ../helpers { new_legs_and_seat, short_warranty }
+import ../rules/game { Move }
 
 with test_tabs
 
@@ -56,4 +57,54 @@ test "any tried part can be charted from the keyboard, and the design stays as i
   expect tab.count(css(".parts-book .marker")) == 7 and tab.count(css(".parts-book .band")) == 1
   expect text_of(tab, ".board [aria-pressed=true] b") == "Steel | Bolts | Plywood"
   expect tab.stored(:local, "factory") == saved
+}
+
+// The rows that are too low for a second line of text.
+fn single_lines(tab: BrowserTab) -> List<Text> {
+  rows = css(".parts-book tbody tr")
+  boxes = tab.bounding_boxes(rows)
+  var lines = List<Text>()
+  for i, text in tab.texts(rows) {
+    if boxes[i].height < 45.0 { lines.push(text) }
+  }
+
+  lines
+}
+
+test "on a phone an untried part takes one line, and a tried one shows all its figures" {
+  tab = open_factory(12, samples(4) + days(10) + launch(:cafes, 80, 3) + [Move.withdraw])
+  tab.resize(390, 800)
+  for part in ["Pine legs", "Bolted joints", "Cane seat"] {
+    expect line_for(tab, part) == "4 | 0 | 4,000 | unknown | unknown | unknown"
+  }
+
+  expect single_lines(tab) == [
+    "Oak legs untried",
+    "Steel legs untried",
+    "Glue joints untried",
+    "Dovetail joints untried",
+    "Plywood seat untried",
+    "Leather seat untried",
+  ]
+}
+
+// The rows are cards up to 768 pixels. Schools ordered 900 × 164 / 184 chairs, which came last
+// night.
+test "an untried part's line has its chairs, for as long as the rows are cards" {
+  set_time_limit(2m)
+  sale = [Move.choose(:dovetail)] + launch(:schools, 20, 10) + days(30) + [Move.withdraw]
+  tab = open_factory(12, sale + [Move.choose(:oak), Move.load(0)])
+  for width in [320, 768] {
+    tab.resize(width, 800)
+    expect single_lines(tab).size == 9 and not tab.overflows_horizontally(css(".parts-book tr"))
+    expect single_lines(tab).filter(line => line.contains("chair")) == [
+      "Pine legs untried · 802 chairs",
+      "Oak legs untried · 1 chair",
+      "Dovetail joints untried · 803 chairs",
+      "Cane seat untried · 803 chairs",
+    ]
+  }
+
+  tab.resize(769, 800)
+  expect line_for(tab, "Oak legs") == "1 | 0 | untried | unknown | unknown | unknown"
 }
