@@ -27,11 +27,6 @@ pub view Help(on.close) {
       "You have {dollars(starting_cash)} and a ten-year lease. Retire as rich as you can, "
       "and never owe the bank more than {dollars(overdraft)}."
     </p>
-    <p id="forgetting">
-      "Buyers pay less for parts that you've offered them before. But if you withdraw a model within "
-      "29 days of its launch, before its first shipment, they forget it, and only your other models' "
-      "parts count. From the 30th day it counts, even if nobody ordered it."
-    </p>
     <button class="primary" on.click={on.close()}>"Take a seat"</button>
     <Glossary/>
   </dialog.Dialog>
@@ -41,6 +36,12 @@ view Glossary() {
   <details>
     <summary>"What the figures mean"</summary>
     <ul>
+      <li id="forgetting">
+        <b>"What buyers will pay "</b>
+        "is less for parts that you've offered their market before. But they forget a model that you "
+        "withdraw within 29 days of its launch, before its first shipment. Its parts then count only if "
+        "a model that they remember had them too. From the 30th day it counts, even if nobody ordered it."
+      </li>
       <li>
         <b>"A design's curve "</b>
         "rests on its samples and its customers' chairs. A refunded chair broke. Any other counts "
