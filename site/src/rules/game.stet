@@ -66,6 +66,15 @@ pub type Game {
   claim every serial: Size {
     @lab.uses_of(serial) + @register.uses_of(serial) == Int(1 <= serial <= @chairs_built)
   }
+  // No model that has sold a chair is ever forgotten. That's because none ships in its first 30
+  // days, and only one that's off sale can be forgotten.
+  claim every batch in @register.batches {
+    not @models[batch.receipt.model].is_forgotten
+      and batch.receipt.sold_on >= @models[batch.receipt.model].launched_on + 30
+  }
+  claim if @stage == :selling and @models.last() is some(model) {
+    not model.is_forgotten and model.launched_on <= @register.today
+  }
   // No test runs for free while a model is on sale, or after the lease.
   claim if @stage is :selling | :winding_up | :retired {
     every rig in @lab.rigs { rig is none }
@@ -112,6 +121,10 @@ pub fn months_of_sales(launched_on: Int) -> Int {
 
 // What a market would make of the design on the drawing board, if it were launched today.
 pub fn Game.opinion(self, market: Market, buyers_forget: Bool = true) -> Opinion {
+  claim if buyers_forget {
+    result.boredom == 6 * promises.parts_remembered(self, market)
+  }
+
   earlier = @models.filter(
     model => model.opinion.market == market and not (buyers_forget and model.is_forgotten)
   )
@@ -155,6 +168,15 @@ pub fn Game.play(edit self, move: Move, buyers_forget: Bool = true) -> Bool {
   claim if result { promises.pays_the_bills(old self, move, self) }
   claim if result and promises.obeys_the_lease(old self) {
     @stage == promises.next_stage(old self, move, self)
+  }
+
+  // A launch gets the orders that its offer showed, and buyers forget just when that was foretold.
+  claim if result and move is :launch(market, _) {
+    @models.last()?.opinion == (old self).opinion(market, buyers_forget)
+  }
+
+  claim if result and move == :withdraw {
+    @models.last()?.is_forgotten == (old self).would_be_forgotten()
   }
 
   // A day of testing uses up a day of the lease, and sells nothing.
@@ -215,8 +237,9 @@ fn Game.launch(edit self, market: Market, terms: Terms, buyers_forget: Bool) {
 }
 
 fn Game.withdraw(edit self) {
-  @models[@models.size - 1].is_forgotten = @would_be_forgotten()
+  is_forgotten = @would_be_forgotten()
   @return_to_lab()
+  @models[@models.size - 1].is_forgotten = is_forgotten
 }
 
 // The factory closes once it's too late to sell anything more.
@@ -265,7 +288,7 @@ fn Game.pass_day(edit self) {
 
 // Chairs are made to order, and shipped every 30 days from the launch.
 fn Game.ship_if_due(edit self) {
-  proved require @stage == :selling
+  proved require @stage == :selling and @models[@models.size - 1].launched_on < @today()
   claim identical(@lab, old @lab) and @today() == old @today() and not @is_over()
   claim promises.ships_what_is_due(old self, self)
   spec unit_cost = old @models[@models.size - 1].design.cost()

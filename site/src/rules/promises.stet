@@ -2,7 +2,8 @@
 // They have their own numbers and their own sums, so that a slip in the game isn't repeated here.
 // Each `match` names every move, so a new one has to say what it does.
 import ./game { Game, Model, Move, Stage }
-import ./parts { Design }
+import ./market { Market }
+import ./parts { Design, Part }
 import ./warranty { Receipt }
 import ./wear
 
@@ -63,6 +64,21 @@ pub spec fn keeps_the_models(was: Game, move: Move, now: Game) -> Bool {
         })
       :choose(_) | :buy_rig | :load(_) | :stop(_) | :pass_day => now.models == was.models
     }
+}
+
+// How many of the parts on the drawing board were in a model that this market hasn't forgotten.
+pub spec fn parts_remembered(game: Game, market: Market) -> Int {
+  Int(remembers(game, market, game.design.legs))
+    + Int(remembers(game, market, game.design.joints))
+    + Int(remembers(game, market, game.design.seat))
+}
+
+spec fn remembers(game: Game, market: Market, part: Part) -> Bool {
+  any model in game.models {
+    model.opinion.market == market
+      and not model.is_forgotten
+      and (model.design.legs == part or model.design.joints == part or model.design.seat == part)
+  }
 }
 
 // Only a passing day moves the date, sells a chair or brings a refund.
