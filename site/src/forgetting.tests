@@ -1,5 +1,5 @@
 // A model is launched and withdrawn, and the same market gets another offer.
-import test_tabs { BrowserTab, css, wait }
+import test_tabs { BrowserTab, css, open_blank_tab, wait }
 import ./helpers { days, launch, offer_to_cafes, open_factory, samples, text_of }
 import ./rules/game { Move }
 
@@ -91,4 +91,17 @@ test "the tests that a forgotten launch stopped stay stopped" {
   expect tab.texts(css(".rigs .state")) == List.filled(4, "Empty")
   expect text_of(tab, ".notebook tbody td") == "Pine · Bolts · Cane | 4 | 4,000 | 0 | 0 | 0"
   expect read_offer(tab) == "nothing off | 212 | $65,376"
+}
+
+test "a mistaken launch in a game that was saved before this rule is forgotten too" {
+  runs =
+    `{"move":{"launch":["cafes",{"price":80,"years":3}]},"times":1},{"move":"withdraw","times":1}`
+  tab = open_blank_tab()
+  tab.store(:local, "factory", `{"seed":12,"runs":[` + runs + `]}`)
+  tab.visit("/")
+  expect read_offer(tab) == "nothing off | 212 | $65,376"
+  launch_offer(tab)
+  wait(1.1s)
+  tab.reload()
+  expect text_of(tab, "#date, #cash") == "1 Feb 1955 | $45,448"
 }
