@@ -94,13 +94,15 @@ model still shows what it left owing. Cash, the bank and the score ignore all of
 | Refunds to come go by each chair's own terms. | A model's worst case is the price paid for each of its chairs that's standing and still covered. Cash, and so the bank, goes by the refunds paid and by no estimate. | The sum that's expected, that it's between $0 and the worst case, and the total. |
 | Each chair can earn one refund, only within its original warranty. | A shipment's refunds are its price times the number of its chairs that have broken within its warranty. No move changes the price, warranty or date of a sale. Refunds never come to more than sales. The chairs counted as covered are those that still stand and have warranty left. A shipment has a complaint about a part just when that has cost a refund, dated within the warranty and not after today. | Each model's totals. A letter's exact date, and its words. |
 | A sale gets the terms on offer. | A launch sells the design on the board, to the market and on the terms that it's given. New terms change only the model on sale. That ships a month's orders every 30 days, on that day's terms, and nothing else sells a chair. | How many chairs are ordered, how often each market sits, and what it thinks of a design. That the page passes on what you chose. |
+| The orders that the offer shows are the orders that the launch gets. | A launch takes the same opinion of its design that the offer is worked out from, and keeps it. Each shipment is that opinion's orders on that day's terms. | That the page shows that opinion's prices and orders. |
+| Only a model that's withdrawn before its first shipment is due is forgotten. | A model is forgotten just when it's withdrawn up to 29 days after its launch, and stays so. No model that has sold a chair is ever forgotten. A new offer loses 6% for each part that was in a model which that market hasn't forgotten, and nothing for any other part. The check behind the withdrawal question says yes just when the model would be forgotten. | The words of the question and the summary. That the record of returns counts as before. |
 | The shipment that you're told a withdrawal loses is the one that would have gone out. | It's due in 1 to 30 days. While the terms stand, each day brings it a day nearer and ships nothing else, and then it goes out with just those chairs and sales. The exception is a factory that goes bankrupt first, which the question doesn't foresee. | That the question shows those figures. |
 | Every day of testing delays the launch. | A day of testing moves the date on by one, and sells nothing. No sample is on a rig while a model is on sale, or while the factory is winding up or retired. | When the page's clock runs and stops. |
 | Pause and Stop never spend money or start the clock. | Stopping a rig costs nothing, and doesn't move the date. | What the buttons do, that they keep their places and the focus, and that no button that spends or starts takes those places. That's measured in Chromium, at several widths from 320 to 1,920 pixels. |
 | You pay for what you use. | Cash is $40,000 plus sales, less refunds and costs. Each rig, sample and chair is charged once, as is each day's rent until the factory closes, and nothing else is. | The catalog's prices, and the books' split into years and quarters. |
 | The bank or the lease ends the game. | You're bankrupt exactly when you owe over $20,000, even while winding up. Otherwise a model sells until it's withdrawn, or its year or the lease has no shipment left. The factory then closes if it's too late for a new model to ship, as it does while testing. You retire on the first day that ends with it closed and no chair covered. | The score and the rank that the page shows. |
 | A move is taken if it's allowed. | Which moves are allowed, that each of those is taken, and that any other changes nothing. | That the page's buttons make the right moves. |
-| A saved game comes back as it was. | A save starts empty, and keeps its seed and every move that it's given, in order. Even one that's been edited by hand gives a game that obeys the bank and the lease. The page saves only after its check for a newer game has passed. | That the page records each move, and that loading gives the same game. That it tells you of a save that it can't read. That the check finds another tab's save. Browsers have no lock on this storage, so two tabs that save within milliseconds can still lose a move. |
+| A saved game comes back as it was. | A save starts empty, and keeps its seed and every move that it's given, in order. Even one that's been edited by hand gives a game that obeys the bank and the lease. The page saves only after its check for a newer game has passed. | That the page records each move, and that loading gives the same game, even from before buyers could forget. That it tells you of a save that it can't read. That the check finds another tab's save. Browsers have no lock on this storage, so two tabs that save within milliseconds can still lose a move. |
 | The clock saves once a tick, however many days that is. | Nothing is saved from the loop that plays a tick's days. The compiler refuses code that could. | That each tick ends with its days saved. It's unchecked that a tick runs that loop and saves just once, since Stet can't count a page's saves. |
 
 The proofs are about calls that return, and don't rule out a panic. They stop at the edge of rules/,
@@ -128,10 +130,12 @@ of the hidden model. No estimate is saved, and no move reads one.
 
 rules/promises.stet says what each move has to do, and rules/plain_factory.tests is the plain model.
 Both repeat the game's numbers on purpose, so a change to a rule has to be made there too. A save is
-a seed and a list of moves, so such a change also changes how old saves play out. A test replays one
-old save, as a warning.
+a seed and a list of moves, so such a change also changes how old saves play out, unless their moves
+are replayed by the old rule. A save's `old_runs` does that for forgetting. Tests replay old saves,
+as a warning.
 
 The page uses Stet's look, icons, tabs, dialogs, toasts, tooltips and data table. It leaves out
 shortcuts, since there are few commands and each is a button on the screen. The part to chart is
 picked from a plain list and not a combobox, since there are at most 15. Stet has no chart here, so
-those are drawn by hand.
+those are drawn by hand. views/parts_book.css restyles the data table's cards, so it repeats the
+width at which they begin.
