@@ -277,6 +277,11 @@ fn Game.pass_day(edit self) {
     else => {}
   }
 
+  // This step keeps the proof of the next stage quick.
+  prove if promises.obeys_the_lease(old self) and old @stage == :selling {
+    (@stage == :selling) == promises.has_shipment_to_come(self)
+  }
+
   if @cash() < -overdraft {
     @stage = :bankrupt
   } else if @stage == :winding_up and @register.outstanding() == 0 {

@@ -170,7 +170,7 @@ pub spec fn obeys_the_lease(game: Game) -> Bool {
 }
 
 // The latest model's next shipment falls within a year of its launch, and within the lease.
-spec fn has_shipment_to_come(game: Game) -> Bool {
+pub spec fn has_shipment_to_come(game: Game) -> Bool {
   model = game.models.last() else return false
   days = game.register.today - model.launched_on
   0 <= days < 360 and model.launched_on + 30 * (days / 30 + 1) <= 3_600
