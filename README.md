@@ -85,31 +85,41 @@ model still shows what it left owing. Cash, the bank and the score ignore all of
 
 ## The rules that it keeps
 
-| Rule | Proved | Only tested |
-|-|-|-|
-| A chair fails at its weakest part. | It stands until the first of its three parts wears out, and that part gets the blame, in a test's results and in a shipment's. | How each part's life is drawn. |
-| Rigs and customers share one hidden wear model. | Every chair on a rig and every chair sold is the one that `wear.build` gives for its design, its serial number and this factory's seed. Each serial number goes to exactly one test or customer, so no chair is skipped or used twice. No move changes the seed. | That late serial numbers get chairs like the early ones, and that the rigs' curve and the customers' come out alike. That the page's words don't give the suppliers away. |
-| A test that's stopped early is a survival up to that point. | A sample gets 400 sittings a day, and comes off its rig only when it's stopped, when it's broken and replaced, at a launch, or when the lease closes the factory. It's then noted just as it stands, and no move loses or rewrites a note. A design's results have each of its tests once, finished or not. The table behind the chart counts a chair at every sitting that it reached and at none after, and as a break only if it broke. | The percentages, which are the Kaplan-Meier estimate, and their 80% range. That a stopped test counts in both up to its last sitting, and that neither ever rises. That each chart is given the right design's results. |
-| Every chair counts once for its design and once for each of its parts, and only as far as it's been seen. | The table behind a design's or a part's curve counts each sample and sold chair that had it, once at each sitting that it has reached, and a sold chair only within its warranty. A break counts for the design and for just the part that broke. One that's still to come, or that came after its warranty, adds nothing to that table. | The totals of chairs and breaks, and the markers. The product of the parts' shares, which parts it names, and when a figure says "at least". That each chart and figure is given the right curve, and nothing hidden. |
-| Refunds to come go by each chair's own terms. | A model's worst case is the price paid for each of its chairs that's standing and still covered. Cash, and so the bank, goes by the refunds paid and by no estimate. | The sum that's expected, that it's between $0 and the worst case, and the total. |
-| Each chair can earn one refund, only within its original warranty. | A shipment's refunds are its price times the number of its chairs that have broken within its warranty. No move changes the price, warranty or date of a sale. Refunds never come to more than sales. The chairs counted as covered are those that still stand and have warranty left. A shipment has a complaint about a part just when that has cost a refund, dated within the warranty and not after today. | Each model's totals. A letter's exact date, and its words. |
-| A sale gets the terms on offer. | A launch sells the design on the board, to the market and on the terms that it's given. New terms change only the model on sale. That ships a month's orders every 30 days, on that day's terms, and nothing else sells a chair. | How many chairs are ordered, how often each market sits, and what it thinks of a design. That the page passes on what you chose. |
-| The orders that the offer shows are the orders that the launch gets. | A launch takes the same opinion of its design that the offer is worked out from, and keeps it. Each shipment is that opinion's orders on that day's terms. | That the page shows that opinion's prices and orders. |
-| Only a model that's withdrawn before its first shipment is due is forgotten. | A model is forgotten just when it's withdrawn up to 29 days after its launch, and stays so. No model that has sold a chair is ever forgotten. A new offer loses 6% for each part that was in a model which that market hasn't forgotten, and nothing for any other part. The check behind the withdrawal question says yes just when the model would be forgotten. | The words of the question and the summary. That the record of returns counts as before. |
-| The shipment that you're told a withdrawal loses is the one that would have gone out. | It's due in 1 to 30 days. While the terms stand, each day brings it a day nearer and ships nothing else, and then it goes out with just those chairs and sales. The exception is a factory that goes bankrupt first, which the question doesn't foresee. | That the question shows those figures. |
-| Every day of testing delays the launch. | A day of testing moves the date on by one, and sells nothing. No sample is on a rig while a model is on sale, or while the factory is winding up or retired. | When the page's clock runs and stops. |
-| Pause and Stop never spend money or start the clock. | Stopping a rig costs nothing, and doesn't move the date. | What the buttons do, that they keep their places and the focus, and that no button that spends or starts takes those places. That's measured in Chromium, at several widths from 320 to 1,920 pixels. |
-| You pay for what you use. | Cash is $40,000 plus sales, less refunds and costs. Each rig, sample and chair is charged once, as is each day's rent until the factory closes, and nothing else is. | The catalog's prices, and the books' split into years and quarters. |
-| The bank or the lease ends the game. | You're bankrupt exactly when you owe over $20,000, even while winding up. Otherwise a model sells until it's withdrawn, or its year or the lease has no shipment left. The factory then closes if it's too late for a new model to ship, as it does while testing. You retire on the first day that ends with it closed and no chair covered. | The score and the rank that the page shows. |
-| A move is taken if it's allowed. | Which moves are allowed, that each of those is taken, and that any other changes nothing. | That the page's buttons make the right moves. |
-| A saved game comes back as it was. | A save starts empty, and keeps its seed and every move that it's given, in order. Even one that's been edited by hand gives a game that obeys the bank and the lease. The page saves only after its check for a newer game has passed. | That the page records each move, and that loading gives the same game, even from before buyers could forget. That it tells you of a save that it can't read. That the check finds another tab's save. Browsers have no lock on this storage, so two tabs that save within milliseconds can still lose a move. |
-| The clock saves once a tick, however many days that is. | Nothing is saved from the loop that plays a tick's days. The compiler refuses code that could. | That each tick ends with its days saved. It's unchecked that a tick runs that loop and saves just once, since Stet can't count a page's saves. |
+The proofs cover the game's own rules, which are in rules/. Three things are only tested, whichever
+rule they touch:
 
-The proofs are about calls that return, and don't rule out a panic. They stop at the edge of rules/,
-so everything that the page draws or stores is only tested. The exceptions are the loop that can't
-save, and the check before a save, whose proof relies on Stet's experimental model of a page. A
-save's seed, prices and warranties are checked at run time as it's read, and so is any sum or index
-that isn't proved to be in range.
+- **The page.** That means its words, that each chart and figure shows the right thing and nothing
+  hidden, and that each control makes the move that you meant. REVIEWS.md has a case where one
+  doesn't: a double click on Launch can change the price.
+- **What buyers will pay, and how many chairs they order.** That includes taking off the right amount
+  for familiar parts and for your record of returns, and how often each market sits.
+- **The estimates.** The counts of chairs behind a curve are proved, but not the percentages that are
+  made from them (the Kaplan-Meier estimate), their 80% range, or the product of the parts' shares.
+
+| Rule | Proved | Also only tested |
+|-|-|-|
+| A chair fails at its weakest part. | It stands until the first of its three parts wears out, and that part gets the blame, on a rig or with a customer. | How each part's life is drawn. |
+| Rigs and customers share one hidden wear model. | A chair's life depends only on its factory, its design and its serial number, and not on where it goes. Each serial number goes to exactly one test or customer, so no chair is skipped or used twice. No move changes the factory's suppliers. | That late chairs are like early ones, and that the rigs' curve and the customers' come out alike. |
+| A test that's stopped early is a survival up to that point. | A sample gets 400 sittings a day. It comes off its rig only when it's stopped, when it's broken and replaced, at a launch, or when the lease closes the factory. It's then noted just as it stands, and no move loses or rewrites a note. A design's results have each of its tests once, finished or not. A chair is counted at every sitting that it reached and at none after, and as a break only if it broke. | That a stopped test counts in the percentages and their range up to its last sitting, and that neither ever rises. |
+| Every chair counts once for its design and once for each of its parts, and only as far as it's been seen. | The counts behind a design's or a part's curve have each sample and sold chair once at each sitting that it has reached, and a sold chair only within its warranty. A break counts for the design, and for just the part that broke. A break that's still to come, or that came after its warranty, doesn't count. | The totals of chairs and breaks, the markers, when a figure says "at least", and which parts it names. |
+| Refunds to come go by each chair's own terms. | A model's worst case is the price paid for each of its chairs that's standing and still covered. Your cash and the bank go by the refunds paid, and by no estimate. | The sum that's expected, that it's between $0 and the worst case, and the total. |
+| Each chair can earn one refund, only within its original warranty. | Each chair that has broken within its warranty is refunded its price once, and no other is. No move changes the price, warranty or date of a sale. Refunds never come to more than sales. A chair counts as covered just while it stands and has warranty left. A shipment brings a complaint about a part just when that part has cost a refund, and the complaint is dated within the warranty and not after today. | Each model's totals. Which complaints become letters, and their exact dates. |
+| A sale gets the terms on offer. | A launch sells the design on the board, to the market and on the terms that it's given. New terms change only the model on sale. That model ships a month's orders every 30 days, on that day's terms, and nothing else sells a chair. | |
+| The orders that the offer shows are the orders that the launch gets. | A model keeps what its market thought of the design just before the launch. Every shipment's orders are worked out from that and from that day's terms, always in the same way. | That the offer's figures are worked out in that way too. |
+| Only a model that's withdrawn before its first shipment is due is forgotten. | A model is forgotten just when it's withdrawn up to 29 days after its launch, and stays so. No model that has sold a chair is ever forgotten. A new offer's discount for familiar parts is 6% for each part that was in a model which that market remembers, and nothing for any other. Asked before a withdrawal, the game says rightly whether the model would be forgotten. | That the discount comes off the prices and the orders. That your record of returns counts as before. |
+| The shipment that you're told a withdrawal loses is the one that would have gone out. | It's due in 1 to 30 days. If the terms stay as they are, nothing else ships first, and it goes out on that day with just those chairs and sales. The exception is a factory that goes bankrupt first, which the question doesn't foresee. | |
+| Every day of testing delays the launch. | A day of testing moves the date on by one, and sells nothing. No sample is on a rig while a model is on sale, or once the lease has closed the factory. | When the page's clock runs and stops. |
+| Pause and Stop never spend money or start the clock. | Stopping a rig costs nothing, and doesn't move the date. | All that Pause does. That the buttons keep their places and the focus, and that no button that spends or starts takes those places. That's measured in Chromium, at several widths from 320 to 1,920 pixels. |
+| You pay for what you use. | Cash is $40,000 plus sales, less refunds and costs. Each rig, sample and chair is charged once, as is each day's rent until the factory closes, and nothing else is. | The catalog's prices, and the books' split into years and quarters. |
+| The bank or the lease ends the game. | You're bankrupt exactly when you owe over $20,000, even after the factory has closed. Otherwise a model sells until it's withdrawn, or until no shipment is left in its year or in the lease. The factory closes when no model is on sale and it's too late for a new one to ship. You retire on the first day that ends with it closed and no chair covered. | The score and the rank. |
+| A move is taken if it's allowed. | A move is refused just when a rule forbids it, such as buying a rig without the cash or testing while a model is on sale. A refused move changes nothing. | |
+| A saved game comes back as it was. | A save starts empty, and keeps its factory's number and every move that it's given, in order. Even one that's been edited by hand gives a game that obeys the bank and the lease. The page saves only after its check for a newer game has passed. | That each move is recorded and stored, and that loading gives the same game, even from before buyers could forget. That you're told of a save that can't be read. That the check finds another tab's save. Two tabs that save within milliseconds can still lose a move. |
+| The clock saves once a tick, however many days that is. | The loop that plays a tick's days never saves. | That each tick ends with its days saved. Nothing checks that it saves only once. |
+
+The proofs don't rule out a panic. A save's factory number, prices and warranties are checked as it's
+read, and a sum or an index that isn't proved to be in range is checked as the game runs. The only
+proofs about the page itself are the check before a save and the loop that never saves, and the
+first relies on Stet's experimental model of a page.
 
 One test plays 60 whole games beside a plain model of the factory, comparing the books every day,
 and has to reach every kind of ending. Ten more games compare the curves and the refunds to come
