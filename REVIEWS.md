@@ -52,3 +52,65 @@ double tap on it changed the offer's price to $160. At 365 pixels, it changed th
 4. **Are the two losses that README.md names still acceptable?** Both happen. Two tabs that moved in
    the same millisecond both played, and the page then asked to catch up. A browser that was killed
    3 s after a launch came back without the launch.
+
+## 8 January 2027, a second review, at 81191eb
+
+Two more bugs were found. Everything here was seen in the built page, in Chromium. Touch was
+emulated, and no real phone was tried.
+
+### What was tried
+
+- Swipes and taps on a phone, very short screens, and the tables at widths from 770 to 1,920 pixels.
+- Leaving the page and coming Back, with and without the browser's page cache. Blocked storage.
+- Enter held down on Buy a rig, Launch, Withdraw and New factory. Late key presses at the end of a
+  model's year and at a bankruptcy. A slow press on Pause, and dragging the price as the clock ran.
+- Sorting the notebook and the parts book by every column, and picking a design from a sorted
+  notebook that had just grown.
+- 80 drawn games, of which 70 went bankrupt and 6 retired. The ledger, the sales chart, each model's
+  sales, refunds and broken parts, and the cash added up with one another in all of them.
+
+### Bug: scrolling on a phone can change the price or the warranty on sale
+
+**Input.** Open a new game in factory 12, on a touch screen of 390 by 844 pixels. Launch the offer
+to cafés at $80 for 3 years, and tap Pause. Scroll down toward "Withdraw this model", with one swipe
+that starts on the Price slider's line, 290 pixels from the left and well clear of its knob. Move the
+finger straight up by 200 pixels.
+
+**Right answer.** The page scrolls, and the terms stay as they are, since the player only scrolled.
+The model keeps the 212 orders a month that the offer showed, and cash is $104,816 after its year.
+That's what happens if the swipe starts 45 pixels lower.
+
+**What it did.** The page scrolled, and the price became $245, which gets no orders. The slider
+showed the new price, but nothing asked or warned, and the change was saved. After "Keep selling",
+the clock first stopped on 22 July, at −$200, with no chair sold.
+
+The same swipe on the Warranty slider made it 8 years, and the chairs that then ship keep that. Left
+for the year, the model had cost $151,040 in refunds by August 1960, with 2,036 chairs still covered.
+On 3 years it costs $25,120 in all.
+
+It happened with every swipe, up or down, that started within 20 pixels of the line, and the sliders
+span the panel. The offer's Warranty slider does it too. So does a bare slider in Chromium, but here
+one touch changes what's being sold. Unlike the double click above, it needs no second press and no
+particular window size.
+
+### Bug: the notebook cuts off the seat, so different designs look the same
+
+**Input.** In a window of 1,024 by 768 pixels, play until 1957. Load one sample each of Hairpin ·
+Dovetail · Cane, Hairpin · Dovetail · Leather and Hairpin · Dovetail · Plywood. Look at the notebook.
+
+**Right answer.** Each row names its design, since that's all that says whose results it holds.
+
+**What it did.** All three rows read "Hairpin · Dovetail ·", and then a sliver of a letter. Pointing
+at a name shows no more, and dragging the column's edge doesn't widen it. Clicking a name does put
+the right design on the board. The column is about as narrow at 770 to 960 pixels. At 1,280, the
+seats read "Car", "Lea" and "Ply".
+
+### For the owner to decide
+
+1. **Should a finger be able to read a chart?** README.md says to point at any chart to read it. On
+   the lab's survival chart, neither a tap nor a sideways drag changed the reading, which stayed at
+   the longest test. So a phone gives no figure for any other number of sittings.
+2. **Should the ticket's case 5 be playable as it's written?** At $300 for 1 year, the button is
+   disabled and says "Nobody will pay that", so that launch can't be made. Its test starts from a
+   ready-made save. A player gets there only by launching on other terms and changing them. The
+   refusal looks deliberate, but README.md doesn't mention it.
