@@ -1,0 +1,22 @@
+// The clock waits after a launch, so that a mistaken one can be taken back.
+import test_tabs { css, wait }
+import ./helpers { offer_to_cafes, open_factory, text_of }
+
+with test_tabs
+
+test "a minute after a launch, even on fast forward, buyers can still forget it" {
+  tab = open_factory(12)
+  if each(true, false) { tab.click("Fast forward") }
+  offer_to_cafes(tab, 3)
+  tab.click("Launch this chair")
+  wait(1m)
+  expect text_of(tab, "#date, #cash") == "1 Jan 1955 | $40,000"
+
+  tab.click("Withdraw this model")
+  expect tab.has_text(css("dialog[open]"), "buyers will forget this model")
+  tab.click("Withdraw it")
+  tab.click("Design the next chair")
+  tab.click("Sales")
+  expect text_of(tab, "#mood") == "Cafés want style, and never leave a seat empty for long."
+  expect text_of(tab, "#orders").starts_with("212 orders")
+}
