@@ -7,6 +7,7 @@ import ./navigation { Room }
 import ./session
 import ./ticker
 import ./views/accounts { Accounts }
+import ./views/clock { ClockButtons }
 import ./views/ending { Ending }
 import ./views/help { Help }
 import ./views/lost_save { LostSave }
@@ -19,6 +20,9 @@ import ./views/test_lab { TestLab }
 
 // No handler or task saves a game without first looking for a newer one.
 claim before Storage.set(_, _, _) { session.is_up_to_date returned true }
+
+// Nothing starts the clock but its own button.
+claim never uses ticker.start except [ClockButtons]
 
 // The lab is shut whenever the crew isn't in it.
 live is_lab_open = session.stage == :testing

@@ -3,8 +3,13 @@ import icons { Icon }
 import ../ticker
 import ./control { Control }
 
-// `label` says what starting the clock will do.
+// `label` says what starting the clock will do, and `on.start` is sent just before it starts.
 pub view ClockButtons(label: Str, on.start, is_disabled: Bool = false) {
+  fn start() {
+    on.start()
+    ticker.start()
+  }
+
   <div class="clock-buttons">
     <button
       class="icon"
@@ -21,7 +26,7 @@ pub view ClockButtons(label: Str, on.start, is_disabled: Bool = false) {
     <Control
       class="primary clock"
       is_ready={not is_disabled and not ticker.is_running}
-      on.press={on.start()}
+      on.press={start()}
     >
       <Icon name={icons.play}/>{label}
     </Control>

@@ -6,7 +6,6 @@ import ../rules/books { overdraft, starting_cash }
 import ../rules/parts { Part, Slot }
 import ../rules/wear { Flaw }
 import ../session
-import ../ticker
 import ./clock { ClockButtons }
 import ./model_list { ModelList }
 import ./takings { Takings }
@@ -40,7 +39,7 @@ view WindingUp() {
   <section class="panel">
     <header class="timed">
       <h2>"The factory is shut. The warranties aren't."</h2>
-      <ClockButtons label="Wait for the post" on.start={ticker.start()}/>
+      <ClockButtons label="Wait for the post"/>
     </header>
     <p>"There's no more rent to pay. Whatever is left when the last warranty ends is yours."</p>
   </section>

@@ -6,7 +6,6 @@ import ../rules/forecast { percent_back, promised_sittings }
 import ../rules/game { Model, months_of_sales }
 import ../rules/returns { seen_of, typical_ten }
 import ../session
-import ../ticker
 import ./clock { ClockButtons }
 import ./model_figures { ModelFigures }
 import ./model_list { ModelList }
@@ -40,7 +39,7 @@ pub view OnSale(model: Model) {
       <section class="panel" aria-label="On sale">
         <header class="timed">
           <h2 id="progress">"On sale: month {@month} of {months_of_sales(model.launched_on)}"</h2>
-          <ClockButtons label="Keep selling" on.start={ticker.start()}/>
+          <ClockButtons label="Keep selling"/>
         </header>
         // The room fills up as the months go by.
         <Scene

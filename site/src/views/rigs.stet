@@ -14,12 +14,8 @@ live lab = session.factory.lab
 // The free rigs that there's enough cash to load.
 live loadable = min(@lab.free_rigs().size, max(session.cash, 0) / session.design.sample_cost())
 
-fn start_testing() {
-  if @lab.is_idle() {
-    session.play_all(@lab.free_rigs().map(rig => Move.load(rig)))
-  }
-
-  ticker.start()
+fn load_if_idle() {
+  if @lab.is_idle() { session.play_all(@lab.free_rigs().map(rig => Move.load(rig))) }
 }
 
 fn stop_all() {
@@ -51,7 +47,7 @@ pub view Rigs() {
       <ClockButtons
         label={@start_label}
         is_disabled={@lab.is_idle() and @loadable == 0}
-        on.start={start_testing()}
+        on.start={load_if_idle()}
       />
       <div class="rig-buttons">
         <Control is_ready={not @lab.is_idle()} on.press={stop_all()}>"Stop all"</Control>
