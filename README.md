@@ -16,9 +16,10 @@ been tried in Chromium.
    how many chairs are left after so many sittings. Point at any chart to read it, or tab to it and
    use the arrow keys. Every day of testing costs rent.
 2. In **Sales**, choose homes, cafés or schools, a price and a warranty. A launch stops the tests,
-   and the model sells for a year. You can change its terms or withdraw it meanwhile. Part of a
-   month ships nothing, so before you withdraw, you're told when the next shipment is due, and its
-   chairs and sales on today's terms.
+   and the clock waits until you press "Keep selling", even on fast forward. The model then sells
+   for a year. You can change its terms or withdraw it meanwhile. Part of a month ships nothing, so
+   before you withdraw, you're told when the next shipment is due, and its chairs and sales on
+   today's terms.
 3. Watch the **Returns** and the **Books**, and design the next chair. Buyers pay less for parts that
    they've been offered before, and less again if your chairs keep coming back.
 
@@ -109,6 +110,7 @@ rule they touch:
 | Only a model that's withdrawn before its first shipment is due is forgotten. | A model is forgotten just when it's withdrawn up to 29 days after its launch, and stays so. No model that has sold a chair is ever forgotten. A new offer's discount for familiar parts is 6% for each part that was in a model which that market remembers, and nothing for any other. Asked before a withdrawal, the game says rightly whether the model would be forgotten. | That the discount comes off the prices and the orders. That your record of returns counts as before. |
 | The shipment that you're told a withdrawal loses is the one that would have gone out. | It's due in 1 to 30 days. If the terms stay as they are, nothing else ships first, and it goes out on that day with just those chairs and sales. The exception is a factory that goes bankrupt first, which the question doesn't foresee. | |
 | Every day of testing delays the launch. | A day of testing moves the date on by one, and sells nothing. No sample is on a rig while a model is on sale, or once the lease has closed the factory. | When the page's clock runs and stops. |
+| No day passes between a launch and your starting the clock. | Nothing starts the clock but its own button, such as "Keep selling". | That the clock is stopped at a launch, and that no day passes while it's stopped. |
 | Pause and Stop never spend money or start the clock. | Stopping a rig costs nothing, and doesn't move the date. | All that Pause does. That the buttons keep their places and the focus, and that no button that spends or starts takes those places. That's measured in Chromium, at several widths from 320 to 1,920 pixels. |
 | You pay for what you use. | Cash is $40,000 plus sales, less refunds and costs. Each rig, sample and chair is charged once, as is each day's rent until the factory closes, and nothing else is. | The catalog's prices, and the books' split into years and quarters. |
 | The bank or the lease ends the game. | You're bankrupt exactly when you owe over $20,000, even after the factory has closed. Otherwise a model sells until it's withdrawn, or until no shipment is left in its year or in the lease. The factory closes when no model is on sale and it's too late for a new one to ship. You retire on the first day that ends with it closed and no chair covered. | The score and the rank. |
@@ -118,8 +120,8 @@ rule they touch:
 
 The proofs don't rule out a panic. A save's factory number, prices and warranties are checked as it's
 read, and a sum or an index that isn't proved to be in range is checked as the game runs. The only
-proofs about the page itself are the check before a save and the loop that never saves, and the
-first relies on Stet's experimental model of a page.
+proofs about the page itself are the check before a save, the loop that never saves and what starts
+the clock, and they rely on Stet's experimental model of a page.
 
 One test plays 60 whole games beside a plain model of the factory, comparing the books every day,
 and has to reach every kind of ending. Ten more games compare the curves and the refunds to come

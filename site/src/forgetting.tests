@@ -43,6 +43,7 @@ test "a launch that's withdrawn at once costs nothing, and the next gets the ord
   expect read_offer(tab) == "nothing off | 212 | $65,376"
 
   launch_offer(tab)
+  tab.click("Keep selling")
   wait(1.1s)
   for _ in 0..2 {
     expect text_of(tab, "#date, #cash") == "1 Feb 1955 | $45,448"
@@ -101,6 +102,7 @@ test "a mistaken launch in a game that was saved before this rule is forgotten t
   tab.visit("/")
   expect read_offer(tab) == "nothing off | 212 | $65,376"
   launch_offer(tab)
+  tab.click("Keep selling")
   wait(1.1s)
   tab.reload()
   expect text_of(tab, "#date, #cash") == "1 Feb 1955 | $45,448"

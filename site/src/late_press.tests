@@ -59,6 +59,7 @@ test "a late Pause after the overdraft warning leaves the clock stopped" {
   tab.click("Sales")
   tab.type("Price", "70")
   tab.click("Launch this chair")
+  tab.click("Keep selling")
   pause = tab.bounding_box("Pause")
   wait(1s)
   expect text_of(tab, "#date, #cash") == "22 Jul 1955 | −$200"

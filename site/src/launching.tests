@@ -20,3 +20,17 @@ test "a minute after a launch, even on fast forward, buyers can still forget it"
   expect text_of(tab, "#mood") == "Cafés want style, and never leave a seat empty for long."
   expect text_of(tab, "#orders").starts_with("212 orders")
 }
+
+test "a launch in the middle of a test waits too, and then sells at the speed that was chosen" {
+  tab = open_factory(12)
+  tab.click("Fast forward")
+  tab.click("Test 4 samples · $1,040")
+  wait(500ms)
+  offer_to_cafes(tab, 3)
+  tab.click("Launch this chair")
+  wait(1m)
+  expect text_of(tab, "#date") == "7 Jan 1955"
+  tab.click("Keep selling")
+  wait(300ms)
+  expect text_of(tab, "#date") == "25 Jan 1955"
+}

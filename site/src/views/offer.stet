@@ -7,7 +7,6 @@ import ../rules/knowledge { Evidence }
 import ../rules/market { Market }
 import ../rules/warranty { Terms }
 import ../session
-import ../ticker
 import ./survival_chart { SurvivalChart }
 import ./terms { TermsFields }
 import ./words { come_back, dollars, not_known_that_far }
@@ -25,7 +24,6 @@ live unknown = session.by_parts.unknown_at(@promised)
 fn launch() {
   session.play(:launch(@chosen, @draft))
   navigation.go_to(:sales)
-  ticker.start()
 }
 
 pub view Offer() {

@@ -69,6 +69,7 @@ test "a launch uses the market, the price and the warranty that were chosen" {
   tab.type("Warranty", "2")
   tab.type("Price", "60")
   tab.click("Launch this chair")
+  tab.click("Keep selling")
   wait(1.1s)
   expect text_of(tab, "#years, #price") == "2 years | $60"
   expect text_of(tab, ".models small") == "Schools: 0 of 293 refunded"

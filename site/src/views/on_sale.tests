@@ -13,6 +13,7 @@ test "a model sells for a year, and then it's back to the lab" {
   tab.click("Sales")
   tab.type("Price", "70")
   tab.click("Launch this chair")
+  tab.click("Keep selling")
   wait(3.1s)
   expect text_of(tab, "#progress") == "On sale: month 4 of 12"
   expect text_of(tab, ".figures dd:not(.hint)") == "$53,760 | $0 | $33,792 | at least $0"

@@ -15,7 +15,9 @@ live lab = session.factory.lab
 live loadable = min(@lab.free_rigs().size, max(session.cash, 0) / session.design.sample_cost())
 
 fn load_if_idle() {
-  if @lab.is_idle() { session.play_all(@lab.free_rigs().map(rig => Move.load(rig))) }
+  if @lab.is_idle() {
+    session.play_all(@lab.free_rigs().map(rig => Move.load(rig)))
+  }
 }
 
 fn stop_all() {
