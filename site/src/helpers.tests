@@ -34,6 +34,44 @@ pub fn open_factory(seed: Seed, moves: [Move] = []) -> BrowserTab {
   tab
 }
 
+pub fn open_on_phone(seed: Seed, moves: [Move] = []) -> BrowserTab {
+  tab = open_blank_tab()
+  tab.add_touch_screen()
+  tab.resize(390, 844)
+  tab.store(:local, "factory", saved_game(seed, moves))
+  tab.visit("/")
+  tab
+}
+
+// A place in the window, in pixels from its top left corner.
+pub data Spot { x: F64, y: F64 }
+
+pub fn Spot.plus(self, right: F64, down: F64) -> Spot { Spot { x: @x + right, y: @y + down } }
+
+pub fn middle_of(tab: BrowserTab, target: Str) -> Spot {
+  box = tab.bounding_box(target)
+  Spot { x: box.x + box.width / 2.0, y: box.y + box.height / 2.0 }
+}
+
+pub fn page_top(tab: BrowserTab) -> F64 { tab.bounding_box(css("html")).y }
+
+// Scrolls until the target's top is so far down the window, or as near to that as the page goes.
+pub fn scroll_until(tab: BrowserTab, target: Str, top: F64) {
+  tab.scroll_by(css(".masthead"), 0.0, tab.bounding_box(target).y - top)
+}
+
+// Puts a finger on the first spot, and slides it through the others.
+pub fn slide(tab: BrowserTab, path: [Spot]) {
+  tab.finger_down(css("html"), path[0].x, path[0].y - page_top(tab))
+  for spot in path[1..] { tab.finger_move(css("html"), spot.x, spot.y - page_top(tab)) }
+}
+
+// The same, and then lifts it. A path of one spot is a tap.
+pub fn swipe(tab: BrowserTab, path: [Spot]) {
+  slide(tab, path)
+  tab.finger_up()
+}
+
 // The texts of all the elements that match, on one line.
 pub fn text_of(tab: BrowserTab, selector: Str) -> Text { tab.texts(css(selector)).join(" | ") }
 

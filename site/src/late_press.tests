@@ -1,6 +1,6 @@
 // A player aims at Pause or Stop, and the game moves on before the press lands.
 import test_tabs { BoundingBox, BrowserTab, css, wait }
-import ./helpers { days, launch, open_factory, rig_button, ten_years, text_of }
+import ./helpers { days, launch, open_factory, page_top, rig_button, ten_years, text_of }
 import ./rules/game { Move }
 import ./rules/parts { Part }
 import ./rules/wear { Seed }
@@ -67,8 +67,6 @@ test "a late Pause after the overdraft warning leaves the clock stopped" {
   wait(1m)
   expect text_of(tab, "#date, #cash") == "22 Jul 1955 | −$200"
 }
-
-fn page_top(tab: BrowserTab) -> F64 { tab.bounding_box(css("html")).y }
 
 // Where Pause and every Stop are.
 fn brakes(tab: BrowserTab) -> List<BoundingBox> {
