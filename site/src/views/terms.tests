@@ -1,5 +1,6 @@
+import random
 import test_tabs { BrowserTab, css, wait }
-import ../helpers { Spot, middle_of, open_on_phone, page_top, scroll_until, swipe, text_of }
+import ../helpers { Spot, middle_of, open_on_phone, page_top, scroll_until, slide, swipe, text_of }
 
 with test_tabs
 
@@ -63,4 +64,62 @@ test "scrolling from a slider leaves the offer as it was, and dragging its knob 
   wait(1s)
   drag_price(tab, 100, 80)
   expect read_terms(tab) == the_offer
+}
+
+// The terms, and where each knob is.
+fn read_sliders(tab: BrowserTab) -> Text {
+  "{read_terms(tab)} | {tab.value("Warranty")} | {tab.value("Price")}"
+}
+
+test "a swipe that scrolls never sets the terms, even for a moment, wherever it starts and goes" {
+  set_time_limit(4m)
+  tab = open_terms(each(true, false))
+  var rng = random.new(12), scrolls = 0, drags = 0
+  for _ in 0..40 {
+    slider = if rng.below(2) == 0 { "Price" } else { "Warranty" }
+    scroll_until(tab, slider, 200.0)
+    line = tab.bounding_box(slider)
+    x = line.x + line.width * rng.float()
+    start = Spot { x, y: middle_of(tab, slider).y + 60.0 * (rng.float() - 0.5) }
+
+    // A finger rests and wobbles before it sets off, and then it may veer. Some go at just 45°.
+    wobble = start.plus(F64(rng.below(21) - 10), F64(rng.below(21) - 10))
+    away = start.plus(F64(20 * (rng.below(7) - 3)), F64(80 * rng.below(2) - 40))
+    end = away.plus(F64(rng.below(161) - 80), away.y - start.y)
+
+    (before, saved, top) = (read_sliders(tab), tab.stored(:local, "factory"), page_top(tab))
+    slide(tab, [start, wobble])
+    at_rest = read_sliders(tab)
+    for spot in [away, end] { tab.finger_move(css("html"), spot.x, spot.y - page_top(tab)) }
+    tab.finger_up()
+    if page_top(tab) != top {
+      scrolls += 1
+      expect at_rest == before and read_sliders(tab) == before
+      expect tab.stored(:local, "factory") == saved
+    } else if read_sliders(tab) != before {
+      drags += 1
+    }
+  }
+
+  expect scrolls >= 15 and drags >= 3
+}
+
+test "after a scroll, the keys, a tap and the mouse each still set the terms" {
+  set_time_limit(2m)
+  tab = open_terms(true)
+  scroll_from_each_slider(tab)
+  tab.press_in("Price", "right")
+  expect text_of(tab, "#price") == "$81"
+
+  scroll_until(tab, "Price", 400.0)
+  swipe(tab, [knob_at(tab, 160)])
+  expect text_of(tab, "#price") == "$160"
+
+  line = tab.bounding_box("Price")
+  tab.point_at("Price", knob_at(tab, 90).x - line.x, line.height / 2.0)
+  tab.pointer_down()
+  expect text_of(tab, "#price") == "$90"
+  tab.point_at("Price", knob_at(tab, 95).x - line.x, line.height / 2.0)
+  tab.pointer_up()
+  expect text_of(tab, "#price") == "$95"
 }
