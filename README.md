@@ -35,6 +35,10 @@ Pause and each Stop are buttons of their own. They keep their places, and do not
 nothing to stop, so a late press never spends money or starts the clock. Pause, Stop, Load and the
 buttons beside them keep the keyboard's focus when their job is done.
 
+A swipe that scrolls the page leaves the price and the warranty alone, wherever it starts, and so
+does a touch that stops the page gliding. A finger sets a slider by a tap, or by dragging sideways.
+The knob follows once the finger has gone 15 pixels, or else when it's lifted.
+
 You're bankrupt if you owe more than $20,000. That ends the game at once, and running warranties are
 never paid. Otherwise your score is the cash that's left when the lease and the last warranty have
 ended. A factory may retire owing up to $20,000, ranked Rock Bottom.
@@ -135,7 +139,8 @@ about 30 ms of work in Chromium on a desktop machine, and about 90 ms in a facto
 ## The code
 
 In site/src, rules/ has the game and its claims, with no vars or views. session.stet, ticker.stet and
-navigation.stet hold the state, views/ has the screens, and art/ has the drawings.
+navigation.stet hold the state, views/ has the screens, and art/ has the drawings. finger.stet tells
+a tap or a drag from a scroll.
 
 Every estimate is made from rules/knowledge.stet's `Knowledge`, which has what's been seen and none
 of the hidden model. No estimate is saved, and no move reads one.

@@ -84,8 +84,9 @@ test "a swipe that scrolls never sets the terms, even for a moment, wherever it 
 
     // A finger rests and wobbles before it sets off, and then it may veer. Some go at just 45°.
     wobble = start.plus(F64(rng.below(21) - 10), F64(rng.below(21) - 10))
-    away = start.plus(F64(20 * (rng.below(7) - 3)), F64(80 * rng.below(2) - 40))
-    end = away.plus(F64(rng.below(161) - 80), away.y - start.y)
+    inward = if x < 195.0 { 1.0 } else { -1.0 }
+    away = start.plus(inward * F64(20 * rng.below(5) - 20), F64(80 * rng.below(2) - 40))
+    end = away.plus(inward * F64(rng.below(100)), away.y - start.y)
 
     (before, saved, top) = (read_sliders(tab), tab.stored(:local, "factory"), page_top(tab))
     slide(tab, [start, wobble])
@@ -122,4 +123,16 @@ test "after a scroll, the keys, a tap and the mouse each still set the terms" {
   tab.point_at("Price", knob_at(tab, 95).x - line.x, line.height / 2.0)
   tab.pointer_up()
   expect text_of(tab, "#price") == "$95"
+}
+
+// A test's page doesn't glide on after a swipe, so this sends the events of one that does.
+test "a touch that stops a gliding page isn't a tap on the slider that it lands on" {
+  set_time_limit(2m)
+  tab = open_terms(true)
+  scroll_until(tab, "Price", 400.0)
+  for event in ["pointercancel", "scroll"] { tab.fire_event(css("main"), event) }
+  swipe(tab, [knob_at(tab, 160)])
+  expect read_terms(tab) == the_offer
+  swipe(tab, [knob_at(tab, 160)])
+  expect text_of(tab, "#price") == "$160"
 }
