@@ -1,5 +1,5 @@
 import json
-import test_tabs { BrowserTab, css, open_blank_tab }
+import test_tabs { BoundingBox, BrowserTab, css, open_blank_tab }
 import ./rules/game { Move }
 import ./rules/market { Market }
 import ./rules/save { Save }
@@ -48,9 +48,24 @@ pub data Spot { x: F64, y: F64 }
 
 pub fn Spot.plus(self, right: F64, down: F64) -> Spot { Spot { x: @x + right, y: @y + down } }
 
-pub fn middle_of(tab: BrowserTab, target: Str) -> Spot {
-  box = tab.bounding_box(target)
+pub fn middle(box: BoundingBox) -> Spot {
   Spot { x: box.x + box.width / 2.0, y: box.y + box.height / 2.0 }
+}
+
+pub fn middle_of(tab: BrowserTab, target: Str) -> Spot { middle(tab.bounding_box(target)) }
+
+// Clicks or taps whatever is now at this spot.
+pub fn press_at(tab: BrowserTab, spot: Spot, is_touch: Bool = false) {
+  front = if tab.count(css("dialog[open]")) == 0 { css("html") } else { css("dialog[open]") }
+  origin = tab.bounding_box(front)
+  if is_touch {
+    tab.finger_down(front, spot.x - origin.x, spot.y - origin.y)
+    tab.finger_up()
+  } else {
+    tab.point_at(front, spot.x - origin.x, spot.y - origin.y)
+    tab.pointer_down()
+    tab.pointer_up()
+  }
 }
 
 pub fn page_top(tab: BrowserTab) -> F64 { tab.bounding_box(css("html")).y }

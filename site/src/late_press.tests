@@ -1,6 +1,6 @@
 // A player aims at Pause or Stop, and the game moves on before the press lands.
 import test_tabs { BoundingBox, BrowserTab, css, wait }
-import ./helpers { days, launch, open_factory, page_top, rig_button, ten_years, text_of }
+import ./helpers { days, launch, middle, open_factory, page_top, press_at, rig_button, ten_years, text_of }
 import ./rules/game { Move }
 import ./rules/parts { Part }
 import ./rules/wear { Seed }
@@ -8,14 +8,7 @@ import ./rules/wear { Seed }
 with test_tabs
 
 // Clicks whatever is now in this part of the window.
-fn click_at(tab: BrowserTab, place: BoundingBox) {
-  front = if tab.count(css("dialog[open]")) == 0 { css("html") } else { css("dialog[open]") }
-  origin = tab.bounding_box(front)
-  (x, y) = (place.x + place.width / 2.0, place.y + place.height / 2.0)
-  tab.point_at(front, x - origin.x, y - origin.y)
-  tab.pointer_down()
-  tab.pointer_up()
-}
+fn click_at(tab: BrowserTab, place: BoundingBox) { press_at(tab, middle(place)) }
 
 test "a late Pause buys no samples" {
   set_time_limit(2m)
