@@ -1,6 +1,8 @@
 // The first half of a double click changes the screen, and the second lands on whatever came.
 import test_tabs { BrowserTab, css, wait }
 import ./helpers { Spot, middle_of, open_factory, open_on_phone, press_at, scroll_until, text_of }
+import ./helpers { days, launch, page_top, saved_game }
+import ./rules/game { Move }
 
 with test_tabs
 
@@ -37,4 +39,90 @@ test "a double tap on the way to the offer leaves its terms alone" {
   scroll_until(tab, "Set price and warranty", each(470.0, 365.0))
   press_twice(tab, middle_of(tab, "Set price and warranty"), is_touch: true)
   expect text_of(tab, "#years, #price") == "3 years | $80"
+}
+
+// All that a press might change.
+fn state_of(tab: BrowserTab) -> Text {
+  "{tab.screen()} {tab.stored(:local, "factory") else ""} {page_top(tab)} {text_of(tab, ":focus")}"
+}
+
+// The second press is as late as it can be, and a little off.
+fn expect_one_press(tab: BrowserTab, spot: Spot, is_touch: Bool) {
+  before = state_of(tab)
+  press_at(tab, spot, is_touch: is_touch)
+  wait(480ms)
+  after = state_of(tab)
+  expect after != before
+  press_at(tab, spot.plus(4.0, -3.0), is_touch: is_touch)
+  expect state_of(tab) == after
+  wait(1s)
+}
+
+// Each way to another screen, as a game, the room to start in, and the button.
+fn ways_to_leave() -> List<(List<Move>, Text, Text)> {
+  [
+    ([], "Test lab", "Set price and warranty"),
+    ([], "Sales", "Launch this chair"),
+    (launch(:cafes, 80, 3) + days(100), "Sales", css(".models button")),
+    (launch(:cafes, 80, 3), "Sales", "Withdraw this model"),
+    (days(301), "Sales", "Open another factory"),
+  ]
+}
+
+test "after a press that changes the screen, a second does nothing, however the page is scrolled" {
+  set_time_limit(4m)
+  (moves, room, button) = ways_to_leave()[each(0..ways_to_leave().size)]
+  (width, height, is_touch) = each((390, 844, true), (1280, 580, false))
+  tab = if is_touch { open_on_phone(12) } else { open_factory(12) }
+  tab.resize(width, height)
+  for top in [200.0, 290.0, 365.0, 470.0] {
+    tab.store(:local, "factory", saved_game(12, moves), is_heard: false)
+    tab.reload()
+    tab.press_in(room, "enter")
+    scroll_until(tab, button, top)
+    if middle_of(tab, button).y < F64(height) {
+      expect_one_press(tab, middle_of(tab, button), is_touch)
+    }
+  }
+}
+
+test "after a press that closes a dialog, a second doesn't reach the slider that was behind it" {
+  set_time_limit(4m)
+  (opener, closer) = each(
+    ("New factory", "Cancel"),
+    ("How to play", "Take a seat"),
+    ("Withdraw this model", "Cancel"),
+  )
+
+  is_touch = each(true, false)
+  tab = open_on_phone(12, launch(:cafes, 80, 3))
+  for slider in ["Price", "Warranty"] {
+    tab.press_in(opener, "enter")
+    spot = middle_of(tab, closer)
+    tab.press("escape")
+    scroll_until(tab, slider, spot.y - 12.0)
+    expect middle_of(tab, slider).y.is_near(spot.y, 2.0)
+    press_at(tab, middle_of(tab, opener))
+    expect_one_press(tab, spot, is_touch)
+  }
+}
+
+test "a press that comes later, or somewhere else, sets the price as usual" {
+  set_time_limit(2m)
+  (delay, right) = each((520ms, 0.0), (150ms, 30.0))
+  is_touch = each(true, false)
+  tab = open_launch()
+  spot = middle_of(tab, "Launch this chair")
+  press_at(tab, spot, is_touch: is_touch)
+  wait(delay)
+  press_at(tab, spot.plus(right, 0.0), is_touch: is_touch)
+  expect text_of(tab, "#price") == if right == 0.0 { "$160" } else { "$187" }
+}
+
+test "quick presses on a button that stays where it is all count" {
+  set_time_limit(2m)
+  tab = open_on_phone(12)
+  scroll_until(tab, "Buy a rig · $2,500", 400.0)
+  press_twice(tab, middle_of(tab, "Buy a rig · $2,500"), is_touch: each(true, false))
+  expect text_of(tab, "#cash") == "$35,000"
 }
