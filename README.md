@@ -39,6 +39,10 @@ A swipe that scrolls the page leaves the price and the warranty alone, wherever 
 does a touch that stops the page gliding. A finger sets a slider by a tap, or by dragging sideways.
 The knob follows once the finger has gone 15 pixels, or else when it's lifted.
 
+When a press changes the screen, or opens or closes a dialog or a toast, a second press on the same
+spot within half a second does nothing. The same spot is anywhere within 24 pixels, and the half
+second runs from the end of the first press. A later press, or one somewhere else, works as usual.
+
 You're bankrupt if you owe more than $20,000. That ends the game at once, and running warranties are
 never paid. Otherwise your score is the cash that's left when the lease and the last warranty have
 ended. A factory may retire owing up to $20,000, ranked Rock Bottom.
@@ -94,8 +98,7 @@ The proofs cover the game's own rules, which are in rules/. Three things are onl
 rule they touch:
 
 - **The page.** That means its words, that each chart and figure shows the right thing and nothing
-  hidden, and that each control makes the move that you meant. REVIEWS.md has a case where one
-  doesn't: a double click on Launch can change the price.
+  hidden, and that each control makes the move that you meant.
 - **What buyers will pay, and how many chairs they order.** That includes taking off the right amount
   for familiar parts and for your record of returns, and how often each market sits.
 - **The estimates.** The counts of chairs behind a curve are proved, but not the percentages that are
@@ -140,7 +143,7 @@ about 30 ms of work in Chromium on a desktop machine, and about 90 ms in a facto
 
 In site/src, rules/ has the game and its claims, with no vars or views. session.stet, ticker.stet and
 navigation.stet hold the state, views/ has the screens, and art/ has the drawings. finger.stet tells
-a tap or a drag from a scroll.
+a tap or a drag from a scroll, and double_press.stet drops a second press for the whole page.
 
 Every estimate is made from rules/knowledge.stet's `Knowledge`, which has what's been seen and none
 of the hidden model. No estimate is saved, and no move reads one.

@@ -1,7 +1,7 @@
 // The first half of a double click changes the screen, and the second lands on whatever came.
 import test_tabs { BrowserTab, css, wait }
 import ./helpers { Spot, middle_of, open_factory, open_on_phone, press_at, scroll_until, text_of }
-import ./helpers { days, launch, page_top, saved_game }
+import ./helpers { days, hover_at, launch, page_top, saved_game, slide }
 import ./rules/game { Move }
 
 with test_tabs
@@ -41,6 +41,17 @@ test "a double tap on the way to the offer leaves its terms alone" {
   expect text_of(tab, "#years, #price") == "3 years | $80"
 }
 
+// On a busy page, the second finger can land before the first tap has been acted on.
+test "a tap does nothing to a screen that came after the finger had landed" {
+  set_time_limit(2m)
+  tab = open_on_phone(12)
+  scroll_until(tab, "Set price and warranty", 470.0)
+  slide(tab, [middle_of(tab, "Set price and warranty")])
+  tab.press_in("Set price and warranty", "enter")
+  tab.finger_up()
+  expect text_of(tab, "#years, #price") == "3 years | $80"
+}
+
 // All that a press might change.
 fn state_of(tab: BrowserTab) -> Text {
   "{tab.screen()} {tab.stored(:local, "factory") else ""} {page_top(tab)} {text_of(tab, ":focus")}"
@@ -51,9 +62,13 @@ fn expect_one_press(tab: BrowserTab, spot: Spot, is_touch: Bool) {
   before = state_of(tab)
   press_at(tab, spot, is_touch: is_touch)
   wait(480ms)
+
+  // A mouse reads any chart that it moves over, pressed or not.
+  again = spot.plus(4.0, -3.0)
+  if not is_touch { hover_at(tab, again) }
   after = state_of(tab)
   expect after != before
-  press_at(tab, spot.plus(4.0, -3.0), is_touch: is_touch)
+  press_at(tab, again, is_touch: is_touch)
   expect state_of(tab) == after
   wait(1s)
 }
@@ -100,11 +115,23 @@ test "after a press that closes a dialog, a second doesn't reach the slider that
     tab.press_in(opener, "enter")
     spot = middle_of(tab, closer)
     tab.press("escape")
+    tab.focus(opener)
     scroll_until(tab, slider, spot.y - 12.0)
     expect middle_of(tab, slider).y.is_near(spot.y, 2.0)
-    press_at(tab, middle_of(tab, opener))
+    tab.press("enter")
     expect_one_press(tab, spot, is_touch)
   }
+}
+
+test "after a tap that dismisses a toast, a second doesn't reach the slider that was behind it" {
+  set_time_limit(2m)
+  tab = open_on_phone(12, days(197) + launch(:cafes, 80, 3))
+  tab.tap("Keep selling")
+  wait(1s)
+  spot = middle_of(tab, css(".toast button"))
+  scroll_until(tab, "Price", spot.y - 12.0)
+  expect middle_of(tab, "Price").y.is_near(spot.y, 2.0)
+  expect_one_press(tab, spot, true)
 }
 
 test "a press that comes later, or somewhere else, sets the price as usual" {

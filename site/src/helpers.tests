@@ -54,18 +54,24 @@ pub fn middle(box: BoundingBox) -> Spot {
 
 pub fn middle_of(tab: BrowserTab, target: Str) -> Spot { middle(tab.bounding_box(target)) }
 
-// Clicks or taps whatever is now at this spot.
-pub fn press_at(tab: BrowserTab, spot: Spot, is_touch: Bool = false) {
+// The page or its open dialog, and where this spot is in that.
+fn in_front(tab: BrowserTab, spot: Spot) -> (Text, F64, F64) {
   front = if tab.count(css("dialog[open]")) == 0 { css("html") } else { css("dialog[open]") }
   origin = tab.bounding_box(front)
-  if is_touch {
-    tab.finger_down(front, spot.x - origin.x, spot.y - origin.y)
-    tab.finger_up()
-  } else {
-    tab.point_at(front, spot.x - origin.x, spot.y - origin.y)
-    tab.pointer_down()
-    tab.pointer_up()
-  }
+  (front, spot.x - origin.x, spot.y - origin.y)
+}
+
+pub fn hover_at(tab: BrowserTab, spot: Spot) {
+  (front, x, y) = in_front(tab, spot)
+  tab.point_at(front, x, y)
+}
+
+// Clicks or taps whatever is now at this spot.
+pub fn press_at(tab: BrowserTab, spot: Spot, is_touch: Bool = false) {
+  if is_touch { return swipe(tab, [spot]) }
+  hover_at(tab, spot)
+  tab.pointer_down()
+  tab.pointer_up()
 }
 
 pub fn page_top(tab: BrowserTab) -> F64 { tab.bounding_box(css("html")).y }
@@ -77,7 +83,8 @@ pub fn scroll_until(tab: BrowserTab, target: Str, top: F64) {
 
 // Puts a finger on the first spot, and slides it through the others.
 pub fn slide(tab: BrowserTab, path: [Spot]) {
-  tab.finger_down(css("html"), path[0].x, path[0].y - page_top(tab))
+  (front, x, y) = in_front(tab, path[0])
+  tab.finger_down(front, x, y)
   for spot in path[1..] { tab.finger_move(css("html"), spot.x, spot.y - page_top(tab)) }
 }
 

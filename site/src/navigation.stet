@@ -1,5 +1,6 @@
 // Which part of the factory is on the screen.
 import widgets/dialog
+import ./double_press
 import ./rules/shipment { Shipment, next_shipment }
 import ./session
 import ./ticker
@@ -24,6 +25,7 @@ pub fn go_to(next: Room) {
   @room = next
   @is_reviewing = false
   Window.scroll_to("top")
+  double_press.note_navigation()
 }
 
 pub fn open_review() { @is_reviewing = true }

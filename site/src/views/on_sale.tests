@@ -88,10 +88,11 @@ test "the clock stops on the day of an overdraft, partway through a tick, and th
   expect text_of(tab, "#date, #cash") == "22 Jul 1955 | −$200"
 }
 
+// The page asks where each click is, which takes Chromium. With keys, a test is ten times as quick.
 fn ask_to_withdraw(tab: BrowserTab) -> Text {
-  tab.click("Withdraw this model")
+  tab.press_in("Withdraw this model", "enter")
   question = text_of(tab, "dialog[open] p")
-  tab.click("Cancel")
+  tab.press_in("Cancel", "enter")
   question
 }
 
