@@ -67,7 +67,7 @@ so on each visit until that factory has been saved, and the old text is then kep
 refunded chair broke at its sitting. Any other sold chair is a survivor up to today or its
 warranty's end, whichever came first. The lab's and the offer's charts, their likely range and the
 offer's first three outcomes go by it. Only samples get markers and go in the notebook, and Returns
-sets a model's customers against the tests alone.
+sets a model's customers against the tests alone. The notebook wraps a name that doesn't fit.
 
 **The parts book**, in the lab, gives each part that you can order a curve of its own, from every
 chair that had it. When another part broke first, this one survived up to and including that

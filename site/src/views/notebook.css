@@ -1,1 +1,1 @@
-.link { white-space: nowrap }
+.link { white-space: normal; text-align: start }

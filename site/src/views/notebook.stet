@@ -43,7 +43,7 @@ fn put_on_board(position: Int) {
 
 pub view Notebook() {
   live columns = [
-    data_table.column("design", "Design"),
+    data_table.column("design", "Design", cell_class: "wrap"),
     data_table.column("samples", "Samples"),
     data_table.column("longest", "Longest test"),
     data_table.column("legs", "Legs broke"),
@@ -56,7 +56,7 @@ pub view Notebook() {
   if @entries.is_empty() { return }
   <section class="panel notebook">
     <h2>"Lab notebook"</h2>
-    <data_table.Table table={@pages} label="Tested designs" style.max-height="26rem">
+    <data_table.Table table={@pages} label="Tested designs" style.max-height="28rem">
       view cell(entry, field) {
         match field {
           "design" => <button class="link" on.click={put_on_board(entry.position)}>

@@ -21,5 +21,8 @@ test "designs that differ only in their seats can be told apart" with test_tabs 
     expect text_of(tab, ".notebook td button")
       == "Hairpin · Dovetail · Cane | Hairpin · Dovetail · Leather | Hairpin · Dovetail · Plywood"
     expect not tab.overflows_horizontally(css(".notebook td:first-child, .notebook td button"))
+    table_box = tab.bounding_box(css(".notebook .data-table"))
+    last = tab.bounding_box(css("td button", showing: "Plywood"))
+    expect last.y + last.height <= table_box.y + table_box.height
   }
 }
