@@ -1,6 +1,6 @@
 import test_tabs { BrowserTab, css, wait }
 import ./helpers { Spot, days, launch, open_on_phone, page_top, samples, scroll_until, swipe }
-import ./helpers { middle_of, text_of }
+import ./helpers { middle_of, text_of, two_models }
 
 with test_tabs
 
@@ -43,4 +43,59 @@ test "a finger reads the chart of sales and refunds" {
   swipe(tab, [second, fourth])
   wait(1s)
   expect text_of(tab, ".chart-keys small") == "← Q4 1955: $50,880, −$480 →"
+}
+
+// Each room, with all of its charts. The last has a model on sale.
+const rooms: List<(Int, List<Text>)> = [
+  (1, ["[aria-label=Survival]", ".parts-book"]),
+  (2, ["[aria-label='The gamble']"]),
+  (3, ["[aria-label=Returns]"]),
+  (4, [".trade", ".balances"]),
+  (2, [".trade"]),
+]
+
+// The position that the keys have this far across a chart. A bar chart has room for 40 quarters.
+fn position_at(tab: BrowserTab, panel: Str, way: F64) -> Int {
+  last =
+    tab.attribute(css("{panel} .chart-keys input"), "max")?.to_int() else panic("it has no max")
+  is_survival = tab.count(css("{panel} .survival")) == 1
+  position = if is_survival { (way * F64(last)).round() } else { (way * 40.0).floor() }
+  position.to_int_clamped(0, last)
+}
+
+test "on every chart, a tap or a drag reads what the keys do there, and a swipe only scrolls" {
+  set_time_limit(4m)
+  index = each(0..rooms.size)
+  (room, panels) = rooms[index]
+  on_sale = if index == rooms.size - 1 { launch(:schools, 60, 2) } else { [] }
+  tab = open_on_phone(12, two_models() + on_sale)
+  tab.tap(css("[role=tab]:nth-child({room})"))
+  if room == 1 { tab.type("Chart a part", "Bolted joints") }
+  expect tab.count(css(".chart-keys")) == panels.size
+  wait(1s)
+
+  for panel in panels {
+    chart = css("{panel} .frame > svg")
+    paths: List<List<F64>> = [[0.11], [0.96], [0.86, 0.16], [0.04, 0.61], [0.5, -0.05]]
+    for path in paths {
+      scroll_until(tab, chart, 400.0)
+      swipe(tab, path.map(way => along(tab, chart, way)))
+      wait(1s)
+      by_finger = text_of(tab, panel)
+
+      (start, top) = (along(tab, chart, 0.3), page_top(tab))
+      swipe(tab, [
+        start,
+        start.plus(6.0, 0.0),
+        start.plus(10.0, if top < -100.0 { 90.0 } else { -90.0 }),
+      ])
+      expect page_top(tab) != top and text_of(tab, panel) == by_finger
+
+      keys = css("{panel} .chart-keys input")
+      tab.press_in(keys, "end")
+      tab.press("home")
+      tab.type(keys, "{position_at(tab, panel, path[path.size - 1])}")
+      expect text_of(tab, panel) == by_finger
+    }
+  }
 }
