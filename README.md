@@ -13,8 +13,8 @@ been tried in Chromium.
 ## How to play
 
 1. In the **Test lab**, choose legs, joints and a seat, and load the rigs. The survival chart shows
-   how many chairs are left after so many sittings. Point at any chart to read it, or tab to it and
-   use the arrow keys. Every day of testing costs rent.
+   how many chairs are left after so many sittings. Point at any chart to read it, tap it or drag
+   sideways across it, or tab to it and use the arrow keys. Every day of testing costs rent.
 2. In **Sales**, choose homes, cafés or schools, a price and a warranty. A launch stops the tests,
    and the clock waits until you press "Keep selling", even on fast forward. The model then sells
    for a year. You can change its terms or withdraw it meanwhile. Part of a month ships nothing, so
@@ -37,7 +37,8 @@ buttons beside them keep the keyboard's focus when their job is done.
 
 A swipe that scrolls the page leaves the price and the warranty alone, wherever it starts, and so
 does a touch that stops the page gliding. A finger sets a slider by a tap, or by dragging sideways.
-The knob follows once the finger has gone 15 pixels, or else when it's lifted.
+The knob follows once the finger has gone 15 pixels, or else when it's lifted. A finger reads a chart
+in the same way, and the reading stays until you tap something else.
 
 When a press changes the screen, or opens or closes a dialog or a toast, a second press on the same
 spot within half a second does nothing. The same spot is anywhere within 24 pixels, and the half

@@ -76,7 +76,7 @@ test "on every chart, a tap or a drag reads what the keys do there, and a swipe 
 
   for panel in panels {
     chart = css("{panel} .frame > svg")
-    paths: List<List<F64>> = [[0.11], [0.96], [0.86, 0.16], [0.04, 0.61], [0.5, -0.05]]
+    paths: List<List<F64>> = [[0.112], [0.96], [0.86, 0.16], [0.04, 0.612], [0.5, -0.05]]
     for path in paths {
       scroll_until(tab, chart, 400.0)
       swipe(tab, path.map(way => along(tab, chart, way)))

@@ -1,5 +1,5 @@
 .frame { position: relative; padding: 0.5rem 0 1.4rem 3rem }
-svg { display: block; width: 100%; height: 10rem; overflow: visible }
+.bars { display: block; width: 100%; height: 10rem; overflow: visible }
 text { fill: var(--faded); font-size: 0.72rem }
 .amount { text-anchor: end }
 line { stroke: var(--rule) }

@@ -2,13 +2,14 @@
 import ../rules/calendar { first_year }
 import ../rules/report { periods }
 import ../session
+import ./chart_area { ChartArea }
 import ./chart_keys { ChartKeys }
 import ./plot { across, tick_size }
 import ./words { dollars, thousands }
 
 // Each quarter has an amount to draw above the line, and one to draw below it.
 pub view BarChart(label: Str, quarters: List<(Int, Int)>) {
-  // The quarter that the keyboard has moved to.
+  // The quarter that a finger or the keyboard has moved to.
   var picked = 0
 
   live years = max(10, quarters.size.ceil_div(4))
@@ -19,8 +20,13 @@ pub view BarChart(label: Str, quarters: List<(Int, Int)>) {
   live levels = @above + max(1, @lowest.ceil_div(@tick))
   live height = @levels * @tick
 
+  // Like the keys, a finger stops at the latest quarter.
+  fn pick_at(way: F64) {
+    @picked = (way * F64(4 * @years)).floor().to_int_clamped(0, max(quarters.size - 1, 0))
+  }
+
   <div class="frame">
-    <svg role="img" aria-label={label}>
+    <ChartArea class="bars" aria-label={label} on.touch={pick_at(value)}>
       for level in 0..=@levels {
         y = across(level, @levels)
         <line class.zero={level == @above} x2="100%" y1="{y}%" y2="{y}%"/>
@@ -53,7 +59,7 @@ pub view BarChart(label: Str, quarters: List<(Int, Int)>) {
           />
         </g>
       }
-    </svg>
+    </ChartArea>
     if not quarters.is_empty() {
       // A new factory has fewer quarters than the one before it.
       position = min(@picked, quarters.size - 1)

@@ -3,6 +3,7 @@ import ../rules/by_parts { ByParts }
 import ../rules/knowledge { Evidence }
 import ../rules/parts { Part, Slot }
 import ../rules/survival { Curve }
+import ./chart_area { ChartArea }
 import ./chart_keys { ChartKeys }
 import ./plot { across, band, down, staircase, staircase_by_parts, tick_size }
 import ./words { counted, other_company, part_name, percent, thousands }
@@ -18,7 +19,7 @@ pub view SurvivalChart(
   by_parts: ByParts? = none,
   part: Part? = none,
 ) {
-  // How far across the chart the pointer or the keyboard has gone, from 0 to 1.
+  // How far across the chart the mouse, a finger or the keyboard has gone, from 0 to 1.
   var pointer: F64? = none
 
   live subject = if part is some(one) { " for {part_name(one)}" } else { "" }
@@ -32,12 +33,12 @@ pub view SurvivalChart(
 
   <figure>
     <div class="frame">
-      <svg
+      <ChartArea
         class="survival"
-        role="img"
         aria-label="Survival chart{@subject}"
-        on.pointermove={@pointer = event.x / event.width}
-        on.pointerleave={@pointer = none}
+        on.touch={@pointer = value}
+        on.pointermove={if not event.touch { @pointer = event.x / event.width }}
+        on.pointerleave={if not event.touch { @pointer = none }}
       >
         <Unknown
           from={across(evidence.curve.reach, @width)}
@@ -69,7 +70,7 @@ pub view SurvivalChart(
             y2="100%"
           />
         }
-      </svg>
+      </ChartArea>
       <ChartKeys
         label="Read the survival chart{@subject}"
         position={@sittings / 100}
