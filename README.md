@@ -19,7 +19,7 @@ been tried in Chromium.
    and the clock waits until you press "Keep selling", even on fast forward. The model then sells
    for a year. You can change its terms or withdraw it meanwhile. Part of a month ships nothing, so
    before you withdraw, you're told when the next shipment is due, and its chairs and sales on
-   today's terms.
+   today's terms. The page refuses a launch that nobody would order.
 3. Watch the **Returns** and the **Books**, and design the next chair. Buyers pay less for parts that
    they've been offered before, and less again if your chairs keep coming back.
 
@@ -57,6 +57,7 @@ it can play, and that cancels any question that it was asking.
 
 A game that was saved before buyers could forget comes back as it was, so the launches already in it
 keep the orders that they got. Its next launch goes by the rule above, for its earlier models too.
+An older version of the page may not read today's saves rightly, so don't go back to one.
 
 If a save can't be read, the page says so in place of its welcome, and opens a new factory. It says
 so on each visit until that factory has been saved, and the old text is then kept as
@@ -118,7 +119,8 @@ rule they touch:
 | Only a model that's withdrawn before its first shipment is due is forgotten. | A model is forgotten just when it's withdrawn up to 29 days after its launch, and stays so. No model that has sold a chair is ever forgotten. A new offer's discount for familiar parts is 6% for each part that was in a model which that market remembers, and nothing for any other. Asked before a withdrawal, the game says rightly whether the model would be forgotten. | That the discount comes off the prices and the orders. That your record of returns counts as before. |
 | The shipment that you're told a withdrawal loses is the one that would have gone out. | It's due in 1 to 30 days. If the terms stay as they are, nothing else ships first, and it goes out on that day with just those chairs and sales. The exception is a factory that goes bankrupt first, which the question doesn't foresee. | |
 | Every day of testing delays the launch. | A day of testing moves the date on by one, and sells nothing. No sample is on a rig while a model is on sale, or once the lease has closed the factory. | When the page's clock runs and stops. |
-| No day passes between a launch and your starting the clock. | Nothing starts the clock but its own button, such as "Keep selling". | That the clock is stopped at a launch, and that no day passes while it's stopped. |
+| No day passes between a launch and your starting the clock. | Only the clock's own buttons ever ask it to start, so a launch doesn't. | That it starts only at a press of one, such as "Keep selling". That it's stopped at a launch, and that no day passes while it's stopped. |
+| A price or a warranty changes only when you set it, and never by a scroll or by the second half of a double click. | | All of it, in Chromium, with drawn swipes and at several scroll positions. Touch is emulated, and no real phone has been tried. |
 | Pause and Stop never spend money or start the clock. | Stopping a rig costs nothing, and doesn't move the date. | All that Pause does. That the buttons keep their places and the focus, and that no button that spends or starts takes those places. That's measured in Chromium, at several widths from 320 to 1,920 pixels. |
 | You pay for what you use. | Cash is $40,000 plus sales, less refunds and costs. Each rig, sample and chair is charged once, as is each day's rent until the factory closes, and nothing else is. | The catalog's prices, and the books' split into years and quarters. |
 | The bank or the lease ends the game. | You're bankrupt exactly when you owe over $20,000, even after the factory has closed. Otherwise a model sells until it's withdrawn, or until no shipment is left in its year or in the lease. The factory closes when no model is on sale and it's too late for a new one to ship. You retire on the first day that ends with it closed and no chair covered. | The score and the rank. |
@@ -158,5 +160,6 @@ as a warning.
 The page uses Stet's look, icons, tabs, dialogs, toasts, tooltips and data table. It leaves out
 shortcuts, since there are few commands and each is a button on the screen. The part to chart is
 picked from a plain list and not a combobox, since there are at most 15. Stet has no chart here, so
-those are drawn by hand. views/parts_book.css restyles the data table's cards, so it repeats the
-width at which they begin.
+those are drawn by hand. It leaves out extra/gestures, which is for panning and zooming a picture
+that takes every touch, since these charts and sliders have to let a swipe scroll the page.
+views/parts_book.css restyles the data table's cards, so it repeats the width at which they begin.
