@@ -40,9 +40,10 @@ does a touch that stops the page gliding. A finger sets a slider by a tap, or by
 The knob follows once the finger has gone 15 pixels, or else when it's lifted. A finger reads a chart
 in the same way, and the reading stays until you tap something else.
 
-When a press changes the screen, or opens or closes a dialog or a toast, a second press on the same
-spot within half a second does nothing. The same spot is anywhere within 24 pixels, and the half
-second runs from the end of the first press. A later press, or one somewhere else, works as usual.
+When a press changes the screen, opens or closes a dialog, or dismisses a toast, a second press on
+the same spot within half a second does nothing. The same spot is anywhere within 24 pixels, and the
+half second runs from the end of the first press. A later press, or one somewhere else, works as
+usual.
 
 You're bankrupt if you owe more than $20,000. That ends the game at once, and running warranties are
 never paid. Otherwise your score is the cash that's left when the lease and the last warranty have
