@@ -1,5 +1,7 @@
 import test_tabs { css, open_blank_tab, open_tab, wait }
-import ./helpers { days, launch, open_factory, saved_game, text_of }
+import ./helpers/controls { text_of }
+import ./helpers/moves { days, launch }
+import ./helpers/opening { open_factory, saved_game }
 import ./rules/game { Move }
 import ./rules/wear { Seed }
 

@@ -1,7 +1,9 @@
 // The first half of a double click changes the screen, and the second lands on whatever came.
 import test_tabs { BrowserTab, css, wait }
-import ./helpers { Spot, middle_of, open_factory, open_on_phone, press_at, scroll_until, text_of }
-import ./helpers { days, hover_at, launch, page_top, saved_game, slide }
+import ./helpers/controls { text_of }
+import ./helpers/moves { days, launch }
+import ./helpers/opening { open_factory, open_on_phone, saved_game }
+import ./helpers/pointer { Spot, hover_at, middle_of, page_top, press_at, scroll_until, slide }
 import ./rules/game { Move }
 
 with test_tabs

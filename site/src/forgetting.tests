@@ -1,6 +1,8 @@
 // A model is launched and withdrawn, and the same market gets another offer.
 import test_tabs { BrowserTab, css, open_blank_tab, wait }
-import ./helpers { days, launch, offer_to_cafes, open_factory, samples, text_of }
+import ./helpers/controls { offer_to_cafes, text_of }
+import ./helpers/moves { days, launch, samples }
+import ./helpers/opening { open_factory }
 import ./rules/game { Move }
 
 with test_tabs

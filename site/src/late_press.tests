@@ -1,8 +1,9 @@
 // A player aims at Pause or Stop, and the game moves on before the press lands.
 import test_tabs { BoundingBox, BrowserTab, css, wait }
-import ./helpers {
-  days, launch, middle, open_factory, page_top, press_at, rig_button, ten_years, text_of,
-}
+import ./helpers/controls { rig_button, text_of }
+import ./helpers/moves { days, launch, ten_years }
+import ./helpers/opening { open_factory }
+import ./helpers/pointer { middle, page_top, press_at }
 import ./rules/game { Move }
 import ./rules/parts { Part }
 import ./rules/wear { Seed }

@@ -1,6 +1,7 @@
 // The clock waits after a launch, so that a mistaken one can be taken back.
 import test_tabs { css, wait }
-import ./helpers { offer_to_cafes, open_factory, text_of }
+import ./helpers/controls { offer_to_cafes, text_of }
+import ./helpers/opening { open_factory }
 
 with test_tabs
 

@@ -1,6 +1,7 @@
 import test_tabs { css, open_tab, wait }
-import ./helpers { days, launch, open_factory, rig_button, saved_game, text_of }
-import ./rules/game { Move }
+import ./helpers/controls { rig_button, text_of }
+import ./helpers/moves { days, launch }
+import ./helpers/opening { open_factory, saved_game }
 import ./rules/warranty { Terms }
 
 with test_tabs

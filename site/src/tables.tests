@@ -1,5 +1,6 @@
 import test_tabs { BrowserTab, css }
-import ./helpers { open_factory, ten_years }
+import ./helpers/moves { ten_years }
+import ./helpers/opening { open_factory }
 import ./rules/game { Move }
 import ./rules/parts { Part, Slot }
 

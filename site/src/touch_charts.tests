@@ -1,6 +1,8 @@
 import test_tabs { BrowserTab, css, wait }
-import ./helpers { Spot, days, launch, open_on_phone, page_top, samples, scroll_until, swipe }
-import ./helpers { middle_of, text_of, two_models }
+import ./helpers/controls { text_of }
+import ./helpers/moves { days, launch, samples, two_models }
+import ./helpers/opening { open_on_phone }
+import ./helpers/pointer { Spot, middle_of, page_top, scroll_until, swipe }
 
 with test_tabs
 

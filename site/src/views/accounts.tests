@@ -1,5 +1,7 @@
 import test_tabs { css }
-import ../helpers { days, launch, open_factory, text_of }
+import ../helpers/controls { text_of }
+import ../helpers/moves { days, launch }
+import ../helpers/opening { open_factory }
 import ../rules/game { Move }
 
 with test_tabs

@@ -1,5 +1,5 @@
 import test_tabs { css }
-import ../helpers { open_factory }
+import ../helpers/opening { open_factory }
 
 with test_tabs
 

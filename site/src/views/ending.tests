@@ -1,5 +1,7 @@
 import test_tabs { css, wait }
-import ../helpers { days, launch, open_factory, ten_years, text_of }
+import ../helpers/controls { text_of }
+import ../helpers/moves { days, launch, ten_years }
+import ../helpers/opening { open_factory }
 import ../rules/game { Move }
 import ../rules/market { Market }
 

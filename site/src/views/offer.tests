@@ -1,6 +1,9 @@
 import test_tabs { BrowserTab, css, wait }
-import ../helpers { days, leather_years, offer_to_cafes, open_factory, ten_years, text_of }
-import ../helpers { new_legs_and_seat, samples, short_warranty }
+import ../helpers/controls { offer_to_cafes, text_of }
+import ../helpers/moves {
+  days, leather_years, new_legs_and_seat, samples, short_warranty, ten_years,
+}
+import ../helpers/opening { open_factory }
 import ../rules/game { Move }
 
 with test_tabs
@@ -100,10 +103,7 @@ test "a longer warranty isn't forecast to bring fewer chairs back" {
 }
 
 test "a design whose chairs all came back is offered on what they showed" {
-  tab = open_factory(
-    77,
-    helpers.launch(:cafes, 80, 2) + days(60) + [Move.withdraw] + leather_years(),
-  )
+  tab = open_factory(77, moves.launch(:cafes, 80, 2) + days(60) + [Move.withdraw] + leather_years())
   basis = "This rests on no samples and 304 customers' chairs."
   expect text_of(tab, "#date, .basis") == "1 Mar 1957 | {basis}"
   expect tab.count(css(".marker")) == 0 and not tab.is_visible("Lab notebook")

@@ -1,5 +1,7 @@
 import test_tabs { BrowserTab, css, wait }
-import ../helpers { days, launch, new_legs_and_seat, open_factory, samples, text_of }
+import ../helpers/controls { text_of }
+import ../helpers/moves { days, launch, new_legs_and_seat, samples }
+import ../helpers/opening { open_factory }
 import ../rules/game { Game, Move }
 import ../rules/market { Market }
 import ../rules/warranty { Terms }

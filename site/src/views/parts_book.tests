@@ -1,6 +1,7 @@
 import test_tabs { BrowserTab, css }
-import ../helpers { days, launch, open_factory, read_chart_at, samples, text_of }
-import ../helpers { new_legs_and_seat, short_warranty }
+import ../helpers/controls { read_chart_at, text_of }
+import ../helpers/moves { days, launch, new_legs_and_seat, samples, short_warranty }
+import ../helpers/opening { open_factory }
 import ../rules/game { Move }
 
 with test_tabs

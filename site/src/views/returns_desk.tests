@@ -1,7 +1,9 @@
 import test_tabs { BrowserTab, css }
-import ../helpers { days, launch, open_factory, text_of }
+import ../helpers/controls { text_of }
+import ../helpers/moves { days, launch }
+import ../helpers/opening { open_factory }
 import ../rules/game { Move }
-import ../rules/parts { Slot, first_design }
+import ../rules/parts { first_design }
 import ../rules/warranty { Terms }
 import ../rules/wear
 

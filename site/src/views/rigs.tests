@@ -1,7 +1,9 @@
 // In factory 1, the first chair's joints break at sitting 17,366, and the next three last longer.
 // In factory 2, the first four seats all go by sitting 13,823.
 import test_tabs { css, wait }
-import ../helpers { days, open_factory, rig_button, text_of }
+import ../helpers/controls { rig_button, text_of }
+import ../helpers/moves { days }
+import ../helpers/opening { open_factory }
 
 with test_tabs
 

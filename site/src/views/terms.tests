@@ -1,6 +1,8 @@
 import random
 import test_tabs { BrowserTab, css, wait }
-import ../helpers { Spot, middle_of, open_on_phone, page_top, scroll_until, slide, swipe, text_of }
+import ../helpers/controls { text_of }
+import ../helpers/opening { open_on_phone }
+import ../helpers/pointer { Spot, middle_of, page_top, scroll_until, slide, swipe }
 
 with test_tabs
 

@@ -1,5 +1,7 @@
 import test_tabs { css, wait }
-import ../helpers { days, launch, open_factory, samples, text_of, two_models }
+import ../helpers/controls { text_of }
+import ../helpers/moves { days, launch, samples, two_models }
+import ../helpers/opening { open_factory }
 import ../rules/game { Move }
 import ../rules/market { Market }
 
