@@ -1,7 +1,7 @@
-import test_tabs { css, open_blank_tab, open_tab, wait }
-import ./helpers/controls { text_of }
+import test_tabs { css, open_tab, wait }
+import ./helpers/controls { tab_for, text_of }
 import ./helpers/moves { days, launch }
-import ./helpers/opening { open_factory, saved_game }
+import ./helpers/opening { open_factory, open_stored, saved_game }
 import ./rules/game { Move }
 import ./rules/wear { Seed }
 
@@ -67,9 +67,7 @@ test "two tabs take turns at one factory, and neither loses the other's moves" {
 
 test "a save that can't be read is owned up to and kept, and gives a new factory" {
   text = each("splinters", `{"seed":-1}`)
-  tab = open_blank_tab()
-  tab.store(:local, "factory", text)
-  tab.visit("/")
+  tab = open_stored(text)
   expect tab.is_visible(apology) and tab.has_text(css("dialog[open]"), "This is a new one")
   tab.click("Take a seat")
   expect text_of(tab, "#cash") == "$40,000"
@@ -95,9 +93,7 @@ fn saves() -> List<Text> {
 test "whatever was saved, either it comes back or the page says so until a new factory is saved" {
   set_time_limit(2m)
   text = saves()[each(0..saves().size)]
-  tab = open_blank_tab()
-  tab.store(:local, "factory", text)
-  tab.visit("/")
+  tab = open_stored(text)
   for _ in 0..2 {
     is_back = text_of(tab, "#date") == "6 Jan 1955"
     expect tab.is_visible(apology) != is_back
@@ -108,9 +104,7 @@ test "whatever was saved, either it comes back or the page says so until a new f
 }
 
 test "once one tab has saved the new factory, another stops apologizing" {
-  first = open_blank_tab()
-  first.store(:local, "factory", "splinters")
-  first.visit("/")
+  first = open_stored("splinters")
   second = open_tab("/")
   expect second.is_visible(apology)
   first.click("Take a seat")
@@ -141,8 +135,8 @@ test "every room fits a phone" {
   set_time_limit(2m)
   tab = open_factory(2, launch(:schools, 60, 2) + days(360) + [Move.load(0)] + days(30))
   tab.resize(360, 740)
-  for position in 1..=4 {
-    tab.click(css("[role=tab]:nth-child({position})"))
+  for room in Room.all {
+    tab.click(tab_for(room))
     expect not tab.overflows_horizontally(css("html"))
   }
 }
@@ -162,8 +156,8 @@ test "a tenth year with a flood of returns fits the smallest phone, and draws on
       < 25_000
   }
 
-  for position in 1..=3 {
-    tab.click(css("[role=tab]:nth-child({position})"))
+  for room in [Room.lab, :sales, :returns] {
+    tab.click(tab_for(room))
     expect not tab.overflows_horizontally(css("html"))
     expect not tab.overflows_horizontally(css(".masthead dl"))
   }

@@ -1,8 +1,8 @@
 // A model is launched and withdrawn, and the same market gets another offer.
-import test_tabs { BrowserTab, css, open_blank_tab, wait }
+import test_tabs { BrowserTab, css, wait }
 import ./helpers/controls { offer_to_cafes, text_of }
 import ./helpers/moves { days, launch, samples }
-import ./helpers/opening { open_factory }
+import ./helpers/opening { open_factory, open_stored }
 import ./rules/game { Move }
 
 with test_tabs
@@ -99,9 +99,7 @@ test "the tests that a forgotten launch stopped stay stopped" {
 test "a mistaken launch in a game that was saved before this rule is forgotten too" {
   runs =
     `{"move":{"launch":["cafes",{"price":80,"years":3}]},"times":1},{"move":"withdraw","times":1}`
-  tab = open_blank_tab()
-  tab.store(:local, "factory", `{"seed":12,"runs":[` + runs + `]}`)
-  tab.visit("/")
+  tab = open_stored(`{"seed":12,"runs":[` + runs + `]}`)
   expect read_offer(tab) == "nothing off | 212 | $65,376"
   launch_offer(tab)
   tab.click("Keep selling")

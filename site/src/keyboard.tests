@@ -1,8 +1,8 @@
 import test_tabs { BrowserTab, css }
-import ./helpers/controls { text_of }
-import ./helpers/moves { days, launch }
+import ./helpers/controls { tab_for, text_of }
+import ./helpers/moves { days, launch, samples }
 import ./helpers/opening { open_factory }
-import ./rules/game { Move }
+import ./navigation { Room }
 
 with test_tabs
 
@@ -17,16 +17,15 @@ fn tab_into(tab: BrowserTab, chart: Str) {
 }
 
 // There are tests, sales and returns, so every chart has something to show.
-fn open_room(position: Int) -> BrowserTab {
-  tests = [Move.load(0), Move.load(1)] + days(40)
-  tab = open_factory(2, tests + launch(:schools, 60, 2) + days(400))
-  tab.click(css("[role=tab]:nth-child({position})"))
+fn open_room(room: Room) -> BrowserTab {
+  tab = open_factory(2, samples(2) + days(40) + launch(:schools, 60, 2) + days(400))
+  tab.click(tab_for(room))
   tab
 }
 
 test "in each room, the keyboard gets the same readings from the survival chart as the mouse" {
   set_time_limit(2m)
-  tab = open_room(each(1..=3))
+  tab = open_room(each(Room.lab, Room.sales, Room.returns))
   chart = css(".survival")
   var pointed = List<Text>()
   for tenth in 1..=9 {
@@ -44,7 +43,7 @@ test "in each room, the keyboard gets the same readings from the survival chart 
 
 test "the keyboard can bring up all that hovering over each bar does" {
   set_time_limit(2m)
-  tab = open_room(4)
+  tab = open_room(:books)
   chart = each(".trade", ".balances")
   tab_into(tab, chart)
   for quarter in 1..=5 {

@@ -1,7 +1,7 @@
 // A player aims at Pause or Stop, and the game moves on before the press lands.
 import test_tabs { BoundingBox, BrowserTab, css, wait }
 import ./helpers/controls { rig_button, text_of }
-import ./helpers/moves { days, launch, ten_years }
+import ./helpers/moves { days, launch, samples, ten_years }
 import ./helpers/opening { open_factory }
 import ./helpers/pointer { middle, page_top, press_at }
 import ./rules/game { Move }
@@ -90,10 +90,9 @@ const sturdy: List<Move> = [
 
 // Each way that the clock stops by itself, as a game that's a few days short of it.
 fn ways_to_stop() -> List<(Seed, List<Move>)> {
-  loads: List<Move> = [:load(0), :load(1), :load(2), :load(3)]
   [
-    (2, loads + days(32)),                   // The last sample breaks.
-    (1, days(190) + loads + days(2)),        // A test runs into the overdraft,
+    (2, samples(4) + days(32)),              // The last sample breaks.
+    (1, days(190) + samples(4) + days(2)),   // A test runs into the overdraft,
     (1, days(190) + sturdy + days(104)),     // and then past it.
     (1, days(190) + launch(:cafes, 70, 3)),  // So do a model's first days.
     (1, days(290) + launch(:cafes, 70, 3)),

@@ -1,8 +1,9 @@
 import test_tabs { BrowserTab, css, wait }
-import ./helpers/controls { text_of }
+import ./helpers/controls { tab_for, text_of }
 import ./helpers/moves { days, launch, samples, two_models }
 import ./helpers/opening { open_on_phone }
 import ./helpers/pointer { Spot, middle_of, page_top, scroll_until, swipe }
+import ./navigation { Room }
 
 with test_tabs
 
@@ -48,12 +49,12 @@ test "a finger reads the chart of sales and refunds" {
 }
 
 // Each room, with all of its charts. The last has a model on sale.
-const rooms: List<(Int, List<Text>)> = [
-  (1, ["[aria-label=Survival]", ".parts-book"]),
-  (2, ["[aria-label='The gamble']"]),
-  (3, ["[aria-label=Returns]"]),
-  (4, [".trade", ".balances"]),
-  (2, [".trade"]),
+const rooms: List<(Room, List<Text>)> = [
+  (:lab, ["[aria-label=Survival]", ".parts-book"]),
+  (:sales, ["[aria-label='The gamble']"]),
+  (:returns, ["[aria-label=Returns]"]),
+  (:books, [".trade", ".balances"]),
+  (:sales, [".trade"]),
 ]
 
 // The position that the keys have this far across a chart. A bar chart has room for 40 quarters.
@@ -71,8 +72,8 @@ test "on every chart, a tap or a drag reads what the keys do there, and a swipe 
   (room, panels) = rooms[index]
   on_sale = if index == rooms.size - 1 { launch(:schools, 60, 2) } else { [] }
   tab = open_on_phone(12, two_models() + on_sale)
-  tab.tap(css("[role=tab]:nth-child({room})"))
-  if room == 1 { tab.type("Chart a part", "Bolted joints") }
+  tab.tap(tab_for(room))
+  if room == :lab { tab.type("Chart a part", "Bolted joints") }
   expect tab.count(css(".chart-keys")) == panels.size
   wait(1s)
 

@@ -1,9 +1,13 @@
 // Reading the page, and finding and working its controls.
 import test_tabs { BrowserTab, css }
+import ../navigation { Room }
 import ../rules/warranty { Years }
 
 // The texts of all the elements that match, on one line.
 pub fn text_of(tab: BrowserTab, selector: Str) -> Text { tab.texts(css(selector)).join(" | ") }
+
+// The tab that leads to a room, with or without its badge.
+pub fn tab_for(room: Room) -> Text { css("[role=tab]", showing: room.label) }
 
 // The button on a rig that has this word on it. Rigs are numbered from 1, as on the page.
 pub fn rig_button(number: Int, word: Str) -> Text {

@@ -34,10 +34,20 @@ pub fn short_warranty() -> List<Move> {
   launch(:cafes, 60, 1) + days(30) + [Move.withdraw] + leather_years()
 }
 
-// Ten models in a row, up to the last day of the lease.
-pub fn ten_years() -> List<Move> {
+// Ten models in a row on the same terms, to homes, cafés and schools in turn. That uses up the
+// lease.
+pub fn whole_lease(price: Price, years: Years) -> List<Move> {
   var moves = List<Move>()
-  for year in 0..10 { moves += launch(Market.all[year % 3], 70, 4) + days(360) }
+  for year in 0..10 {
+    moves += launch(Market.all[year % 3], price, years) + days(360)
+  }
+
+  moves
+}
+
+// One such lease, up to its last day.
+pub fn ten_years() -> List<Move> {
+  var moves = whole_lease(70, 4)
   moves.truncate(moves.size - 1)
   moves
 }

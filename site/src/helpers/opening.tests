@@ -11,19 +11,23 @@ pub fn saved_game(seed: Seed, moves: [Move]) -> Text {
   json.encode(save)
 }
 
-// Opens the page on a saved game.
-pub fn open_factory(seed: Seed, moves: [Move] = []) -> BrowserTab {
+// Opens the page with this text where it keeps its save. A phone has a small touch screen.
+pub fn open_stored(text: Str, is_phone: Bool = false) -> BrowserTab {
   tab = open_blank_tab()
-  tab.store(:local, "factory", saved_game(seed, moves))
+  if is_phone {
+    tab.add_touch_screen()
+    tab.resize(390, 844)
+  }
+
+  tab.store(:local, "factory", text)
   tab.visit("/")
   tab
 }
 
+pub fn open_factory(seed: Seed, moves: [Move] = []) -> BrowserTab {
+  open_stored(saved_game(seed, moves))
+}
+
 pub fn open_on_phone(seed: Seed, moves: [Move] = []) -> BrowserTab {
-  tab = open_blank_tab()
-  tab.add_touch_screen()
-  tab.resize(390, 844)
-  tab.store(:local, "factory", saved_game(seed, moves))
-  tab.visit("/")
-  tab
+  open_stored(saved_game(seed, moves), is_phone: true)
 }

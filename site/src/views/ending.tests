@@ -1,9 +1,8 @@
 import test_tabs { css, wait }
 import ../helpers/controls { text_of }
-import ../helpers/moves { days, launch, ten_years }
+import ../helpers/moves { days, launch, ten_years, whole_lease }
 import ../helpers/opening { open_factory }
 import ../rules/game { Move }
-import ../rules/market { Market }
 
 with test_tabs
 
@@ -55,9 +54,7 @@ test "testing ends once it's too late to sell anything" {
 
 test "a factory can retire in debt" {
   set_time_limit(2m)
-  var moves = List<Move>()
-  for year in 0..10 { moves += launch(Market.all[year % 3], 68, 3) + days(360) }
-  tab = open_factory(5, moves)
+  tab = open_factory(5, whole_lease(68, 3))
   tab.click("Wait for the post")
   wait(1m)
   tab.click("Wait for the post")  // The clock stopped once, to warn of the overdraft.

@@ -10,7 +10,7 @@ with test_tabs
 
 // One of the four samples broke at 17,366 sittings, and the others stand at 20,000.
 fn open_offer() -> BrowserTab {
-  tab = open_factory(1, List.filled_by(4, rig => Move.load(rig)) + days(50))
+  tab = open_factory(1, samples(4) + days(50))
   tab.click("Set price and warranty")
   tab
 }
@@ -80,8 +80,7 @@ test "a launch uses the market, the price and the warranty that were chosen" {
 
 // Two years in a school are 18,000 sittings, or 45 days on a rig.
 test "tests that were stopped just as they'd covered the warranty still vouch for it" {
-  loads = List.filled_by(4, rig => Move.load(rig))
-  tab = open_factory(1, loads + days(45) + [Move.stop(1), Move.stop(2)] + days(1))
+  tab = open_factory(1, samples(4) + days(45) + [Move.stop(1), Move.stop(2)] + days(1))
   tab.click("Sales")
   tab.click("Schools")
   tab.type("Warranty", "2")
@@ -90,8 +89,7 @@ test "tests that were stopped just as they'd covered the warranty still vouch fo
 }
 
 test "a longer warranty isn't forecast to bring fewer chairs back" {
-  loads = List.filled_by(4, rig => Move.load(rig))
-  tab = open_factory(1, loads + days(46) + [Move.stop(1), Move.stop(2)] + days(1))
+  tab = open_factory(1, samples(4) + days(46) + [Move.stop(1), Move.stop(2)] + days(1))
   tab.click("Sales")
   tab.click("Schools")
   tab.type("Warranty", "2")

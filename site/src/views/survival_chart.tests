@@ -1,5 +1,5 @@
 import test_tabs { BrowserTab, css }
-import ../helpers/controls { read_chart_at, text_of }
+import ../helpers/controls { read_chart_at, tab_for, text_of }
 import ../helpers/moves { days, launch, new_legs_and_seat, samples, two_models }
 import ../helpers/opening { open_factory }
 import ../rules/game { Move }
@@ -10,8 +10,7 @@ with test_tabs
 // half survive. It would be a third if the stopped one counted as broken, and two thirds if as
 // sound.
 fn open_unfinished_tests() -> BrowserTab {
-  loads: List<Move> = [:load(0), :load(1), :load(2)]
-  open_factory(1, loads + days(10) + [Move.stop(1)] + days(40))
+  open_factory(1, samples(3) + days(10) + [Move.stop(1)] + days(40))
 }
 
 test "the chart counts a stopped test as a survival up to that point" {
@@ -71,7 +70,7 @@ test "the lab's chart counts the customers of every model, and marks only the sa
   expect tab.texts(css("tbody td"))[..2] == ["Pine · Bolts · Cane", "4"]
 
   // Returns keeps the two apart.
-  tab.click(css("[role=tab]:nth-child(3)"))
+  tab.click(tab_for(:returns))
   expect tab.texts(css(".remaining")).first() == "4"
   expect tab.has_text(css(".reading"), "sittings on the rigs")
 }

@@ -1,16 +1,14 @@
 import test_tabs { css, wait }
-import ../helpers/controls { text_of }
-import ../helpers/moves { days, launch, samples, two_models }
+import ../helpers/controls { tab_for, text_of }
+import ../helpers/moves { days, launch, samples, two_models, whole_lease }
 import ../helpers/opening { open_factory }
-import ../rules/game { Move }
-import ../rules/market { Market }
 
 with test_tabs
 
 test "each model has its own sum, and their total is beside the cash" {
   tab = open_factory(12, two_models())
   expect text_of(tab, "#to-come") == "$11,829"
-  tab.click(css("[role=tab]:nth-child(3)"))
+  tab.click(tab_for(:returns))
   expect text_of(tab, ".models .expected") == "$7,564 | $4,265"
   expect tab.texts(css(".figures .to-come dd")).first() == "$4,265"
 }
@@ -37,7 +35,7 @@ test "a sum says so if a warranty runs past what's known" {
   tab = open_factory(12, launch(:cafes, 95, 5) + days(360))
   expect text_of(tab, "#date, #cash, #to-come") == "1 Jan 1956 | $156,947 | at least $2,857"
   expect tab.has_text(css(".reading"), "After 4,950 sittings")
-  tab.click(css("[role=tab]:nth-child(3)"))
+  tab.click(tab_for(:returns))
   expect text_of(tab, ".figures .to-come dd") == "at least $2,857 | worst case $260,395"
   expect text_of(tab, ".models .to-come")
     == "Refunds to come: at least $2,857 | Worst case: $260,395"
@@ -45,9 +43,7 @@ test "a sum says so if a warranty runs past what's known" {
 
 test "the total stays until the game ends, and the score ignores it" {
   set_time_limit(2m)
-  var moves = List<Move>()
-  for year in 0..10 { moves += launch(Market.all[year % 3], 68, 3) + days(360) }
-  tab = open_factory(5, moves)
+  tab = open_factory(5, whole_lease(68, 3))
   expect text_of(tab, "#date, #cash, #to-come") == "1 Jan 1965 | $44,180 | $41,542"
   expect tab.texts(css(".models .expected"))
     == ["$1,036", "$35,478", "$5,028"] + List<Text>.filled(7, "$0")
