@@ -1,10 +1,132 @@
+// Saving the game, saves that can't be read, and a second tab on the same game.
 import test_tabs { css, open_tab, wait }
 import ./helpers/controls { rig_button, text_of }
 import ./helpers/moves { days, launch }
-import ./helpers/opening { open_factory, saved_game }
+import ./helpers/opening { apology, open_factory, open_stored, saved_game }
 import ./rules/warranty { Terms }
 
 with test_tabs
+
+test "a save that failed isn't taken for another tab's, and the next one has every move" {
+  tab = open_factory(1)
+  tab.set_storage_full(true)
+  for _ in 0..2 { tab.click("Buy a rig · $2,500") }
+  expect tab.is_visible("Your changes couldn't be saved on this device.")
+  tab.set_storage_full(false)
+  tab.click("Buy a rig · $2,500")
+  tab.reload()
+  expect text_of(tab, "#cash") == "$32,500"
+}
+
+test "each newcomer and each new factory gets suppliers of its own" {
+  var saves = Set<Text?>()
+  for browser in ["home", "work"] {
+    tab = open_tab("/", browser: browser)
+    for controls in [["Take a seat", "Oak, $17"], ["New factory", "Start over"]] {
+      for control in controls { tab.click(control) }
+      saves.add(tab.stored(:local, "factory"))
+    }
+  }
+
+  expect saves.size == 4
+}
+
+// A test can't count the writes within a tick. The claim in `play_unsaved` rules those out.
+test "a long game sells for a year on fast forward in 20 ticks, and each of them is saved" {
+  set_time_limit(2m)
+  var moves = launch(:cafes, 70, 3)
+  for _ in 0..1_280 {
+    moves += [
+      Move.revise(Terms { price: 71, years: 3 }),
+      Move.revise(Terms { price: 70, years: 3 }),
+    ]
+  }
+
+  tab = open_factory(2, moves)
+  tab.click("Fast forward")
+  tab.click("Keep selling")
+  wait(100ms)
+  for tick in 1..=20 {
+    wait(200ms)
+    expect tab.stored(:local, "factory") == saved_game(2, moves + days(18 * tick))
+  }
+
+  wait(1m)
+  expect text_of(tab, "#date, #cash") == "1 Jan 1956 | $103,098"
+}
+
+test "a save that can't be read is owned up to and kept, and gives a new factory" {
+  text = each("splinters", `{"seed":-1}`)
+  tab = open_stored(text)
+  expect tab.is_visible(apology) and tab.has_text(css("dialog[open]"), "This is a new one")
+  tab.click("Take a seat")
+  expect text_of(tab, "#cash") == "$40,000"
+
+  tab.click("Oak, $17")
+  tab.reload()
+  expect tab.count(css("dialog[open]")) == 0 and tab.attribute("Oak, $17", "aria-pressed") == "true"
+  expect tab.stored(:local, "factory.unread") == text
+}
+
+// A good save, and each way that one can go bad.
+fn saves() -> List<Text> {
+  good = saved_game(1, launch(:cafes, 70, 3) + days(5))
+  var texts: List<Text> = [good, "null", "[]", "\{}", good + "!"]
+  for size in 0..good.size by 25 { texts.push(good.first_bytes(size)) }
+  for (right, wrong) in [("70", "7000"), ("cafes", "pubs"), ("pass_day", "nap"), (":5", ":0")] {
+    texts.push(good.replace(right, wrong))
+  }
+
+  texts
+}
+
+test "whatever was saved, either it comes back or the page says so until a new factory is saved" {
+  set_time_limit(2m)
+  text = saves()[each(0..saves().size)]
+  tab = open_stored(text)
+  for _ in 0..2 {
+    is_back = text_of(tab, "#date") == "6 Jan 1955"
+    expect tab.is_visible(apology) != is_back
+    if not is_back { tab.click("Take a seat") }
+    expect tab.count(css("dialog[open]")) == 0 and tab.stored(:local, "factory") == text
+    tab.reload()
+  }
+}
+
+test "once one tab has saved the new factory, another stops apologizing" {
+  first = open_stored("splinters")
+  second = open_tab("/")
+  expect second.is_visible(apology)
+  first.click("Take a seat")
+  first.click("Oak, $17")
+  second.click("Carry on here")
+  expect second.count(css("dialog[open]")) == 0
+}
+
+test "a tab whose save has been cleared or spoiled carries on with its own game" {
+  tab = open_factory(1, days(5))
+  left = each(none, some("splinters"))
+  tab.store(:local, "factory", left, is_heard: false)
+  tab.click("Oak, $17")
+
+  // The slot reports a save that's gone as a change, but not one that it can't read.
+  if left is none { tab.click("Carry on here") }
+  for _ in 0..2 { tab.click("Buy a rig · $2,500") }
+  tab.reload()
+  expect text_of(tab, "#date, #cash") == "6 Jan 1955 | $34,000"
+}
+
+test "two tabs take turns at one factory, and neither loses the other's moves" {
+  first = open_factory(1)
+  second = open_tab("/")
+  first.click("Test 4 samples · $1,040")
+  wait(1.1s)
+  second.click("Carry on here")
+  second.click("Buy a rig · $2,500")
+  wait(10s)
+  first.click("Carry on here")
+  expect text_of(first, "#date, #cash") == "6 Jan 1955 | $35,460"
+}
 
 // A tab hears nothing while it's frozen, or in the back/forward cache.
 test "a tab that slept through another's moves doesn't save over them" {
@@ -49,30 +171,6 @@ test "whatever a tab that's behind is asked to do, it offers the newer game and 
   expect text_of(tab, "#date, #cash") == "21 Feb 1955 | $30,000"
 }
 
-test "a save that failed isn't taken for another tab's, and the next one has every move" {
-  tab = open_factory(1)
-  tab.set_storage_full(true)
-  for _ in 0..2 { tab.click("Buy a rig · $2,500") }
-  expect tab.is_visible("Your changes couldn't be saved on this device.")
-  tab.set_storage_full(false)
-  tab.click("Buy a rig · $2,500")
-  tab.reload()
-  expect text_of(tab, "#cash") == "$32,500"
-}
-
-test "a tab whose save has been cleared or spoiled carries on with its own game" {
-  tab = open_factory(1, days(5))
-  left = each(none, some("splinters"))
-  tab.store(:local, "factory", left, is_heard: false)
-  tab.click("Oak, $17")
-
-  // The slot reports a save that's gone as a change, but not one that it can't read.
-  if left is none { tab.click("Carry on here") }
-  for _ in 0..2 { tab.click("Buy a rig · $2,500") }
-  tab.reload()
-  expect text_of(tab, "#date, #cash") == "6 Jan 1955 | $34,000"
-}
-
 test "a question about withdrawing one model can't withdraw the next" {
   first = launch(:cafes, 70, 3)
   tab = open_factory(1, first)
@@ -101,41 +199,4 @@ test "whatever a tab was in the middle of, catching up leaves it as a reload wou
   caught_up = tab.screen()
   tab.reload()
   expect caught_up == tab.screen()
-}
-
-test "each newcomer and each new factory gets suppliers of its own" {
-  var saves = Set<Text?>()
-  for browser in ["home", "work"] {
-    tab = open_tab("/", browser: browser)
-    for controls in [["Take a seat", "Oak, $17"], ["New factory", "Start over"]] {
-      for control in controls { tab.click(control) }
-      saves.add(tab.stored(:local, "factory"))
-    }
-  }
-
-  expect saves.size == 4
-}
-
-// A test can't count the writes within a tick. The claim in `play_unsaved` rules those out.
-test "a long game sells for a year on fast forward in 20 ticks, and each of them is saved" {
-  set_time_limit(2m)
-  var moves = launch(:cafes, 70, 3)
-  for _ in 0..1_280 {
-    moves += [
-      Move.revise(Terms { price: 71, years: 3 }),
-      Move.revise(Terms { price: 70, years: 3 }),
-    ]
-  }
-
-  tab = open_factory(2, moves)
-  tab.click("Fast forward")
-  tab.click("Keep selling")
-  wait(100ms)
-  for tick in 1..=20 {
-    wait(200ms)
-    expect tab.stored(:local, "factory") == saved_game(2, moves + days(18 * tick))
-  }
-
-  wait(1m)
-  expect text_of(tab, "#date, #cash") == "1 Jan 1956 | $103,098"
 }

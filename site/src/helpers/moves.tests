@@ -51,3 +51,7 @@ pub fn ten_years() -> List<Move> {
   moves.truncate(moves.size - 1)
   moves
 }
+
+// In factory 1, of three samples, one is stopped at 4,000, one breaks at 17,366, and one stands at
+// 20,000.
+pub fn unfinished_tests() -> List<Move> { samples(3) + days(10) + [Move.stop(1)] + days(40) }

@@ -31,3 +31,6 @@ pub fn open_factory(seed: Seed, moves: [Move] = []) -> BrowserTab {
 pub fn open_on_phone(seed: Seed, moves: [Move] = []) -> BrowserTab {
   open_stored(saved_game(seed, moves), is_phone: true)
 }
+
+// What the page says as it opens, if it can't read its save.
+pub const apology = "Your saved factory couldn't be read"

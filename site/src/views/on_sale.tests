@@ -1,11 +1,8 @@
-import test_tabs { BrowserTab, css, wait }
+import test_tabs { css, wait }
 import ../helpers/controls { text_of }
 import ../helpers/moves { days, launch, new_legs_and_seat, samples }
 import ../helpers/opening { open_factory }
-import ../rules/game { Game, Move }
-import ../rules/market { Market }
-import ../rules/warranty { Terms }
-import ./words { dollars }
+import ../rules/game { Move }
 
 with test_tabs
 
@@ -39,19 +36,6 @@ test "a new price is only for later sales" {
   expect tab.texts(css(".figures dd"))[..2] == ["$35,860", "555 sold"]  // 256 × 70 + 299 × 60
 }
 
-test "a model is withdrawn only once that's confirmed" {
-  tab = open_factory(2, launch(:cafes, 70, 3))
-  tab.click("Keep selling")
-  tab.click("Withdraw this model")
-  wait(1m)
-  tab.click("Cancel")
-  expect text_of(tab, "#progress") == "On sale: month 1 of 12"
-  tab.click("Withdraw this model")
-  tab.click("Withdraw it")
-  tab.press("escape")
-  expect tab.is_visible("Drawing board")
-}
-
 test "parts that came out during the year are announced" {
   tab = open_factory(1, launch(:cafes, 70, 3) + days(360) + launch(:homes, 70, 3) + days(359))
   tab.click("Keep selling")
@@ -59,15 +43,6 @@ test "parts that came out during the year are announced" {
   expect text_of(tab, "#new-parts") == "New in the catalog: Hairpin legs."
   tab.click("Design the next chair")
   expect tab.is_enabled("Hairpin, $12")
-}
-
-test "hurrying through a year of sales doesn't hurry the next tests" {
-  tab = open_factory(1, launch(:cafes, 70, 3))
-  tab.click("Fast forward")
-  tab.click("Keep selling")
-  wait(5s)
-  tab.click("Design the next chair")
-  expect tab.attribute("Fast forward", "aria-pressed") == "false"
 }
 
 test "the sliders are the latest model's, and their new terms last through a reload" {
@@ -79,77 +54,6 @@ test "the sliders are the latest model's, and their new terms last through a rel
   tab.click("Keep selling")
   wait(1.1s)
   expect tab.texts(css(".figures dd"))[..2] == ["$8,330", "119 sold"]
-}
-
-test "the clock stops on the day of an overdraft, partway through a tick, and that day is saved" {
-  tab = open_factory(1, days(197) + launch(:cafes, 70, 3))
-  tab.click("Fast forward")
-  tab.click("Keep selling")
-  wait(5s)
-  tab.reload()
-  expect text_of(tab, "#date, #cash") == "22 Jul 1955 | −$200"
-}
-
-// The page asks where each click is, which takes Chromium. With keys, a test is ten times as quick.
-fn ask_to_withdraw(tab: BrowserTab) -> Text {
-  tab.press_in("Withdraw this model", "enter")
-  question = text_of(tab, "dialog[open] p")
-  tab.press_in("Cancel", "enter")
-  question
-}
-
-test "withdrawing says what the next shipment is, and then sends none of it" {
-  tab = open_factory(2, launch(:cafes, 70, 3) + days(29))
-  expect ask_to_withdraw(tab)
-    == "The next shipment won't be sent. It's due in 1 day, and on today's terms it's 256 chairs "
-      + "for $17,920. The chairs that you've sold keep their warranties. "
-      + "Since it hasn't shipped yet, buyers will forget this model."
-
-  tab.click("Withdraw this model")
-  tab.click("Withdraw it")
-  expect text_of(tab, "#date, #cash, #outstanding") == "30 Jan 1955 | $34,200 | 0"
-}
-
-test "the question about withdrawing follows the date and the terms" {
-  tab = open_factory(2, launch(:cafes, 70, 3) + days(30))
-  expect ask_to_withdraw(tab)
-    .contains("in 30 days, and on today's terms it's 256 chairs for $17,920.")
-  tab.close()
-
-  later = open_factory(2, launch(:cafes, 70, 3) + days(40))
-  later.type("Price", "60")
-  expect ask_to_withdraw(later)
-    .contains("in 20 days, and on today's terms it's 299 chairs for $17,940.")
-  later.type("Price", "300")
-  expect ask_to_withdraw(later).contains("in 20 days, and on today's terms there are no orders.")
-}
-
-// These are few enough days that rent alone can't close the factory before it ships.
-type Wait = Int where 0 <= it < 100
-
-test "the question describes the shipment that goes out if the model stays on sale" (
-  market: Market,
-  terms: Terms,
-  days_testing: Wait,
-  days_selling: Wait,
-) {
-  set_time_limit(4m)
-  earlier = launch(:homes, 90, 5) + [Move.withdraw] + days(days_testing)
-  moves = earlier + launch(market, 60, 3) + days(days_selling) + [Move.revise(terms)]
-  tab = open_factory(1, moves)
-  question = ask_to_withdraw(tab)
-  tab.close()
-
-  var game = Game(1)
-  for move in moves { expect game.play(move) }
-  (asked_on, shipments, sales) = (game.today(), game.register.batches.size, game.books().sales)
-  while game.register.batches.size == shipments { expect game.play(:pass_day) }
-  chairs = game.register.batches[shipments].size()
-  expect question.contains("due in {(game.today() - asked_on).with_noun("day", "days")},")
-  expect question.contains("no orders") == (chairs == 0)
-  expect question.contains(
-    " {chairs.with_noun("chair", "chairs")} for {dollars(game.books().sales - sales)}."
-  ) == (chairs > 0)
 }
 
 test "the terms show what comes back on their warranty, and follow it" {

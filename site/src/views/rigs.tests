@@ -1,5 +1,4 @@
 // In factory 1, the first chair's joints break at sitting 17,366, and the next three last longer.
-// In factory 2, the first four seats all go by sitting 13,823.
 import test_tabs { css, wait }
 import ../helpers/controls { rig_button, text_of }
 import ../helpers/moves { days }
@@ -22,29 +21,6 @@ test "testing costs samples and days, and shows what broke" {
 
   tab.click("Keep testing")
   expect text_of(tab, "#cash") == "$28,960"
-}
-
-test "the clock stops on the day that the last sample breaks, even in fast forward" {
-  tab = open_factory(2)
-  tab.click("Fast forward")
-  tab.click("Test 4 samples · $1,040")
-  wait(3s)
-  expect text_of(tab, "#date") == "6 Feb 1955"
-  expect tab.is_visible("Test 4 samples · $1,040")
-}
-
-test "the clock stops with the last test, at a reload, and while the page is hidden" {
-  tab = open_factory(1, [:load(0)])
-  tab.click("Keep testing")
-  wait(1.1s)
-  match each("stop", "reload", "hide") {
-    "stop" => tab.click(rig_button(1, "Stop"))
-    "reload" => tab.reload()
-    else => tab.hide()
-  }
-
-  wait(1m)
-  expect text_of(tab, "#date") == "6 Jan 1955"
 }
 
 test "rigs can be bought until there are ten" {

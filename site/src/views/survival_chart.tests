@@ -1,20 +1,15 @@
-import test_tabs { BrowserTab, css }
+import test_tabs { css }
 import ../helpers/controls { read_chart_at, tab_for, text_of }
-import ../helpers/moves { days, launch, new_legs_and_seat, samples, two_models }
+import ../helpers/moves { days, launch, new_legs_and_seat, samples, two_models, unfinished_tests }
 import ../helpers/opening { open_factory }
 import ../rules/game { Move }
 
 with test_tabs
 
-// Of three samples, one is stopped at 4,000, one breaks at 17,366, and one stands at 20,000. So
-// half survive. It would be a third if the stopped one counted as broken, and two thirds if as
+// Half survive. It would be a third if the stopped one counted as broken, and two thirds if as
 // sound.
-fn open_unfinished_tests() -> BrowserTab {
-  open_factory(1, samples(3) + days(10) + [Move.stop(1)] + days(40))
-}
-
 test "the chart counts a stopped test as a survival up to that point" {
-  tab = open_unfinished_tests()
+  tab = open_factory(1, unfinished_tests())
   expect tab.attribute(css("path.tested"), "d") == "M0 0V0H20V0H86.83V50H100V50"
   expect tab.attribute(css(".marker[data-slot=joints]"), "cx") == "86.83%"
   expect tab.attribute(css(".marker:first-of-type"), "cy") == "0%"
@@ -29,31 +24,12 @@ test "the chart counts a stopped test as a survival up to that point" {
     == "The longest test equals 6.9 years in a home, 3.7 in a café or 2.2 in a school."
 }
 
-test "pointing at the chart reads it there" {
-  tab = open_unfinished_tests()
-  chart = css(".survival")
-  tab.point_at(chart, tab.bounding_box(chart).width / 2.0, 40.0)
-  expect text_of(tab, ".reading")
-    == "After 10,000 sittings on the rigs: 100% standing (likely 55% to 100%)."
-}
-
 test "each design has a chart of its own" {
-  tab = open_unfinished_tests()
+  tab = open_factory(1, unfinished_tests())
   tab.click("Oak, $17")
   expect text_of(tab, ".reading") == "No rig has sat on this design."
   tab.click("Pine, $7")
   expect tab.count(css(".marker")) == 3
-}
-
-test "the keyboard reads the chart too" {
-  tab = open_unfinished_tests()
-  tab.press_in("Set price and warranty", "tab")
-  tab.press("home")
-  tab.press("right")
-  expect text_of(tab, ".reading")
-    == "After 100 sittings on the rigs: 100% standing (likely 65% to 100%)."
-  tab.press("tab")
-  expect tab.has_text(css(".reading"), "After 20,000 sittings")
 }
 
 test "the lab's chart counts the customers of every model, and marks only the samples" {

@@ -1,11 +1,77 @@
+// Reading a chart with the mouse, the keyboard and a finger.
 import test_tabs { BrowserTab, css, wait }
-import ./helpers/controls { tab_for, text_of }
-import ./helpers/moves { days, launch, samples, two_models }
-import ./helpers/opening { open_on_phone }
-import ./helpers/pointer { Spot, middle_of, page_top, scroll_until, swipe }
-import ./navigation { Room }
+import ../helpers/controls { tab_for, text_of }
+import ../helpers/moves { days, launch, samples, two_models, unfinished_tests }
+import ../helpers/opening { open_factory, open_on_phone }
+import ../helpers/pointer { Spot, middle_of, page_top, scroll_until, swipe }
+import ../navigation { Room }
 
 with test_tabs
+
+test "pointing at the chart reads it there" {
+  tab = open_factory(1, unfinished_tests())
+  chart = css(".survival")
+  tab.point_at(chart, tab.bounding_box(chart).width / 2.0, 40.0)
+  expect text_of(tab, ".reading")
+    == "After 10,000 sittings on the rigs: 100% standing (likely 55% to 100%)."
+}
+
+test "the keyboard reads the chart too" {
+  tab = open_factory(1, unfinished_tests())
+  tab.press_in("Set price and warranty", "tab")
+  tab.press("home")
+  tab.press("right")
+  expect text_of(tab, ".reading")
+    == "After 100 sittings on the rigs: 100% standing (likely 65% to 100%)."
+  tab.press("tab")
+  expect tab.has_text(css(".reading"), "After 20,000 sittings")
+}
+
+fn tab_into(tab: BrowserTab, chart: Str) {
+  for _ in 0..60 {
+    if tab.count(css("{chart}:focus-within")) == 1 { break }
+    tab.press("tab")
+  }
+
+  expect tab.count(css("{chart}:focus-within")) == 1
+  tab.press("home")
+}
+
+// There are tests, sales and returns, so every chart has something to show.
+fn open_room(room: Room) -> BrowserTab {
+  tab = open_factory(2, samples(2) + days(40) + launch(:schools, 60, 2) + days(400))
+  tab.click(tab_for(room))
+  tab
+}
+
+test "in each room, the keyboard gets the same readings from the survival chart as the mouse" {
+  set_time_limit(2m)
+  tab = open_room(each(Room.lab, Room.sales, Room.returns))
+  chart = css(".survival")
+  var pointed = List<Text>()
+  for tenth in 1..=9 {
+    tab.point_at(chart, tab.bounding_box(chart).width * F64(tenth) / 10.0, 40.0)
+    pointed.push(text_of(tab, ".reading, .parts-reading"))
+  }
+
+  tab.hover(css("h1"))
+  tab_into(tab, "figure")
+  for reading in pointed {
+    tab.press("PageUp")
+    expect text_of(tab, ".reading, .parts-reading") == reading
+  }
+}
+
+test "the keyboard can bring up all that hovering over each bar does" {
+  set_time_limit(2m)
+  tab = open_room(:books)
+  chart = each(".trade", ".balances")
+  tab_into(tab, chart)
+  for quarter in 1..=5 {
+    expect tab.has_text(css(chart), tab.name_of(css("{chart} g:nth-of-type({quarter})")))
+    tab.press("right")
+  }
+}
 
 // The spot that's this far across a chart, from 0 to 1.
 fn along(tab: BrowserTab, chart: Str, way: F64) -> Spot {
