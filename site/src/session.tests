@@ -55,6 +55,34 @@ test "a long game sells for a year on fast forward in 20 ticks, and each of them
   expect text_of(tab, "#date, #cash") == "1 Jan 1956 | $103,098"
 }
 
+// Its first four runs were played before buyers could forget, and the rest after.
+fn half_old_save(last_days: Int) -> Text {
+  to_cafes = `{"move":{"launch":["cafes",{"price":80,"years":3}]},"times":1},`
+  to_homes = `{"move":{"launch":["homes",{"price":80,"years":3}]},"times":1},`
+  withdrawal = `{"move":"withdraw","times":1},`
+  old_runs = to_cafes + withdrawal + to_cafes + `{"move":"pass_day","times":30},`
+  new_runs = withdrawal + to_homes + withdrawal + to_homes + `{"move":"pass_day","times":`
+  `{"seed":12,"runs":[` + old_runs + new_runs + "{last_days}" + `}],"old_runs":4}`
+}
+
+test "a save from both before and after buyers could forget plays on, and keeps its text" {
+  set_time_limit(2m)
+  tab = open_stored(half_old_save(30))
+  expect text_of(tab, "#date, #cash") == "1 Mar 1955 | $42,850"
+  expect tab.texts(css(".models small")) == [
+    "Homes: 0 of 142 refunded",
+    "Homes: 0 of 0 refunded",
+    "Cafés: 0 of 133 refunded",
+    "Cafés: 0 of 0 refunded",
+  ]
+
+  tab.click("Keep selling")
+  wait(1m)
+  tab.reload()
+  expect text_of(tab, "#date, #cash") == "1 Feb 1956 | $61,038"
+  expect tab.stored(:local, "factory") == half_old_save(360)
+}
+
 test "a save that can't be read is owned up to and kept, and gives a new factory" {
   text = each("splinters", `{"seed":-1}`)
   tab = open_stored(text)

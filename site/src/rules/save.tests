@@ -17,6 +17,18 @@ test "a move that's repeated more often than a run can hold is still saved" {
   expect json.decode<Save>(json.encode(save)).runs.map(run => run.times) == [10_000, 1]
 }
 
+test "a save says how many of its runs are old, from its first new move on" {
+  var save = Save(1)
+  expect json.encode(save) == `{"seed":1,"runs":[]}`
+  save.record(:buy_rig)
+  expect json.encode(save) == `{"seed":1,"runs":[{"move":"buy_rig","times":1}],"old_runs":0}`
+
+  // A move that repeats the last old one joins its run.
+  save = old_save(1, [(`"pass_day"`, 5)])
+  save.record(:pass_day)
+  expect json.encode(save) == `{"seed":1,"runs":[{"move":"pass_day","times":6}],"old_runs":1}`
+}
+
 // A save as the first version wrote it.
 fn old_save(seed: Seed, runs: [(Str, Int)]) -> Save {
   list = runs.map(((move, times)) => `{"move":` + move + `,"times":` + "{times}" + `}`).join(",")

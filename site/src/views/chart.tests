@@ -1,7 +1,7 @@
 // Reading a chart with the mouse, the keyboard and a finger.
 import test_tabs { BrowserTab, css, wait }
 import ../helpers/controls { tab_for, text_of }
-import ../helpers/moves { days, launch, samples, two_models, unfinished_tests }
+import ../helpers/moves { days, launch, samples, two_models, unfinished_tests, whole_lease }
 import ../helpers/opening { open_factory, open_on_phone }
 import ../helpers/pointer { Spot, middle_of, page_top, scroll_until, swipe }
 import ../navigation { Room }
@@ -114,6 +114,20 @@ test "a finger reads the chart of sales and refunds" {
   expect text_of(tab, ".chart-keys small") == "← Q4 1955: $50,880, −$480 →"
 }
 
+test "a finger reads the chart of cash, and gets the latest quarter where there's no bar" {
+  set_time_limit(2m)
+  tab = open_on_phone(12, launch(:cafes, 80, 3) + days(360))
+  tab.tap("Books")
+  chart = css(".balances .bars")
+  scroll_until(tab, chart, 400.0)
+  swipe(tab, [middle_of(tab, css(".balances g:nth-of-type(3) .up"))])
+  wait(1s)
+  expect text_of(tab, ".chart-keys small") == "← Q3 1955: $88,952 →"
+  swipe(tab, [along(tab, chart, 0.9)])
+  wait(1s)
+  expect text_of(tab, ".chart-keys small") == "← Q4 1955: $104,816 →"
+}
+
 // Each room, with all of its charts. The last has a model on sale.
 const rooms: List<(Room, List<Text>)> = [
   (:lab, ["[aria-label=Survival]", ".parts-book"]),
@@ -167,4 +181,26 @@ test "on every chart, a tap or a drag reads what the keys do there, and a swipe 
       expect text_of(tab, panel) == by_finger
     }
   }
+}
+
+test "as the survival chart's axis grows, its reading stays under the mouse" {
+  set_time_limit(2m)
+  tab = open_factory(1, unfinished_tests())
+  tab.click("Keep testing")
+  chart = css(".survival")
+  tab.point_at(chart, tab.bounding_box(chart).width / 2.0, 40.0)
+  expect text_of(tab, ".reading").starts_with("After 10,000 sittings")
+  wait(1s)
+  expect text_of(tab, ".reading").starts_with("After 12,500 sittings")
+}
+
+test "as a bar chart makes room for more years, its reading stays on its quarter" {
+  set_time_limit(2m)
+  tab = open_factory(1, whole_lease(70, 4))
+  tab.press_in("Wait for the post", "enter")
+  keys = css(".trade .chart-keys input")
+  tab.type(keys, "36")
+  wait(5s)
+  expect text_of(tab, "#date") == "1 Feb 1967"
+  expect tab.attribute(keys, "aria-valuetext")?.starts_with("Q1 1964:") == true
 }

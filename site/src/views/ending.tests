@@ -62,3 +62,31 @@ test "a factory can retire in debt" {
   expect tab.is_visible("You retire with −$768")
   expect text_of(tab, "#date, #rank") == "1 Jan 1968 | Rock Bottom"
 }
+
+test "a factory that only paid its rent has nothing to show, and is still told the secrets" {
+  tab = open_factory(12, days(301))
+  expect text_of(tab, "#date, #cash") == "2 Nov 1955 | −$20,200"
+  expect tab.is_visible("You never launched one.")
+  expect text_of(tab, ".verdict :is(dt, dd)")
+    == "Broken on purpose | 0 | Sent back | 0 | Paid in refunds | $0"
+  expect text_of(tab, "[data-part=pine] small") == "48k sittings | Wore out slowly"
+  expect text_of(tab, "[data-part=hairpin] small") == "23k sittings | Sudden fatigue"
+  expect text_of(tab, "[data-part=bubble] small") == "40k sittings | Some were duds"
+}
+
+test "the lease ends after its tenth year, and the score is what the last refunds leave" {
+  set_time_limit(2m)
+  tab = open_factory(1, ten_years())
+  expect text_of(tab, ".masthead .date dt, #date") == "Year 10 of 10 | 30 Dec 1964"
+  tab.click("Keep selling")
+  wait(1s)
+  expect text_of(tab, ".masthead .date dt, #date, #cash")
+    == "After the lease | 1 Jan 1965 | $328,952"
+  expect tab.is_visible("The lease leaves no time for another model.")
+  tab.click("Close the factory")
+  tab.click("Wait for the post")
+  wait(1m)
+  expect tab.is_visible("You retire with $255,242")
+  expect text_of(tab, "#date, #rank") == "1 Jan 1969 | Backbencher"
+  expect tab.texts(css(".verdict dd"))[1..] == ["4,169", "$291,830"]
+}

@@ -147,3 +147,38 @@ test "a design that has never been built is priced by its parts" {
   tab.type("Warranty", "4")
   expect by_its_parts(tab) == "$21,788 | at least 14% come back | Pine legs."
 }
+
+test "tests in which every sample broke rule out a warranty that's longer than they lasted" {
+  set_time_limit(2m)
+  tab = open_factory(2, samples(4) + days(35))
+  offer_to_cafes(tab, 3)
+  second = ".figures > :nth-child(2) :is(dt, .hint)"
+  expect text_of(tab, "#coverage") == "Your tests say that no chair will outlast this warranty."
+  expect text_of(tab, second) == "If nothing else breaks | 100% come back"
+  tab.type("Warranty", "2")
+  expect text_of(tab, second) == "If the tests are typical | 75% come back"
+}
+
+test "chairs that were sold untested vouch for a warranty that they've outlasted" {
+  set_time_limit(2m)
+  years = moves.launch(:cafes, 80, 3) + days(360) + moves.launch(:homes, 80, 3) + days(360)
+  tab = open_factory(12, years)
+  offer_to_cafes(tab, 1)
+  expect text_of(tab, "#coverage, .figures > :nth-child(2) dt")
+    == "What you've seen covers the whole warranty. | If past chairs are typical"
+}
+
+test "the sliders' ends are $20, $300 and ten years" {
+  set_time_limit(2m)
+  tab = open_factory(12)
+  offer_to_cafes(tab, 3)
+  tab.press_in("Price", "home")
+  expect text_of(tab, "#price") == "$20" and text_of(tab, "#orders").starts_with("473 orders")
+  tab.press_in("Warranty", "end")
+  expect text_of(tab, "#years") == "10 years" and text_of(tab, "#orders").starts_with("504 orders")
+  expect text_of(tab, "#promise")
+    == "A full refund for any chair that breaks within 54,000 sittings."
+  tab.press_in("Price", "end")
+  expect text_of(tab, "#price") == "$300" and text_of(tab, "#orders").starts_with("0 orders")
+  expect tab.is_disabled("Nobody will pay that")
+}

@@ -1,5 +1,5 @@
 import test_tabs { BrowserTab, css }
-import ../helpers/controls { text_of }
+import ../helpers/controls { tab_for, text_of }
 import ../helpers/moves { days, launch }
 import ../helpers/opening { open_factory }
 import ../rules/game { Move }
@@ -109,4 +109,18 @@ test "a letter quotes the terms that its chair was sold on, though the model's h
   tab = open_factory(2, launch(:schools, 60, 2) + days(150) + [unsellable] + days(209))
   expect tab.has_text(css(".letter"), "It was guaranteed for 2 years")
   expect tab.has_text(css(".letter"), "Kindly send $60.")
+}
+
+test "an untested model is tested by its customers, who write once about each part" {
+  set_time_limit(2m)
+  tab = open_factory(12, launch(:cafes, 80, 3) + days(360))
+  tab.click(tab_for(:returns))
+  expect text_of(tab, ".masthead .date dt") == "Year 2 of 10"
+  expect text_of(tab, "#verdict")
+    == "You launched this untested, so your customers did the testing."
+  expect tab.texts(css(".letter cite")) == List.filled(3, "Gaston, proprietor")
+  for (slot, date) in [("seat", "16 Sep 1955"), ("joints", "11 Nov 1955"), ("legs", "8 Dec 1955")] {
+    letter = text_of(tab, ".letter[data-slot={slot}]")
+    expect letter.starts_with("{date},") and letter.contains("Kindly send $80.")
+  }
 }

@@ -52,3 +52,24 @@ test "rigs that hold an earlier design say so, and can all be stopped at once" {
   tab.click("Test 4 samples · $1,440")
   expect tab.count(css(".other-design")) == 0
 }
+
+test "samples that are stopped at once still cost money, until there's none for another" {
+  set_time_limit(2m)
+  tab = open_factory(12)
+  for _ in 0..6 { tab.click("Buy a rig · $2,500") }
+  expect tab.is_visible("The lab is full")
+  for part in ["Oak, $17", "Dovetail, $15", "Leather, $24"] { tab.click(part) }
+  for _ in 0..4 {
+    tab.click("Test 10 samples · $5,600")
+    tab.click("Stop all")
+  }
+
+  expect text_of(tab, "#cash") == "$2,600"
+  tab.click("Test 4 samples · $2,240")
+  tab.click("Stop all")
+  expect text_of(tab, "#cash, .clock") == "$360 | No cash for samples"
+  expect tab.texts(css(".notebook tbody td"))[..2] == ["Oak · Dovetail · Leather", "44"]
+  tab.press_in("No cash for samples", "enter")
+  wait(1m)
+  expect text_of(tab, "#date, #cash") == "1 Jan 1955 | $360"
+}
