@@ -4,6 +4,8 @@ import widgets/tabs
 import widgets/toasts
 import widgets/tooltips
 import ./navigation { Room }
+import ./rules/game { Game }
+import ./rules/save { Save }
 import ./session
 import ./ticker
 import ./views/accounts { Accounts }
@@ -20,6 +22,9 @@ import ./views/test_lab { TestLab }
 
 // No handler or task saves a game without first looking for a newer one.
 claim before Storage.set(_, _, _) { session.is_up_to_date returned true }
+
+// Every launch is a move that's played, or an old one that's loaded.
+claim never uses Game.launch except [Game.play, Save.replay]
 
 // Nothing starts the clock but its own button.
 claim never uses ticker.start except [ClockButtons]

@@ -1,4 +1,4 @@
-// A whole factory. It only changes by `play`, so a seed and a list of moves make a saved game.
+// A whole factory. Only a move changes it, so a seed and a list of moves make a saved game.
 import json { Json }
 import ./books { Books, Costs, overdraft, rent_a_day, rig_price }
 import ./calendar { closing_day, days_a_month, year_of }
@@ -120,14 +120,15 @@ pub fn months_of_sales(launched_on: Int) -> Int {
 }
 
 // What a market would make of the design on the drawing board, if it were launched today.
-pub fn Game.opinion(self, market: Market, buyers_forget: Bool = true) -> Opinion {
-  claim if buyers_forget {
-    result.boredom == 6 * promises.parts_remembered(self, market)
-  }
+pub fn Game.opinion(self, market: Market) -> Opinion {
+  claim result.boredom == 6 * promises.parts_remembered(self, market)
 
-  earlier = @models.filter(
-    model => model.opinion.market == market and not (buyers_forget and model.is_forgotten)
-  )
+  @opinion_given(market, @models.filter(model => not model.is_forgotten))
+}
+
+// The same, if these were the models that buyers remembered.
+pub fn Game.opinion_given(self, market: Market, remembered: [Model]) -> Opinion {
+  earlier = remembered.filter(model => model.opinion.market == market)
   repeats =
     @design.parts().count(part => earlier.any(model => model.design.part(part.slot) == part))
   sold = @register.batches.sum(batch => batch.size())
@@ -157,9 +158,8 @@ pub fn Game.allows(self, move: Move) -> Bool {
   }
 }
 
-// Returns false, and changes nothing, if the move isn't allowed. `buyers_forget` is false only to
-// replay a save's old moves, whose launches were priced by every earlier model.
-pub fn Game.play(edit self, move: Move, buyers_forget: Bool = true) -> Bool {
+// Returns false, and changes nothing, if the move isn't allowed.
+pub fn Game.play(edit self, move: Move) -> Bool {
   claim result == old @allows(move)
   claim result or identical(self, old self)
   claim if result { promises.runs_the_rigs(old self, move, self) }
@@ -172,7 +172,7 @@ pub fn Game.play(edit self, move: Move, buyers_forget: Bool = true) -> Bool {
 
   // A launch gets the orders that its offer showed, and buyers forget just when that was foretold.
   claim if result and move is :launch(market, _) {
-    @models.last()?.opinion == (old self).opinion(market, buyers_forget)
+    @models.last()?.opinion == (old self).opinion(market)
   }
 
   claim if result and move == :withdraw {
@@ -191,7 +191,7 @@ pub fn Game.play(edit self, move: Move, buyers_forget: Bool = true) -> Bool {
     :buy_rig => @buy_rig()
     :load(rig) => @load(rig)
     :stop(rig) => @lab.clear(rig)
-    :launch(market, terms) => @launch(market, terms, buyers_forget)
+    :launch(market, terms) => @launch(@opinion(market), terms)
     :revise(terms) => @models[@models.size - 1].terms = terms
     :withdraw => @withdraw()
     :pass_day => @pass_day()
@@ -223,11 +223,14 @@ fn Game.load(edit self, rig: Int) {
   @costs.samples += @design.sample_cost()
 }
 
-fn Game.launch(edit self, market: Market, terms: Terms, buyers_forget: Bool) {
+// The model keeps this opinion, and all of its orders go by it.
+pub fn Game.launch(edit self, opinion: Opinion, terms: Terms) {
+  proved require @stage == :testing
+
   @lab.clear_all()
   @models.push(Model {
     design: @design,
-    opinion: @opinion(market, buyers_forget),
+    opinion,
     launched_on: @today(),
     longest_test: @lab.longest_test(@design),
     terms,

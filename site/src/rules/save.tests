@@ -1,5 +1,3 @@
-import ./warranty { Terms }
-
 test "a saved game loads as it was" (seed: Seed, turns: List<(Move, u8)>) {
   var game = Game(seed), save = Save(seed)
   for (move, days) in turns {
