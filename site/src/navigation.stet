@@ -1,7 +1,7 @@
 // Which part of the factory is on the screen.
 import widgets/dialog
 import ./double_press
-import ./rules/shipment { Shipment, next_shipment }
+import ./rules/next_shipment { NextShipment, next_shipment }
 import ./session
 import ./ticker
 import ./views/words { dollars }
@@ -58,7 +58,7 @@ fn Question.detail(self) -> Text {
   }
 }
 
-fn describe(shipment: Shipment) -> Text {
+fn describe(shipment: NextShipment) -> Text {
   orders = if shipment.chairs == 0 {
     "there are no orders"
   } else {

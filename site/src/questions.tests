@@ -85,9 +85,9 @@ test "the question describes the shipment that goes out if the model stays on sa
 
   var game = Game(1)
   for move in moves { expect game.play(move) }
-  (asked_on, shipments, sales) = (game.today(), game.register.batches.size, game.books().sales)
-  while game.register.batches.size == shipments { expect game.play(:pass_day) }
-  chairs = game.register.batches[shipments].size()
+  (asked_on, shipments, sales) = (game.today(), game.register.shipments.size, game.books().sales)
+  while game.register.shipments.size == shipments { expect game.play(:pass_day) }
+  chairs = game.register.shipments[shipments].size()
   expect question.contains("due in {(game.today() - asked_on).with_noun("day", "days")},")
   expect question.contains("no orders") == (chairs == 0)
   expect question.contains(

@@ -9,8 +9,9 @@ import ./rules/save { Save }
 
 live stored = storage.slot("factory", Save(0), on.outside_change: @is_stale = true)
 
-var record = @stored.found else Save(Random.below(1_000_000))
-pub var factory: Game = @record.replay()
+// This tab's save, which can differ from the stored one until it's written there.
+var own_save = @stored.found else Save(Random.below(1_000_000))
+pub var factory: Game = @own_save.replay()
 
 // Another tab has played since this one loaded, so a move from here would overwrite its game.
 pub var is_stale = false
@@ -39,7 +40,7 @@ pub fn is_up_to_date() -> Bool {
 pub fn play_until(moves: [Move], should_stop: fn() -> Bool) {
   if not is_up_to_date() { return }
   play_unsaved(moves, should_stop)
-  @stored.set(@record)
+  @stored.set(@own_save)
 }
 
 fn play_unsaved(moves: [Move], should_stop: fn() -> Bool) {
@@ -47,7 +48,7 @@ fn play_unsaved(moves: [Move], should_stop: fn() -> Bool) {
   claim never uses Storage.set
 
   for move in moves {
-    if @factory.play(move) { @record.record(move) }
+    if @factory.play(move) { @own_save.record(move) }
     if should_stop() { break }
   }
 }
@@ -57,15 +58,15 @@ pub fn play_all(moves: [Move]) { play_until(moves, () => false) }
 pub fn play(move: Move) { play_all([move]) }
 
 fn open(save: Save) {
-  @record = save
+  @own_save = save
   @factory = save.replay()
   @is_stale = false
 }
 
-pub fn catch_up() { open(@stored.found else @record) }
+pub fn catch_up() { open(@stored.found else @own_save) }
 
 pub fn start_over() {
   if not is_up_to_date() { return }
   open(Save(Random.below(1_000_000)))
-  @stored.set(@record)
+  @stored.set(@own_save)
 }

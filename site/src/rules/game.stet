@@ -57,9 +57,9 @@ pub type Game {
   claim every rig in @lab.rigs {
     if rig is some(sample) { sample.is_genuine(@seed) }
   }
-  claim every batch in @register.batches {
-    batch.receipt.model < @models.size
-      and batch.is_genuine(@seed, @models[batch.receipt.model].design)
+  claim every shipment in @register.shipments {
+    shipment.receipt.model < @models.size
+      and shipment.is_genuine(@seed, @models[shipment.receipt.model].design)
   }
   // Each chair that's been built went to just one test or customer, so none is picked out or
   // reused.
@@ -68,9 +68,9 @@ pub type Game {
   }
   // No model that has sold a chair is ever forgotten. That's because none ships in its first 30
   // days, and only one that's off sale can be forgotten.
-  claim every batch in @register.batches {
-    not @models[batch.receipt.model].is_forgotten
-      and batch.receipt.sold_on >= @models[batch.receipt.model].launched_on + 30
+  claim every shipment in @register.shipments {
+    not @models[shipment.receipt.model].is_forgotten
+      and shipment.receipt.sold_on >= @models[shipment.receipt.model].launched_on + 30
   }
   claim if @stage == :selling and @models.last() is some(model) {
     not model.is_forgotten and model.launched_on <= @register.today
@@ -131,7 +131,7 @@ pub fn Game.opinion_given(self, market: Market, remembered: [Model]) -> Opinion 
   earlier = remembered.filter(model => model.opinion.market == market)
   repeats =
     @design.parts().count(part => earlier.any(model => model.design.part(part.slot) == part))
-  sold = @register.batches.sum(batch => batch.size())
+  sold = @register.shipments.sum(shipment => shipment.size())
   returned = @register.refunded()
   Opinion(market, @design, repeats, if sold == 0 { 0 } else { 100 * returned / sold })
 }
@@ -182,7 +182,7 @@ pub fn Game.play(edit self, move: Move) -> Bool {
   // A day of testing uses up a day of the lease, and sells nothing.
   claim if move == :pass_day and old @stage == :testing {
     @register.today == old @register.today + 1
-      and @register.batches.size == old @register.batches.size
+      and @register.shipments.size == old @register.shipments.size
   }
 
   if not @allows(move) { return false }

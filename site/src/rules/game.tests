@@ -46,7 +46,7 @@ test "new terms are only for later sales" {
   pass_days(edit game, 30)
   expect game.play(:revise(Terms { price: 50, years: 1 }))
   pass_days(edit game, 30)
-  expect game.register.batches.map(batch => batch.receipt.terms.years) == [3, 1]
+  expect game.register.shipments.map(shipment => shipment.receipt.terms.years) == [3, 1]
 }
 
 expect not Game(1).allows(:choose(:hairpin))
@@ -75,7 +75,7 @@ test "chairs wear out in customers' hands as they did on the rigs" {
   pass_days(edit game, 30)
   expect game.play(:withdraw)
   pass_days(edit game, 1_200)
-  in_schools = Curve(game.register.batches[0].seen())
+  in_schools = Curve(game.register.shipments[0].seen())
   for sittings in 0..30_000 by 1_000 {
     expect in_schools.at(sittings).share.is_near(on_rigs.at(sittings).share, 0.12)
   }
@@ -91,7 +91,7 @@ test "customers get the very next chairs off the line, duds and all" {
   first = List.filled_by(256, i => wear.build(seed, first_design, 2 + i).after(600))
   second = List.filled_by(256, i => wear.build(seed, first_design, 258 + i).after(150))
   expect (first + second).any(seen => seen.sittings < 100)
-  expect game.register.batches.map(batch => batch.seen().map(seen => seen.sittings))
+  expect game.register.shipments.map(shipment => shipment.seen().map(seen => seen.sittings))
     == [first, second].map(chairs => chairs.map(seen => seen.sittings).sorted())
 }
 
@@ -102,7 +102,7 @@ test "new terms are for the model on sale, and not for an earlier one" {
   expect game.play(:launch(:cafes, offer)) and game.play(:revise(cheaper))
   pass_days(edit game, 30)
   expect game.models.map(model => model.terms) == [offer, cheaper]
-  expect game.register.batches.map(batch => batch.receipt.terms) == [cheaper]
+  expect game.register.shipments.map(shipment => shipment.receipt.terms) == [cheaper]
 }
 
 test "a market forgets a model that's withdrawn up to 29 days after its launch, ordered or not" {

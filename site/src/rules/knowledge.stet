@@ -4,25 +4,31 @@ import ./game { Game, Model }
 import ./lab { Note }
 import ./parts { Design, Part, Slot }
 import ./survival { Curve, Group, count_breaking, count_reaching }
-import ./warranty { Batch, Receipt }
+import ./warranty { Receipt, Shipment }
 import ./wear { Observation }
 
-// One shipment. Its survivors were last seen after so many `sittings`, and `covered` of them could
-// still come back.
-pub data Sale { design: Design, receipt: Receipt, sittings: Int, covered: Size }
+// A shipment without its chairs. Its survivors were last seen after so many `sittings`, and
+// `covered` of them could still come back.
+pub data SeenShipment { design: Design, receipt: Receipt, sittings: Int, covered: Size }
 
 // Chairs of one design, of which the same has been seen.
 data Sighting { design: Design, group: Group }
 
 // `sightings` has every chair, whether tested or sold. They're sorted once here, since that's the
 // slowest part of making a curve.
-pub type Knowledge { tests: List<Note>, pub readonly sales: List<Sale>, sightings: List<Sighting> }
+pub type Knowledge {
+  tests: List<Note>,
+  pub readonly shipments: List<SeenShipment>,
+  sightings: List<Sighting>,
+}
   claim @sightings.is_sorted_by(sighting => sighting.group.seen.sittings)
 
 pub fn Knowledge.new(game: Game) -> Knowledge {
   claim result.tests == game.lab.notes_after(0)
-  claim result.sales.size == game.register.batches.size
-  claim every i, sale in result.sales { describes(sale, game.models, game.register.batches[i]) }
+  claim result.shipments.size == game.register.shipments.size
+  claim every i, seen in result.shipments {
+    describes(seen, game.models, game.register.shipments[i])
+  }
 
   // For each design and each part, every chair counts once at each sitting that it's been seen to
   // reach, and as a break only where it was seen to break.
@@ -30,7 +36,7 @@ pub fn Knowledge.new(game: Game) -> Knowledge {
     every at: Int {
       reaching(result.sightings, subject, at)
         == tests_reaching(result.tests, subject, at)
-          + sold_reaching(game.models, game.register.batches, subject, at)
+          + sold_reaching(game.models, game.register.shipments, subject, at)
     }
   }
 
@@ -38,22 +44,25 @@ pub fn Knowledge.new(game: Game) -> Knowledge {
     every at: Int {
       breaking(result.sightings, subject, at)
         == tests_breaking(result.tests, subject, at)
-          + sold_breaking(game.models, game.register.batches, subject, at)
+          + sold_breaking(game.models, game.register.shipments, subject, at)
     }
   }
 
   tests = game.lab.notes()
-  var sales = List<Sale>()
+  var shipments = List<SeenShipment>()
   var sightings =
     tests.map(test => Sighting { design: test.design, group: Group { seen: test.seen, chairs: 1 } })
-  for done, batch in game.register.batches {
-    invariant sales.size == done
-    invariant every i, sale in sales { describes(sale, game.models, game.register.batches[i]) }
+  for done, shipment in game.register.shipments {
+    invariant shipments.size == done
+    invariant every i, seen in shipments {
+      describes(seen, game.models, game.register.shipments[i])
+    }
+
     invariant every subject: Subject {
       every at: Int {
         reaching(sightings, subject, at)
           == tests_reaching(tests, subject, at)
-            + sold_reaching(game.models, game.register.batches[..done], subject, at)
+            + sold_reaching(game.models, game.register.shipments[..done], subject, at)
       }
     }
 
@@ -61,35 +70,42 @@ pub fn Knowledge.new(game: Game) -> Knowledge {
       every at: Int {
         breaking(sightings, subject, at)
           == tests_breaking(tests, subject, at)
-            + sold_breaking(game.models, game.register.batches[..done], subject, at)
+            + sold_breaking(game.models, game.register.shipments[..done], subject, at)
       }
     }
 
-    design = game.models[batch.receipt.model].design
-    sittings = batch.covered_sittings()
-    sales.push(Sale { design, receipt: batch.receipt, sittings, covered: batch.outstanding() })
-    sightings.append(sightings_of(design, batch))
+    design = game.models[shipment.receipt.model].design
+    sittings = shipment.covered_sittings()
+    shipments.push(SeenShipment {
+      design,
+      receipt: shipment.receipt,
+      sittings,
+      covered: shipment.outstanding(),
+    })
+
+    sightings.append(sightings_of(design, shipment))
   }
 
   sightings.sort_by(sighting => sighting.group.seen.sittings)
-  Knowledge { tests, sales, sightings }
+  Knowledge { tests, shipments, sightings }
 }
 
-fn sightings_of(design: Design, batch: Batch) -> List<Sighting> {
+fn sightings_of(design: Design, shipment: Shipment) -> List<Sighting> {
   claim every subject: Subject {
     every at: Int {
-      reaching(result, subject, at) == if is_in(subject, design) { batch.reaching(at) } else { 0 }
+      reaching(result, subject, at)
+        == if is_in(subject, design) { shipment.reaching(at) } else { 0 }
     }
   }
 
   claim every subject: Subject {
     every at: Int {
       breaking(result, subject, at)
-        == if is_in(subject, design) { batch.breaking(at, slot_of(subject)) } else { 0 }
+        == if is_in(subject, design) { shipment.breaking(at, slot_of(subject)) } else { 0 }
     }
   }
 
-  groups = batch.groups()
+  groups = shipment.groups()
   sightings = groups.map(group => Sighting { design, group })
 
   prove every wanted: Design {
@@ -169,12 +185,12 @@ fn seen_of_part(chair: Observation, slot: Slot) -> Observation {
 
 // The rest is for the claims above, and has its own tests of which chairs and breaks count.
 
-spec fn describes(sale: Sale, models: [Model], batch: Batch) -> Bool {
-  Receipt { model, terms, sittings_a_day, .. } = batch.receipt
-  sale.receipt == batch.receipt
-    and sale.design == models[model].design
-    and sale.sittings == sittings_a_day * min(batch.age, terms.years * 360)
-    and sale.covered == batch.still_covered()
+spec fn describes(seen: SeenShipment, models: [Model], shipment: Shipment) -> Bool {
+  Receipt { model, terms, sittings_a_day, .. } = shipment.receipt
+  seen.receipt == shipment.receipt
+    and seen.design == models[model].design
+    and seen.sittings == sittings_a_day * min(shipment.age, terms.years * 360)
+    and seen.covered == shipment.still_covered()
 }
 
 // What a curve can be about.
@@ -224,16 +240,16 @@ spec fn tests_breaking(tests: [Note], subject: Subject, at: Int) -> Int {
   )
 }
 
-spec fn sold_reaching(models: [Model], batches: [Batch], subject: Subject, at: Int) -> Int {
-  batches.sum(batch => {
-    if is_in(subject, models[batch.receipt.model].design) { batch.reaching(at) } else { 0 }
+spec fn sold_reaching(models: [Model], shipments: [Shipment], subject: Subject, at: Int) -> Int {
+  shipments.sum(shipment => {
+    if is_in(subject, models[shipment.receipt.model].design) { shipment.reaching(at) } else { 0 }
   })
 }
 
-spec fn sold_breaking(models: [Model], batches: [Batch], subject: Subject, at: Int) -> Int {
-  batches.sum(batch => {
-    if is_in(subject, models[batch.receipt.model].design) {
-      batch.breaking(at, slot_of(subject))
+spec fn sold_breaking(models: [Model], shipments: [Shipment], subject: Subject, at: Int) -> Int {
+  shipments.sum(shipment => {
+    if is_in(subject, models[shipment.receipt.model].design) {
+      shipment.breaking(at, slot_of(subject))
     } else {
       0
     }

@@ -9,7 +9,7 @@ import ./knowledge { Evidence, Knowledge }
 import ./market { Market, Opinion }
 import ./parts { Design, Part, Slot, first_design }
 import ./refunds
-import ./report { Record }
+import ./report { ModelTotals }
 import ./survival { Curve }
 import ./warranty { Terms }
 import ./wear { Chair, Observation, Seed }
@@ -179,10 +179,10 @@ fn Factory.sell(edit self) {
   if today == launched_on + 360 or today + 30 > 3_600 { @stage = :testing }
 }
 
-fn Factory.record(self, model: Int) -> Record {
+fn Factory.totals(self, model: Int) -> ModelTotals {
   sold = @sales.filter(sale => sale.model == model)
   refunded = sold.filter(sale => @is_refunded(sale))
-  Record {
+  ModelTotals {
     sold: sold.size,
     refunded: refunded.size,
     outstanding: sold.count(sale => @may_come_back(sale)),
@@ -270,7 +270,7 @@ fn Pair.take_turn(edit self, move: Move, days: Int) {
 
   expect @game.lab.notes().size == @plain.trials.size
   expect @game.register.outstanding() == @plain.sales.count(sale => @plain.may_come_back(sale))
-  for model in 0..@plain.models.size { expect Record(@game, model) == @plain.record(model) }
+  for model in 0..@plain.models.size { expect ModelTotals(@game, model) == @plain.totals(model) }
 }
 
 fn expect_same(evidence: Evidence, chairs: [Observation]) {

@@ -90,7 +90,7 @@ pub spec fn ships_the_orders(was: Game, move: Move, now: Game) -> Bool {
 // Every 30 days from its launch, the model on sale ships a month's orders on that day's terms.
 pub spec fn ships_what_is_due(was: Game, now: Game) -> Bool {
   today = now.register.today
-  shipments = now.register.batches.size - was.register.batches.size
+  shipments = now.register.shipments.size - was.register.shipments.size
   if was.stage == :selling
       and was.models.last() is some(model)
       and (today - model.launched_on) % 30 == 0 {
@@ -102,9 +102,9 @@ pub spec fn ships_what_is_due(was: Game, now: Game) -> Bool {
     }
 
     shipments == 1
-      and now.register.batches.last() is some(batch)
-      and batch.receipt == receipt
-      and batch.size() == model.opinion.monthly_orders(model.terms)
+      and now.register.shipments.last() is some(shipment)
+      and shipment.receipt == receipt
+      and shipment.size() == model.opinion.monthly_orders(model.terms)
   } else {
     shipments == 0
   }

@@ -1,6 +1,6 @@
 // What the chairs that are still covered are expected to cost. The books never go by this.
 import ./calendar { days_a_year }
-import ./knowledge { Knowledge, Sale }
+import ./knowledge { Knowledge, SeenShipment }
 import ./parts { Design }
 import ./survival { Curve }
 
@@ -18,10 +18,11 @@ pub fn by_model(known: Knowledge, models: Size) -> List<ToCome> {
     invariant sums.size == model
     invariant every done, sum in sums { sum.worst == at_stake(known, done) }
 
-    sales = known.sales.filter(sale => sale.receipt.model == model and sale.covered > 0)
-    if sales.first()?.design is some(design) {
+    shipments =
+      known.shipments.filter(shipment => shipment.receipt.model == model and shipment.covered > 0)
+    if shipments.first()?.design is some(design) {
       if not curves.has(design) { curves[design] = known.of_design(design).curve }
-      sums.push(ToCome(sales, curves[design]))
+      sums.push(ToCome(shipments, curves[design]))
     } else {
       sums.push(ToCome {})
     }
@@ -32,33 +33,37 @@ pub fn by_model(known: Knowledge, models: Size) -> List<ToCome> {
 
 // Each of this model's covered chairs, at the price that it was sold for.
 spec fn at_stake(known: Knowledge, model: Int) -> Int {
-  known.sales.sum(sale => {
-    if sale.receipt.model == model { sale.covered * sale.receipt.terms.price } else { 0 }
+  known.shipments.sum(shipment => {
+    if shipment.receipt.model == model {
+      shipment.covered * shipment.receipt.terms.price
+    } else {
+      0
+    }
   })
 }
 
-fn ToCome.new(sales: [Sale], curve: Curve) -> ToCome {
+fn ToCome.new(shipments: [SeenShipment], curve: Curve) -> ToCome {
   var expected = 0.0
-  for sale in sales {
+  for shipment in shipments {
     // The covered chairs are on this curve themselves, and standing, so the divisor isn't zero.
-    lasting = curve.at(warranty_end(sale)).share / curve.at(sale.sittings).share
-    expected += F64(stake(sale)) * (1.0 - lasting)
+    lasting = curve.at(warranty_end(shipment)).share / curve.at(shipment.sittings).share
+    expected += F64(stake(shipment)) * (1.0 - lasting)
   }
 
   ToCome {
     expected: expected.round().to_int() else panic("a covered chair isn't on its design's curve"),
-    worst: sales.sum(stake),
-    is_at_least: sales.any(sale => not curve.is_known_at(warranty_end(sale))),
+    worst: shipments.sum(stake),
+    is_at_least: shipments.any(shipment => not curve.is_known_at(warranty_end(shipment))),
   }
 }
 
-fn stake(sale: Sale) -> Int { sale.covered * sale.receipt.terms.price }
+fn stake(shipment: SeenShipment) -> Int { shipment.covered * shipment.receipt.terms.price }
 
-fn warranty_end(sale: Sale) -> Int {
+fn warranty_end(shipment: SeenShipment) -> Int {
   // This is the limit that the shipment's refunds go by.
-  claim result == sale.receipt.sittings_a_day * (sale.receipt.terms.years * 360)
+  claim result == shipment.receipt.sittings_a_day * (shipment.receipt.terms.years * 360)
 
-  sale.receipt.sittings_a_day * days_a_year * sale.receipt.terms.years
+  shipment.receipt.sittings_a_day * days_a_year * shipment.receipt.terms.years
 }
 
 pub fn total(sums: [ToCome]) -> ToCome {

@@ -1,9 +1,9 @@
 // What the factory knows of how its models and its money have done.
 import ./books { Books }
 import ./game { Game }
-import ./warranty { Batch }
+import ./warranty { Shipment }
 
-pub data Record {
+pub data ModelTotals {
   sold: Int,
   refunded: Int,
   outstanding: Int,
@@ -12,24 +12,24 @@ pub data Record {
   materials: Int,
 }
 
-pub fn batches_of(game: Game, model: Int) -> List<Batch> {
-  game.register.batches.filter(batch => batch.receipt.model == model)
+pub fn shipments_of(game: Game, model: Int) -> List<Shipment> {
+  game.register.shipments.filter(shipment => shipment.receipt.model == model)
 }
 
-pub fn Record.new(game: Game, model: Int) -> Record {
-  batches = batches_of(game, model)
-  sold = batches.sum(batch => batch.size())
-  Record {
+pub fn ModelTotals.new(game: Game, model: Int) -> ModelTotals {
+  shipments = shipments_of(game, model)
+  sold = shipments.sum(shipment => shipment.size())
+  ModelTotals {
     sold,
-    refunded: batches.sum(batch => batch.refunded),
-    outstanding: batches.sum(batch => batch.outstanding()),
-    sales: batches.sum(batch => batch.sales()),
-    refunds: batches.sum(batch => batch.refunds()),
+    refunded: shipments.sum(shipment => shipment.refunded),
+    outstanding: shipments.sum(shipment => shipment.outstanding()),
+    sales: shipments.sum(shipment => shipment.sales()),
+    refunds: shipments.sum(shipment => shipment.refunds()),
     materials: sold * game.models[model].design.cost(),
   }
 }
 
-pub fn Record.earned(self) -> Int { @sales - @materials - @refunds }
+pub fn ModelTotals.earned(self) -> Int { @sales - @materials - @refunds }
 
 // What came in and went out over some days, and the cash at the end of them.
 pub data Period { sales: Int, refunds: Int, materials: Int, testing: Int, rent: Int, cash: Int }

@@ -1,12 +1,12 @@
 // What the returns desk has learned from the chairs that came back.
 import ./game { Game }
 import ./parts { Slot }
-import ./report { batches_of }
+import ./report { shipments_of }
 import ./warranty { Receipt }
 import ./wear { Observation }
 
 pub fn seen_of(game: Game, model: Int) -> List<Observation> {
-  batches_of(game, model).flat_map(batch => batch.seen())
+  shipments_of(game, model).flat_map(shipment => shipment.seen())
 }
 
 pub data Complaint { day: Int, slot: Slot, receipt: Receipt }
@@ -14,10 +14,10 @@ pub data Complaint { day: Int, slot: Slot, receipt: Receipt }
 // The first return of a model for each part that has failed, oldest first.
 pub fn complaints(game: Game, model: Int) -> List<Complaint> {
   var found = List<Complaint>()
-  for batch in batches_of(game, model) {
+  for shipment in shipments_of(game, model) {
     for slot in Slot.all {
-      day = batch.first_return(slot) else continue
-      found.push(Complaint { day, slot, receipt: batch.receipt })
+      day = shipment.first_return(slot) else continue
+      found.push(Complaint { day, slot, receipt: shipment.receipt })
     }
   }
 

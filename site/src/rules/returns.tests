@@ -1,11 +1,11 @@
 import ./game { pass_days }
-import ./report { Record }
+import ./report { ModelTotals }
 import ./warranty { Terms }
 
 test "the first complaint comes on the day of the first refund" {
   var game = Game(each(1, 2, 3))
   expect game.play(:launch(:schools, Terms { price: 60, years: 2 }))
-  while Record(game, 0).refunded == 0 {
+  while ModelTotals(game, 0).refunded == 0 {
     expect latest_complaint(game) is none
     pass_days(edit game, 1)
   }

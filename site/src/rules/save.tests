@@ -80,7 +80,7 @@ const second_try: [(Str, Int)] = [
 // These figures were recorded from the last version in which every launch was remembered.
 test "a launch in an old save keeps the orders that it got" {
   game = replay_json(12, second_try + [(`"pass_day"`, 400)])
-  expect game.register.batches.map(batch => batch.size()) == List.filled(12, 133)
+  expect game.register.shipments.map(shipment => shipment.size()) == List.filled(12, 133)
   expect (game.today(), game.register.refunded(), game.cash()) == (400, 8, 45_544)
 }
 
@@ -95,5 +95,5 @@ test "an old save's next launch goes by what buyers have forgotten, and loads th
   }
 
   expect game.models.map(model => model.opinion.boredom) == [0, 18, 0]
-  expect game.register.batches.map(batch => batch.size()) == [212]
+  expect game.register.shipments.map(shipment => shipment.size()) == [212]
 }

@@ -17,7 +17,7 @@ pub data Receipt { model: Size, sold_on: Int, terms: Terms, sittings_a_day: Dail
 
 // Chairs that were sold on the same day, and have been in use for `age` days. They're kept in the
 // order that they'll break, so those that have been paid for are just the first `refunded`.
-pub type Batch {
+pub type Shipment {
   pub readonly receipt: Receipt,
   chairs: List<Chair>,
   pub readonly age: Int = 0,
@@ -33,18 +33,18 @@ pub type Batch {
       == (chair.life() <= @receipt.sittings_a_day * min(@age, @receipt.terms.years * 360))
   }
 
-pub fn Batch.new(receipt: Receipt, chairs: [Chair]) -> Batch {
+pub fn Shipment.new(receipt: Receipt, chairs: [Chair]) -> Shipment {
   claim result.receipt == receipt and result.age == 0 and result.refunded == 0
   claim is_permutation(result.chairs, chairs)
 
-  Batch { receipt, chairs: chairs.sorted_by(chair => chair.life()) }
+  Shipment { receipt, chairs: chairs.sorted_by(chair => chair.life()) }
 }
 
-pub fn Batch.size(self) -> Int { @chairs.size }
+pub fn Shipment.size(self) -> Int { @chairs.size }
 
-pub fn Batch.sales(self) -> Int { @chairs.size * @receipt.terms.price }
+pub fn Shipment.sales(self) -> Int { @chairs.size * @receipt.terms.price }
 
-pub fn Batch.refunds(self) -> Int {
+pub fn Shipment.refunds(self) -> Int {
   spec warranted = @receipt.sittings_a_day * min(@age, @receipt.terms.years * 360)
   claim result == @chairs.count(chair => chair.life() <= warranted) * @receipt.terms.price
 
@@ -52,14 +52,14 @@ pub fn Batch.refunds(self) -> Int {
 }
 
 // Whether a chair that broke tomorrow would still be refunded.
-pub fn Batch.is_covered(self) -> Bool { @age < @receipt.terms.years * days_a_year }
+pub fn Shipment.is_covered(self) -> Bool { @age < @receipt.terms.years * days_a_year }
 
-pub fn Batch.covered_sittings(self) -> Int {
+pub fn Shipment.covered_sittings(self) -> Int {
   @receipt.sittings_a_day * min(@age, @receipt.terms.years * days_a_year)
 }
 
 // Nobody writes in once the warranty is over, so that's the last that the factory sees of a chair.
-pub fn Batch.seen(self) -> List<Observation> {
+pub fn Shipment.seen(self) -> List<Observation> {
   spec warranted = @receipt.sittings_a_day * min(@age, @receipt.terms.years * 360)
   claim result.size == @chairs.size
   claim every i, seen in result { seen.sittings == min(warranted, @chairs[i].life()) }
@@ -77,13 +77,13 @@ pub fn Batch.seen(self) -> List<Observation> {
 }
 
 // The number of chairs that have had this sitting, under warranty and by today.
-pub spec fn Batch.reaching(self, sittings: Int) -> Int {
+pub spec fn Shipment.reaching(self, sittings: Int) -> Int {
   warranted = @receipt.sittings_a_day * min(@age, @receipt.terms.years * 360)
   @chairs.count(chair => sittings <= warranted and sittings <= chair.life())
 }
 
 // Of those, the ones that it broke. If a slot is given, they're just those whose part there broke.
-pub spec fn Batch.breaking(self, sittings: Int, slot: Slot?) -> Int {
+pub spec fn Shipment.breaking(self, sittings: Int, slot: Slot?) -> Int {
   warranted = @receipt.sittings_a_day * min(@age, @receipt.terms.years * 360)
   @chairs.count(chair => {
     sittings <= warranted and sittings == chair.life() and (slot is none or slot == chair.weakest())
@@ -91,7 +91,7 @@ pub spec fn Batch.breaking(self, sittings: Int, slot: Slot?) -> Int {
 }
 
 // The same as `seen`, with the survivors in one group.
-pub fn Batch.groups(self) -> List<Group> {
+pub fn Shipment.groups(self) -> List<Group> {
   claim every at: Int { count_reaching(result, at) == @reaching(at) }
   claim every at: Int { count_breaking(result, at) == @breaking(at, none) }
   claim every at: Int {
@@ -117,13 +117,14 @@ pub fn Batch.groups(self) -> List<Group> {
   groups
 }
 
-proof fn breaks_are_refunds(batch: Batch, at: Int, slot: Slot) {
-  claim batch.breaking(at, slot)
-    == batch.chairs[..batch.refunded].count(chair => chair.life() == at and chair.weakest() == slot)
+proof fn breaks_are_refunds(shipment: Shipment, at: Int, slot: Slot) {
+  claim shipment.breaking(at, slot) == shipment.chairs[..shipment.refunded].count(
+    chair => chair.life() == at and chair.weakest() == slot
+  )
 }
 
 // The day on which this part first cost a refund.
-pub fn Batch.first_return(self, slot: Slot) -> Int? {
+pub fn Shipment.first_return(self, slot: Slot) -> Int? {
   claim (result is not none) == any chair in @chairs[..@refunded] { chair.weakest() == slot }
 
   // Nobody complains of a break that's still to come, or that came after the warranty.
@@ -135,16 +136,16 @@ pub fn Batch.first_return(self, slot: Slot) -> Int? {
   @receipt.sold_on + chair.life().ceil_div(@receipt.sittings_a_day)
 }
 
-pub spec fn Batch.is_genuine(self, seed: Seed, design: Design) -> Bool {
+pub spec fn Shipment.is_genuine(self, seed: Seed, design: Design) -> Bool {
   every chair in @chairs { chair.is_genuine(seed, design) }
 }
 
-// This is the same sale at a later date. Its terms stand, and no refund has been taken back.
-pub spec fn Batch.continues(self, earlier: Batch) -> Bool {
+// This is the same shipment at a later date. Its terms stand, and no refund has been taken back.
+pub spec fn Shipment.continues(self, earlier: Shipment) -> Bool {
   @receipt == earlier.receipt and @chairs == earlier.chairs and @refunded >= earlier.refunded
 }
 
-fn Batch.pass_day(edit self) {
+fn Shipment.pass_day(edit self) {
   claim @continues(old self) and @age == old @age + 1
 
   sittings = @receipt.sittings_a_day * min(@age + 1, @receipt.terms.years * days_a_year)
@@ -154,20 +155,20 @@ fn Batch.pass_day(edit self) {
   @refunded = broken
 }
 
-// The register of every sale. It keeps the date, so that no chair can age at a rate of its own.
-pub type Register { pub readonly today: Int = 0, pub readonly batches: List<Batch> = [] }
+// The register of every shipment. It keeps the date, so that no chair can age at a rate of its own.
+pub type Register { pub readonly today: Int = 0, pub readonly shipments: List<Shipment> = [] }
   claim @today >= 0
-  claim every batch in @batches { batch.receipt.sold_on + batch.age == @today }
+  claim every shipment in @shipments { shipment.receipt.sold_on + shipment.age == @today }
   claim every method { @continues(old self) }
 
 pub spec fn Register.continues(self, earlier: Register) -> Bool {
-  @batches.size >= earlier.batches.size
-    and every i, batch in earlier.batches { @batches[i].continues(batch) }
+  @shipments.size >= earlier.shipments.size
+    and every i, shipment in earlier.shipments { @shipments[i].continues(shipment) }
 }
 
 // The number of times that the chair with this serial number has been sold.
 pub spec fn Register.uses_of(self, serial: Size) -> Int {
-  @batches.sum(batch => batch.chairs.count(chair => chair.serial == serial))
+  @shipments.sum(shipment => shipment.chairs.count(chair => chair.serial == serial))
 }
 
 pub fn Register.new() -> Register { Register {} }
@@ -179,38 +180,38 @@ pub fn Register.sell(
   sittings_a_day: DailySittings,
   chairs: [Chair],
 ) {
-  claim @batches.size == old @batches.size + 1
-  claim @batches.last()?.receipt == Receipt { model, sold_on: @today, terms, sittings_a_day }
-  claim @batches.last()?.size() == chairs.size
+  claim @shipments.size == old @shipments.size + 1
+  claim @shipments.last()?.receipt == Receipt { model, sold_on: @today, terms, sittings_a_day }
+  claim @shipments.last()?.size() == chairs.size
   claim every serial: Size {
     @uses_of(serial) == (old self).uses_of(serial) + chairs.count(chair => chair.serial == serial)
   }
 
-  @batches.push(Batch(Receipt { model, sold_on: @today, terms, sittings_a_day }, chairs))
+  @shipments.push(Shipment(Receipt { model, sold_on: @today, terms, sittings_a_day }, chairs))
 }
 
 pub fn Register.pass_day(edit self) {
-  claim @today == old @today + 1 and @batches.size == old @batches.size
+  claim @today == old @today + 1 and @shipments.size == old @shipments.size
   claim every serial: Size { @uses_of(serial) == (old self).uses_of(serial) }
 
-  for edit batch in @batches { batch.pass_day() }
+  for edit shipment in @shipments { shipment.pass_day() }
   @today += 1
 }
 
 // What the customers have paid.
 pub spec fn Register.paid_in(self) -> Int {
-  @batches.sum(batch => batch.chairs.size * batch.receipt.terms.price)
+  @shipments.sum(shipment => shipment.chairs.size * shipment.receipt.terms.price)
 }
 
 // What they've been paid back, which is its price for each chair that broke under warranty.
 pub spec fn Register.paid_back(self) -> Int {
-  @batches.sum(batch => batch.refunded * batch.receipt.terms.price)
+  @shipments.sum(shipment => shipment.refunded * shipment.receipt.terms.price)
 }
 
 pub fn Register.sales(self) -> Int {
   claim result == @paid_in()
 
-  @batches.sum(batch => batch.sales())
+  @shipments.sum(shipment => shipment.sales())
 }
 
 pub fn Register.refunds(self) -> Int {
@@ -219,20 +220,22 @@ pub fn Register.refunds(self) -> Int {
   // However bad the chairs are, the customers never get back more than they paid.
   claim 0 <= result <= @sales()
 
-  @batches.sum(batch => batch.refunds())
+  @shipments.sum(shipment => shipment.refunds())
 }
 
 // The number of chairs that are standing, and have a day or more of their warranty left.
-pub spec fn Batch.still_covered(self) -> Int {
+pub spec fn Shipment.still_covered(self) -> Int {
   @chairs.count(
     chair => chair.life() > @receipt.sittings_a_day * @age and @age < @receipt.terms.years * 360
   )
 }
 
-pub spec fn Register.still_covered(self) -> Int { @batches.sum(batch => batch.still_covered()) }
+pub spec fn Register.still_covered(self) -> Int {
+  @shipments.sum(shipment => shipment.still_covered())
+}
 
 // The number of chairs that could still come back.
-pub fn Batch.outstanding(self) -> Int {
+pub fn Shipment.outstanding(self) -> Int {
   claim result == @still_covered()
 
   if @is_covered() { @chairs.size - @refunded } else { 0 }
@@ -241,7 +244,7 @@ pub fn Batch.outstanding(self) -> Int {
 pub fn Register.outstanding(self) -> Int {
   claim result == @still_covered()
 
-  @batches.sum(batch => batch.outstanding())
+  @shipments.sum(shipment => shipment.outstanding())
 }
 
-pub fn Register.refunded(self) -> Int { @batches.sum(batch => batch.refunded) }
+pub fn Register.refunded(self) -> Int { @shipments.sum(shipment => shipment.refunded) }

@@ -18,7 +18,7 @@ test "the warranty's last day is covered, and the next isn't" {
   expect (register.refunds(), register.outstanding()) == (50, 0)
   pass_days(edit register, 1_000)
   expect (register.sales(), register.refunds()) == (100, 50)
-  expect register.batches[0].seen()
+  expect register.shipments[0].seen()
     == [Observation { sittings: 3_600, broken: :joints }, Observation { sittings: 3_600 }]
 }
 
@@ -45,7 +45,7 @@ test "a shipment's survivors are one group, and there's none if it has no surviv
   pass_days(edit register, 500)
   broken = Group { seen: Observation { sittings: 20, broken: :joints }, chairs: 1 }
   standing = Group { seen: Observation { sittings: 3_600 }, chairs: 2 }
-  expect register.batches[0].groups() == [broken, standing]
-  expect register.batches[1].groups() == [broken]
-  expect register.batches[2].groups().is_empty()
+  expect register.shipments[0].groups() == [broken, standing]
+  expect register.shipments[1].groups() == [broken]
+  expect register.shipments[2].groups().is_empty()
 }

@@ -5,7 +5,8 @@ import ../rules/calendar { first_year }
 import ../rules/game { Game }
 import ../rules/report { Period, periods }
 import ../session
-import ./bar_chart { BarChart, SalesAndRefunds }
+import ./bar_chart { BarChart }
+import ./sales_and_refunds { SalesAndRefunds }
 import ./words { dollars }
 
 data Year {

@@ -6,5 +6,3 @@ line { stroke: var(--rule) }
 .zero { stroke: var(--ink) }
 .up { fill: var(--teal) }
 .down { fill: var(--tomato) }
-.key-up::before { background: var(--teal) }
-.key-down::before { background: var(--tomato) }

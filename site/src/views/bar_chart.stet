@@ -1,7 +1,5 @@
 // Dollars by the quarter, over the factory's whole life.
 import ../rules/calendar { first_year }
-import ../rules/report { periods }
-import ../session
 import ./chart_area { ChartArea }
 import ./chart_keys { ChartKeys }
 import ./plot { across, tick_size }
@@ -79,19 +77,4 @@ fn describe(quarters: [(Int, Int)], position: Int) -> Text {
   amounts = [up, -down].filter(amount => amount != 0).map(dollars)
   "Q{position % 4 + 1} {first_year + position / 4}: "
     + if amounts.is_empty() { "$0" } else { amounts.join(", ") }
-}
-
-pub view SalesAndRefunds() {
-  <section class="panel trade" aria-label="Sales and refunds">
-    <header>
-      <h2>"What goes out, and what comes back"</h2>
-      <p class="legend">
-        <span class="key-up">"Sales each quarter"</span><span class="key-down">"Refunds"</span>
-      </p>
-    </header>
-    <BarChart
-      label="Sales and refunds by quarter"
-      quarters={periods(session.factory, 3).map(quarter => (quarter.sales, quarter.refunds))}
-    />
-  </section>
 }

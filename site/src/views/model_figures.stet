@@ -1,28 +1,28 @@
-import ../rules/report { Record }
+import ../rules/report { ModelTotals }
 import ../session
 import ./to_come { Expected }
 import ./words { dollars }
 
 pub view ModelFigures(position: Int) {
   to_come = session.to_come.get(position) else return
-  record = Record(session.factory, position)
+  totals = ModelTotals(session.factory, position)
 
   <dl class="figures">
     <div>
       <dt>"Sales"</dt>
-      <dd>{dollars(record.sales)}</dd>
-      <dd class="hint">"{record.sold.with_commas()} sold"</dd>
+      <dd>{dollars(totals.sales)}</dd>
+      <dd class="hint">"{totals.sold.with_commas()} sold"</dd>
     </div>
     <div>
       <dt>"Refunds"</dt>
-      <dd class.loss={record.refunds > 0}>{dollars(record.refunds)}</dd>
+      <dd class.loss={totals.refunds > 0}>{dollars(totals.refunds)}</dd>
       <dd class="hint">
-        "{record.refunded.with_commas()} back, {record.outstanding.with_commas()} still covered"
+        "{totals.refunded.with_commas()} back, {totals.outstanding.with_commas()} still covered"
       </dd>
     </div>
     <div>
       <dt>"Earned"</dt>
-      <dd class.loss={record.earned() < 0}>{dollars(record.earned())}</dd>
+      <dd class.loss={totals.earned() < 0}>{dollars(totals.earned())}</dd>
       <dd class="hint">"after materials, before rent"</dd>
     </div>
     <div class="to-come">

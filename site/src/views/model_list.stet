@@ -2,7 +2,7 @@
 import ../art/chair { Portrait }
 import ../navigation
 import ../rules/game { Model }
-import ../rules/report { Record }
+import ../rules/report { ModelTotals }
 import ../session
 import ./plot { across }
 import ./to_come { Expected }
@@ -31,12 +31,12 @@ pub view ModelList(selected: Int? = none) {
 }
 
 view Summary(position: Int, model: Model) {
-  live record = Record(session.factory, position)
+  live totals = ModelTotals(session.factory, position)
 
   <span class="summary">
     <b>{model_name(position, model.design)}</b>
     <small>
-      "{model.opinion.market.label}: {@record.refunded.with_commas()} of {@record.sold.with_commas()} refunded"
+      "{model.opinion.market.label}: {@totals.refunded.with_commas()} of {@totals.sold.with_commas()} refunded"
     </small>
     if session.to_come.get(position) is some(to_come) {
       <span class="to-come">
@@ -44,10 +44,10 @@ view Summary(position: Int, model: Model) {
       </span>
       <span class="to-come">"Worst case: {dollars(to_come.worst)}"</span>
     }
-    if @record.sold > 0 {
+    if @totals.sold > 0 {
       <span class="bar">
-        <span class="refunded" style.width="{across(@record.refunded, @record.sold)}%"></span>
-        <span class="covered" style.width="{across(@record.outstanding, @record.sold)}%"></span>
+        <span class="refunded" style.width="{across(@totals.refunded, @totals.sold)}%"></span>
+        <span class="covered" style.width="{across(@totals.outstanding, @totals.sold)}%"></span>
       </span>
     }
   </span>

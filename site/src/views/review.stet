@@ -3,7 +3,7 @@ import widgets/dialog
 import ../rules/calendar { year_of }
 import ../rules/game { Model }
 import ../rules/parts { Part }
-import ../rules/report { Record }
+import ../rules/report { ModelTotals }
 import ../session
 import ./model_figures { ModelFigures }
 import ./words { model_name, part_name }
@@ -17,7 +17,7 @@ pub view Review(model: Model, on.close) {
   <dialog.AlertDialog class="notice" aria-label="End of sales" on.close={on.close()}>
     <h2>"That's the last of the {model_name(@position, model.design)}"</h2>
     <ModelFigures position={@position}/>
-    if Record(session.factory, @position).sold > 0 {
+    if ModelTotals(session.factory, @position).sold > 0 {
       <p>
         "Don't get attached to the money. Every chair that's still covered is being sat on right now."
       </p>

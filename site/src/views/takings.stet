@@ -1,8 +1,8 @@
 // The sales and refunds so far, beside the newest letter.
 import ../rules/returns { latest_complaint }
 import ../session
-import ./bar_chart { SalesAndRefunds }
 import ./letter { Letter }
+import ./sales_and_refunds { SalesAndRefunds }
 
 pub view Takings() {
   <div class="with-post">

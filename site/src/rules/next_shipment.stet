@@ -3,15 +3,15 @@ import ./calendar { days_a_month }
 import ./game { Game }
 import ./promises
 
-pub data Shipment { days_to_go: Int, chairs: Int, sales: Int }
+pub data NextShipment { days_to_go: Int, chairs: Int, sales: Int }
 
-pub fn next_shipment(game: Game) -> Shipment {
+pub fn next_shipment(game: Game) -> NextShipment {
   require game.stage == :selling
   claim if promises.obeys_the_lease(game) { 1 <= result.days_to_go <= 30 }
 
   model = game.models[game.models.size - 1]
   chairs = model.opinion.monthly_orders(model.terms)
-  Shipment {
+  NextShipment {
     days_to_go: days_a_month - (game.today() - model.launched_on) % days_a_month,
     chairs,
     sales: chairs * model.terms.price,
@@ -29,15 +29,15 @@ pub proof fn goes_out_as_described(was: Game, now: Game) {
   require now.stage == promises.next_stage(was, :pass_day, now)
 
   spec due = next_shipment(was)
-  spec sent = now.register.batches.size - was.register.batches.size
+  spec sent = now.register.shipments.size - was.register.shipments.size
   claim if due.days_to_go == 1 {
     sent == 1
-      and now.register.batches.last() is some(batch)
-      and (batch.size(), batch.sales()) == (due.chairs, due.sales)
+      and now.register.shipments.last() is some(shipment)
+      and (shipment.size(), shipment.sales()) == (due.chairs, due.sales)
   }
 
   claim if due.days_to_go > 1 { sent == 0 and now.stage is :selling | :bankrupt }
   claim if due.days_to_go > 1 and now.stage == :selling {
-    next_shipment(now) == Shipment { ..due, days_to_go: due.days_to_go - 1 }
+    next_shipment(now) == NextShipment { ..due, days_to_go: due.days_to_go - 1 }
   }
 }

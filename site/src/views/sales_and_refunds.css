@@ -1,0 +1,2 @@
+.key-up::before { background: var(--teal) }
+.key-down::before { background: var(--tomato) }
