@@ -179,12 +179,6 @@ pub fn Game.play(edit self, move: Move) -> Bool {
     @models.last()?.is_forgotten == (old self).would_be_forgotten()
   }
 
-  // A day of testing uses up a day of the lease, and sells nothing.
-  claim if move == :pass_day and old @stage == :testing {
-    @register.today == old @register.today + 1
-      and @register.shipments.size == old @register.shipments.size
-  }
-
   if not @allows(move) { return false }
   match move {
     :choose(part) => @design = @design.using(part)

@@ -81,7 +81,8 @@ spec fn remembers(game: Game, market: Market, part: Part) -> Bool {
   }
 }
 
-// Only a passing day moves the date, sells a chair or brings a refund.
+// Only a passing day moves the date, sells a chair or brings a refund. So a day of testing uses up
+// a day of the lease, and sells nothing.
 pub spec fn ships_the_orders(was: Game, move: Move, now: Game) -> Bool {
   if move != :pass_day { return now.register == was.register }
   now.register.today == was.register.today + 1 and ships_what_is_due(was, now)
