@@ -1,10 +1,10 @@
 // What an offer stands to win or lose. It goes only by what's been seen, never by the hidden model.
 import ./books { rent_a_day }
-import ./calendar { days_a_month, days_a_year }
+import ./calendar { days_a_month }
 import ./market { Market, Opinion }
 import ./parts { Design }
 import ./survival { Curve }
-import ./warranty { Terms }
+import ./warranty { Terms, Years, warranty_sittings }
 
 pub data Outcome { percent_returned: Int, profit: Int }
 
@@ -18,11 +18,11 @@ pub data Forecast {
   unlucky: Outcome,
 }
 
-pub fn promised_sittings(market: Market, years: Int) -> Int {
+pub fn promised_sittings(market: Market, years: Years) -> Int {
   // The player is told the same limit that a shipment's refunds go by.
   claim result == market.sittings_a_day * (years * 360)
 
-  market.sittings_a_day * days_a_year * years
+  warranty_sittings(market.sittings_a_day, years)
 }
 
 pub fn Forecast.new(

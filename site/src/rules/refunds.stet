@@ -1,5 +1,4 @@
 // What the chairs that are still covered are expected to cost. The books never go by this.
-import ./calendar { days_a_year }
 import ./knowledge { Knowledge, SeenShipment }
 import ./parts { Design }
 import ./survival { Curve }
@@ -46,25 +45,18 @@ fn ToCome.new(shipments: [SeenShipment], curve: Curve) -> ToCome {
   var expected = 0.0
   for shipment in shipments {
     // The covered chairs are on this curve themselves, and standing, so the divisor isn't zero.
-    lasting = curve.at(warranty_end(shipment)).share / curve.at(shipment.sittings).share
+    lasting = curve.at(shipment.receipt.warranty_end()).share / curve.at(shipment.sittings).share
     expected += F64(stake(shipment)) * (1.0 - lasting)
   }
 
   ToCome {
     expected: expected.round().to_int() else panic("a covered chair isn't on its design's curve"),
     worst: shipments.sum(stake),
-    is_at_least: shipments.any(shipment => not curve.is_known_at(warranty_end(shipment))),
+    is_at_least: shipments.any(shipment => not curve.is_known_at(shipment.receipt.warranty_end())),
   }
 }
 
 fn stake(shipment: SeenShipment) -> Int { shipment.covered * shipment.receipt.terms.price }
-
-fn warranty_end(shipment: SeenShipment) -> Int {
-  // This is the limit that the shipment's refunds go by.
-  claim result == shipment.receipt.sittings_a_day * (shipment.receipt.terms.years * 360)
-
-  shipment.receipt.sittings_a_day * days_a_year * shipment.receipt.terms.years
-}
 
 pub fn total(sums: [ToCome]) -> ToCome {
   ToCome {

@@ -12,8 +12,28 @@ pub type DailySittings = Int where it >= 1
 pub data Terms { price: Price, years: Years }
 pub Terms is Json
 
+// The sittings that a warranty covers. Both what's promised and what's refunded go by this.
+pub fn warranty_sittings(sittings_a_day: DailySittings, years: Years) -> Int {
+  claim result == sittings_a_day * (years * 360)
+
+  sittings_a_day * days_a_year * years
+}
+
 // `model` is the position of the chair's model among those launched.
 pub data Receipt { model: Size, sold_on: Int, terms: Terms, sittings_a_day: DailySittings }
+
+pub fn Receipt.warranty_end(self) -> Int {
+  claim result == @sittings_a_day * (@terms.years * 360)
+
+  warranty_sittings(@sittings_a_day, @terms.years)
+}
+
+// The sittings that a chair has had under its warranty, after so many days in use.
+fn Receipt.covered_sittings(self, age: Int) -> Int {
+  claim result == @sittings_a_day * min(age, @terms.years * 360)
+
+  min(@sittings_a_day * age, @warranty_end())
+}
 
 // Chairs that were sold on the same day, and have been in use for `age` days. They're kept in the
 // order that they'll break, so those that have been paid for are just the first `refunded`.
@@ -54,9 +74,7 @@ pub fn Shipment.refunds(self) -> Int {
 // Whether a chair that broke tomorrow would still be refunded.
 pub fn Shipment.is_covered(self) -> Bool { @age < @receipt.terms.years * days_a_year }
 
-pub fn Shipment.covered_sittings(self) -> Int {
-  @receipt.sittings_a_day * min(@age, @receipt.terms.years * days_a_year)
-}
+pub fn Shipment.covered_sittings(self) -> Int { @receipt.covered_sittings(@age) }
 
 // Nobody writes in once the warranty is over, so that's the last that the factory sees of a chair.
 pub fn Shipment.seen(self) -> List<Observation> {
@@ -148,7 +166,7 @@ pub spec fn Shipment.continues(self, earlier: Shipment) -> Bool {
 fn Shipment.pass_day(edit self) {
   claim @continues(old self) and @age == old @age + 1
 
-  sittings = @receipt.sittings_a_day * min(@age + 1, @receipt.terms.years * days_a_year)
+  sittings = @receipt.covered_sittings(@age + 1)
   var broken = @refunded
   while broken < @chairs.size and @chairs[broken].after(sittings).broken is not none { broken += 1 }
   @age += 1
