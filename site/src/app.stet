@@ -84,7 +84,7 @@ view Notices() {
   } else if @is_helping {
     <Help on.close={@is_helping = false}/>
   } else if navigation.is_reviewing and session.factory.models.last() is some(model) {
-    <Review model={model} on.close={navigation.go_to(:lab)}/>
+    <Review position={session.factory.latest()} model={model} on.close={navigation.go_to(:lab)}/>
   }
 }
 
@@ -119,7 +119,7 @@ view Rooms() {
 view Sales() {
   match session.stage {
     :testing => <Offer/>
-    :selling => if session.factory.models.last() is some(model) { <OnSale model={model}/> }
+    :selling => <OnSale position={session.factory.latest()} model={session.factory.on_sale()}/>
     else => <Ending/>
   }
 }

@@ -114,6 +114,19 @@ pub fn Game.cash(self) -> Int {
 
 pub fn Game.is_over(self) -> Bool { @stage is :retired | :bankrupt }
 
+// The position of the last model to be launched. If a model is on sale, that's the one.
+pub fn Game.latest(self) -> Size {
+  require not @models.is_empty()
+
+  @models.size - 1
+}
+
+pub fn Game.on_sale(self) -> read Model {
+  require @stage == :selling
+
+  @models[@latest()]
+}
+
 // A model sells for a year, or until the lease ends.
 pub fn months_of_sales(launched_on: Int) -> Int {
   min(months_on_sale, (closing_day - launched_on) / days_a_month)
@@ -140,7 +153,7 @@ pub fn Game.opinion_given(self, market: Market, remembered: [Model]) -> Opinion 
 pub fn Game.would_be_forgotten(self) -> Bool {
   require @stage == :selling
 
-  @today() - @models[@models.size - 1].launched_on < days_a_month
+  @today() - @on_sale().launched_on < days_a_month
 }
 
 pub fn Game.allows(self, move: Move) -> Bool {
@@ -186,7 +199,7 @@ pub fn Game.play(edit self, move: Move) -> Bool {
     :load(rig) => @load(rig)
     :stop(rig) => @lab.clear(rig)
     :launch(market, terms) => @launch(@opinion(market), terms)
-    :revise(terms) => @models[@models.size - 1].terms = terms
+    :revise(terms) => @models[@latest()].terms = terms
     :withdraw => @withdraw()
     :pass_day => @pass_day()
   }
@@ -236,7 +249,7 @@ pub fn Game.launch(edit self, opinion: Opinion, terms: Terms) {
 fn Game.withdraw(edit self) {
   is_forgotten = @would_be_forgotten()
   @return_to_lab()
-  @models[@models.size - 1].is_forgotten = is_forgotten
+  @models[@latest()].is_forgotten = is_forgotten
 }
 
 // The factory closes once it's too late to sell anything more.
@@ -296,8 +309,8 @@ fn Game.ship_if_due(edit self) {
   spec unit_cost = old @models[@models.size - 1].design.cost()
   claim @costs.materials == old @costs.materials + (@chairs_built - old @chairs_built) * unit_cost
 
-  latest = @models.size - 1
-  model = @models[latest]
+  position = @latest()
+  model = @on_sale()
   days = @today() - model.launched_on
   if days % days_a_month != 0 { return }
 
@@ -313,7 +326,7 @@ fn Game.ship_if_due(edit self) {
     chairs.push(build_next(@seed, model.design, edit @chairs_built))
   }
 
-  @register.sell(latest, model.terms, model.opinion.market.sittings_a_day, chairs)
+  @register.sell(position, model.terms, model.opinion.market.sittings_a_day, chairs)
   @costs.materials += chairs.size * model.design.cost()
   if days / days_a_month == months_of_sales(model.launched_on) { @return_to_lab() }
 }

@@ -9,7 +9,7 @@ pub fn next_shipment(game: Game) -> NextShipment {
   require game.stage == :selling
   claim if promises.obeys_the_lease(game) { 1 <= result.days_to_go <= 30 }
 
-  model = game.models[game.models.size - 1]
+  model = game.on_sale()
   chairs = model.opinion.monthly_orders(model.terms)
   NextShipment {
     days_to_go: days_a_month - (game.today() - model.launched_on) % days_a_month,

@@ -13,15 +13,14 @@ import ./takings { Takings }
 import ./terms { TermsFields }
 import ./words { come_back, model_name, not_known_that_far, other_company }
 
-pub view OnSale(model: Model) {
-  live position = session.factory.models.size - 1
+pub view OnSale(position: Int, model: Model) {
   live month = (session.today - model.launched_on) / days_a_month + 1
-  live chairs = typical_ten(seen_of(session.factory, @position))
+  live chairs = typical_ten(seen_of(session.factory, position))
 
   <div class="desk main-first">
     <div class="pile">
       <section class="panel" aria-label="Terms">
-        <h2>{model_name(@position, model.design)}</h2>
+        <h2>{model_name(position, model.design)}</h2>
         <TermsFields
           terms={model.terms}
           opinion={model.opinion}
@@ -47,7 +46,7 @@ pub view OnSale(model: Model) {
           design={model.design}
           chairs={@chairs[..min(@chairs.size, @month)]}
         />
-        <ModelFigures position={@position}/>
+        <ModelFigures position={position}/>
       </section>
       <Takings/>
     </div>

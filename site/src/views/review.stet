@@ -8,16 +8,15 @@ import ../session
 import ./model_figures { ModelFigures }
 import ./words { model_name, part_name }
 
-pub view Review(model: Model, on.close) {
-  live position = session.factory.models.size - 1
+pub view Review(position: Int, model: Model, on.close) {
   live is_open = session.stage == :testing
   live new_parts =
     Part.all.filter(part => year_of(model.launched_on) < part.since <= year_of(session.today))
 
   <dialog.AlertDialog class="notice" aria-label="End of sales" on.close={on.close()}>
-    <h2>"That's the last of the {model_name(@position, model.design)}"</h2>
-    <ModelFigures position={@position}/>
-    if ModelTotals(session.factory, @position).sold > 0 {
+    <h2>"That's the last of the {model_name(position, model.design)}"</h2>
+    <ModelFigures position={position}/>
+    if ModelTotals(session.factory, position).sold > 0 {
       <p>
         "Don't get attached to the money. Every chair that's still covered is being sat on right now."
       </p>
