@@ -1,8 +1,9 @@
 // What an offer stands to win or lose. It goes only by what's been seen, never by the hidden model.
 import ./books { rent_a_day }
+import ./by_parts { ByParts }
 import ./calendar { days_a_month }
 import ./market { Market, Opinion }
-import ./parts { Design }
+import ./parts { Design, Part }
 import ./survival { Curve }
 import ./warranty { Terms, Years, warranty_sittings }
 
@@ -40,22 +41,34 @@ pub fn Forecast.new(
     chairs,
     sales,
     margin,
-    lucky: outcome(standing.high, sales, margin),
-    as_tested: outcome(standing.share, sales, margin),
-    unlucky: outcome(standing.low, sales, margin),
+    lucky: outcome(percent_back(standing.high), sales, margin),
+    as_tested: outcome(percent_back(standing.share), sales, margin),
+    unlucky: outcome(percent_back(standing.low), sales, margin),
   }
 }
 
-// The same offer, if another share of its chairs outlasts the warranty.
-pub fn Forecast.outcome_at(self, share_standing: F64) -> Outcome {
-  outcome(share_standing, @sales, @margin)
+// The same offer, if another share of its chairs comes back.
+pub fn Forecast.outcome_at(self, percent_returned: Int) -> Outcome {
+  outcome(percent_returned, @sales, @margin)
+}
+
+fn outcome(percent_returned: Int, sales: Int, margin: Int) -> Outcome {
+  Outcome { percent_returned, profit: margin - sales * percent_returned / 100 }
 }
 
 pub fn percent_back(share_standing: F64) -> Int {
   100 - (100.0 * share_standing).round().to_int_clamped(0, 100)
 }
 
-fn outcome(share_standing: F64, sales: Int, margin: Int) -> Outcome {
-  percent_returned = percent_back(share_standing)
-  Outcome { percent_returned, profit: margin - sales * percent_returned / 100 }
+// What comes back on a warranty, going by the design's parts. The `unknown` ones could make it
+// more.
+pub data PartsRisk { percent_returned: Int, unknown: List<Part> }
+
+pub fn PartsRisk.new(parts: ByParts, promised: Int) -> PartsRisk {
+  PartsRisk {
+    percent_returned: percent_back(parts.share_at(promised)),
+    unknown: parts.unknown_at(promised),
+  }
 }
+
+pub fn PartsRisk.is_at_least(self) -> Bool { not @unknown.is_empty() }

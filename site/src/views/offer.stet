@@ -1,7 +1,7 @@
 // Choosing who to sell to and on what terms, beside what is known of the risk.
 import ../art/scene { Scene }
 import ../navigation
-import ../rules/forecast { Forecast, Outcome, promised_sittings }
+import ../rules/forecast { Forecast, Outcome, PartsRisk, promised_sittings }
 import ../rules/game { months_of_sales }
 import ../rules/knowledge { Evidence }
 import ../rules/market { Market }
@@ -19,7 +19,7 @@ live opinion = session.factory.opinion(@chosen)
 live months = months_of_sales(session.today)
 live promised = promised_sittings(@chosen, @draft.years)
 live odds = Forecast(session.design, @opinion, @draft, @months, session.evidence.curve)
-live unknown = session.by_parts.unknown_at(@promised)
+live parts_risk = PartsRisk(session.by_parts, @promised)
 
 fn launch() {
   session.play(:launch(@chosen, @draft))
@@ -53,13 +53,13 @@ pub view Offer() {
         <Chance label="If you're unlucky" outcome={@odds.unlucky}/>
         <Chance
           label="Going by its parts"
-          outcome={@odds.outcome_at(session.by_parts.share_at(@promised))}
-          is_at_least={not @unknown.is_empty()}
+          outcome={@odds.outcome_at(@parts_risk.percent_returned)}
+          is_at_least={@parts_risk.is_at_least()}
         />
       </dl>
-      if not @unknown.is_empty() {
+      if @parts_risk.is_at_least() {
         <p class="hint" id="unknown-parts">
-          "By its parts it could be worse. {not_known_that_far(@unknown)}"
+          "By its parts it could be worse. {not_known_that_far(@parts_risk.unknown)}"
         </p>
       }
     </section>

@@ -2,7 +2,7 @@
 import ../art/scene { Scene }
 import ../navigation
 import ../rules/calendar { days_a_month }
-import ../rules/forecast { percent_back, promised_sittings }
+import ../rules/forecast { PartsRisk, percent_back, promised_sittings }
 import ../rules/game { Model, months_of_sales }
 import ../rules/returns { seen_of, typical_ten }
 import ../session
@@ -55,7 +55,7 @@ pub view OnSale(position: Int, model: Model) {
 
 // The share that comes back on a warranty of so many sittings.
 view Risk(promised: Int) {
-  live unknown = session.by_parts.unknown_at(promised)
+  live parts_risk = PartsRisk(session.by_parts, promised)
   curve = session.evidence.curve
 
   <dl class="facts risk">
@@ -65,13 +65,11 @@ view Risk(promised: Int) {
     </div>
     <div>
       <dt>"By its parts"</dt>
-      <dd>
-        {come_back(percent_back(session.by_parts.share_at(promised)), not @unknown.is_empty())}
-      </dd>
+      <dd>{come_back(@parts_risk.percent_returned, @parts_risk.is_at_least())}</dd>
     </div>
   </dl>
   <p class="hint">
-    if not @unknown.is_empty() { "{not_known_that_far(@unknown)} " }
+    if @parts_risk.is_at_least() { "{not_known_that_far(@parts_risk.unknown)} " }
     {other_company}
   </p>
 }
