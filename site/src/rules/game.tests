@@ -1,4 +1,4 @@
-import ./survival { Curve }
+import ./survival { Curve, one_by_one }
 import ./wear { Observation, seed_with }
 
 pub fn pass_days(edit game: Game, days: Int) {
@@ -75,7 +75,7 @@ test "chairs wear out in customers' hands as they did on the rigs" {
   pass_days(edit game, 30)
   expect game.play(:withdraw)
   pass_days(edit game, 1_200)
-  in_schools = Curve(game.register.shipments[0].seen())
+  in_schools = Curve(one_by_one(game.register.shipments[0].groups()))
   for sittings in 0..30_000 by 1_000 {
     expect in_schools.at(sittings).share.is_near(on_rigs.at(sittings).share, 0.12)
   }
@@ -91,7 +91,8 @@ test "customers get the very next chairs off the line, duds and all" {
   first = List.filled_by(256, i => wear.build(seed, first_design, 2 + i).after(600))
   second = List.filled_by(256, i => wear.build(seed, first_design, 258 + i).after(150))
   expect (first + second).any(seen => seen.sittings < 100)
-  expect game.register.shipments.map(shipment => shipment.seen().map(seen => seen.sittings))
+  sold = game.register.shipments.map(shipment => one_by_one(shipment.groups()))
+  expect sold.map(chairs => chairs.map(seen => seen.sittings))
     == [first, second].map(chairs => chairs.map(seen => seen.sittings).sorted())
 }
 

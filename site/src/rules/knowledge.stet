@@ -11,8 +11,8 @@ import ./wear { Observation }
 // `covered` of them could still come back.
 pub data SeenShipment { design: Design, receipt: Receipt, sittings: Int, covered: Size }
 
-// Chairs of one design, of which the same has been seen.
-data Sighting { design: Design, group: Group }
+// Chairs of one design, of which the same has been seen. A sample belongs to no `model`.
+data Sighting { design: Design, model: Size? = none, group: Group }
 
 // `sightings` has every chair, whether tested or sold. They're sorted once here, since that's the
 // slowest part of making a curve.
@@ -106,7 +106,7 @@ fn sightings_of(design: Design, shipment: Shipment) -> List<Sighting> {
   }
 
   groups = shipment.groups()
-  sightings = groups.map(group => Sighting { design, group })
+  sightings = groups.map(group => Sighting { design, model: shipment.receipt.model, group })
 
   prove every wanted: Design {
     every at: Int {
@@ -176,6 +176,13 @@ fn Knowledge.part_groups(self, part: Part) -> List<Group> {
   @sightings
     .filter(one => one.design.part(slot) == part)
     .map(one => Group { ..one.group, seen: seen_of_part(one.group.seen, slot) })
+}
+
+// The chairs that were sold of the model at this position.
+pub fn Knowledge.model_groups(self, model: Size) -> List<Group> {
+  claim survival.is_in_order(result)
+
+  @sightings.filter(one => one.model == model).map(one => one.group)
 }
 
 // If another part broke first, this one survived up to and including that sitting.

@@ -10,7 +10,7 @@ import ./market { Market, Opinion }
 import ./parts { Design, Part, Slot, first_design }
 import ./refunds
 import ./report { ModelTotals }
-import ./survival { Curve }
+import ./survival { Curve, one_by_one }
 import ./warranty { Terms }
 import ./wear { Chair, Observation, Seed }
 
@@ -285,6 +285,11 @@ fn Pair.compare_estimates(self) {
     @plain.trials.map(trial => trial.design) + @plain.models.map(model => model.design)
   ) {
     expect_same(known.of_design(design), @plain.chairs(other => other == design))
+  }
+
+  for model in 0..@plain.models.size {
+    sold = @plain.sales.filter(sale => sale.model == model).map(sale => @plain.last_seen(sale))
+    expect in_order(one_by_one(known.model_groups(model))) == in_order(sold)
   }
 
   parts = Map.of(Part.all, part => (part, known.of_part(part)))

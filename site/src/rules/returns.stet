@@ -1,12 +1,38 @@
 // What the returns desk has learned from the chairs that came back.
 import ./game { Game }
+import ./knowledge { Knowledge }
 import ./parts { Slot }
 import ./report { shipments_of }
+import ./survival { Curve, Group }
 import ./warranty { Receipt }
 import ./wear { Observation }
 
-pub fn seen_of(game: Game, model: Int) -> List<Observation> {
-  shipments_of(game, model).flat_map(shipment => shipment.seen())
+// What's been seen of the chairs that one model sold.
+pub type InUse { groups: List<Group> }
+  claim survival.is_in_order(@groups)
+
+pub fn InUse.new(known: Knowledge, model: Size) -> InUse {
+  InUse { groups: known.model_groups(model) }
+}
+
+pub fn InUse.count(self, is_wanted: fn(Observation) -> Bool) -> Int {
+  @groups.sum(group => if is_wanted(group.seen) { group.chairs } else { 0 })
+}
+
+pub fn InUse.curve(self) -> Curve { Curve.of_groups(@groups) }
+
+// Picks ten chairs that stand for a tenth each, and returns the part that broke in each. They're
+// the middle one of each tenth, with the chairs lined up by their fates.
+pub fn InUse.typical_ten(self) -> List<Slot?> {
+  sold = @count(_ => true)
+  fates: List<Slot?> = [none, :legs, :joints, :seat]
+  var ten = List<Slot?>(), lined_up = 0
+  for fate in fates {
+    lined_up += @count(chair => chair.broken == fate)
+    while ten.size < 10 and (2 * ten.size + 1) * sold / 20 < lined_up { ten.push(fate) }
+  }
+
+  ten
 }
 
 pub data Complaint { day: Int, slot: Slot, receipt: Receipt }
@@ -30,11 +56,4 @@ pub fn latest_complaint(game: Game) -> Complaint? {
   var all = List<Complaint>()
   for model in 0..game.models.size { all.append(complaints(game, model)) }
   all.max_by(complaint => complaint.day)
-}
-
-// Picks ten chairs that stand for a tenth each, and returns the part that broke in each.
-pub fn typical_ten(seen: [Observation]) -> List<Slot?> {
-  if seen.is_empty() { return [] }
-  fates = seen.map(chair => chair.broken).sorted_by(fate => fate.map(slot => Int(slot)) else -1)
-  List.filled_by(10, tenth => fates[(2 * tenth + 1) * fates.size / 20])
 }

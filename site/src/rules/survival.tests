@@ -92,9 +92,12 @@ test "more sittings never leave more chairs standing, at either end of the range
   }
 }
 
+pub fn one_by_one(groups: [Group]) -> List<Observation> {
+  groups.flat_map(group => List.filled(group.chairs, group.seen))
+}
+
 test "a group counts just as its chairs would one by one" (tests: Tests) {
   groups =
     in_order(observe(tests)).map(group => Group { ..group, chairs: 1 + group.seen.sittings % 3 })
-  chairs = groups.flat_map(group => List.filled(group.chairs, group.seen))
-  expect Curve.of_groups(groups) == Curve(chairs)
+  expect Curve.of_groups(groups) == Curve(one_by_one(groups))
 }

@@ -76,24 +76,6 @@ pub fn Shipment.is_covered(self) -> Bool { @age < @receipt.terms.years * days_a_
 
 pub fn Shipment.covered_sittings(self) -> Int { @receipt.covered_sittings(@age) }
 
-// Nobody writes in once the warranty is over, so that's the last that the factory sees of a chair.
-pub fn Shipment.seen(self) -> List<Observation> {
-  spec warranted = @receipt.sittings_a_day * min(@age, @receipt.terms.years * 360)
-  claim result.size == @chairs.size
-  claim every i, seen in result { seen.sittings == min(warranted, @chairs[i].life()) }
-
-  // The returns desk shows as broken just those chairs that were paid for.
-  claim every i, seen in result { (seen.broken is not none) == (i < @refunded) }
-
-  // And it blames the part that gave out.
-  claim every i, seen in result {
-    if seen.broken is some(slot) { @chairs[i].life_of(slot) == @chairs[i].life() }
-  }
-
-  sittings = @covered_sittings()
-  @chairs.map(chair => chair.after(sittings))
-}
-
 // The number of chairs that have had this sitting, under warranty and by today.
 pub spec fn Shipment.reaching(self, sittings: Int) -> Int {
   warranted = @receipt.sittings_a_day * min(@age, @receipt.terms.years * 360)
@@ -108,13 +90,18 @@ pub spec fn Shipment.breaking(self, sittings: Int, slot: Slot?) -> Int {
   })
 }
 
-// The same as `seen`, with the survivors in one group.
+// What's been seen of these chairs, with the survivors in one group. Nobody writes in once the
+// warranty is over, so that's the last that the factory sees of a chair.
 pub fn Shipment.groups(self) -> List<Group> {
   claim every at: Int { count_reaching(result, at) == @reaching(at) }
   claim every at: Int { count_breaking(result, at) == @breaking(at, none) }
   claim every at: Int {
     every slot: Slot { count_blaming(result, at, slot) == @breaking(at, slot) }
   }
+
+  // Every chair is there, and those that show as broken are as many as were paid for.
+  claim result.sum(group => group.chairs) == @chairs.size
+  claim result.sum(group => if group.seen.broken is none { 0 } else { group.chairs }) == @refunded
 
   sittings = @covered_sittings()
   var groups = @chairs[..@refunded].map(chair => Group {

@@ -1,3 +1,4 @@
+import ./survival { one_by_one }
 import ./wear { chair_of }
 
 fn chairs_lasting(lives: [Int]) -> List<Chair> {
@@ -18,7 +19,7 @@ test "the warranty's last day is covered, and the next isn't" {
   expect (register.refunds(), register.outstanding()) == (50, 0)
   pass_days(edit register, 1_000)
   expect (register.sales(), register.refunds()) == (100, 50)
-  expect register.shipments[0].seen()
+  expect one_by_one(register.shipments[0].groups())
     == [Observation { sittings: 3_600, broken: :joints }, Observation { sittings: 3_600 }]
 }
 

@@ -4,7 +4,7 @@ import ../navigation
 import ../rules/calendar { days_a_month }
 import ../rules/forecast { PartsRisk, percent_back, promised_sittings }
 import ../rules/game { Model, months_of_sales }
-import ../rules/returns { seen_of, typical_ten }
+import ../rules/returns { InUse }
 import ../session
 import ./clock { ClockButtons }
 import ./model_figures { ModelFigures }
@@ -15,7 +15,7 @@ import ./words { come_back, model_name, not_known_that_far, other_company }
 
 pub view OnSale(position: Int, model: Model) {
   live month = (session.today - model.launched_on) / days_a_month + 1
-  live chairs = typical_ten(seen_of(session.factory, position))
+  live chairs = InUse(session.known, position).typical_ten()
 
   <div class="desk main-first">
     <div class="pile">

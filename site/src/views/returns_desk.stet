@@ -4,9 +4,7 @@ import ../navigation
 import ../rules/game { Model }
 import ../rules/knowledge { Evidence }
 import ../rules/parts { Slot }
-import ../rules/returns { complaints, seen_of, typical_ten }
-import ../rules/survival { Curve }
-import ../rules/wear { Observation }
+import ../rules/returns { InUse, complaints }
 import ../session
 import ./letter { Letter }
 import ./model_figures { ModelFigures }
@@ -31,7 +29,7 @@ pub view ReturnsDesk() {
 }
 
 view Postmortem(position: Int, model: Model) {
-  live seen = seen_of(session.factory, position)
+  live in_use = InUse(session.known, position)
   live tests = Evidence.of_samples(session.factory.lab.results(model.design))
 
   <div class="pile">
@@ -41,15 +39,15 @@ view Postmortem(position: Int, model: Model) {
         <p class="legend" id="causes">
           for slot in Slot.all {
             <span data-slot={slot.name}>
-              "{part_name(model.design.part(slot))}: {@seen.count(chair => chair.broken == slot).with_commas()}"
+              "{part_name(model.design.part(slot))}: {@in_use.count(chair => chair.broken == slot).with_commas()}"
             </span>
           }
         </p>
       </header>
-      <Scene market={model.opinion.market} design={model.design} chairs={typical_ten(@seen)}/>
+      <Scene market={model.opinion.market} design={model.design} chairs={@in_use.typical_ten()}/>
       <ModelFigures position={position}/>
-      <p id="verdict">{verdict(model, @seen)}</p>
-      <SurvivalChart evidence={@tests} customers={Curve(@seen)}/>
+      <p id="verdict">{verdict(model, @in_use)}</p>
+      <SurvivalChart evidence={@tests} customers={@in_use.curve()}/>
     </section>
     <div class="letters">
       for i, complaint in complaints(session.factory, position) key i {
@@ -59,14 +57,14 @@ view Postmortem(position: Int, model: Model) {
   </div>
 }
 
-fn verdict(model: Model, seen: [Observation]) -> Text {
-  broken = seen.filter(chair => chair.broken is not none)
-  if broken.is_empty() { return "Not one has come back." }
+fn verdict(model: Model, in_use: InUse) -> Text {
+  broken = in_use.count(chair => chair.broken is not none)
+  if broken == 0 { return "Not one has come back." }
   if model.longest_test == 0 {
     return "You launched this untested, so your customers did the testing."
   }
 
-  missed = broken.count(chair => chair.sittings > model.longest_test)
+  missed = in_use.count(chair => chair.broken is not none and chair.sittings > model.longest_test)
   "Your tests had reached {model.longest_test.with_commas()} sittings at the launch. "
-    + "{100 * missed / broken.size}% of the returns broke later than that."
+    + "{100 * missed / broken}% of the returns broke later than that."
 }
