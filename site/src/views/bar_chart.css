@@ -1,5 +1,4 @@
-.frame { position: relative; padding: 0.5rem 0 1.4rem 3rem }
-.bars { display: block; width: 100%; height: 10rem; overflow: visible }
+.bars { height: 10rem; margin: 0.5rem 0 1.4rem 3rem }
 text { fill: var(--faded); font-size: 0.72rem }
 .amount { text-anchor: end }
 line { stroke: var(--rule) }

@@ -1,13 +1,13 @@
 // Dollars by the quarter, over the factory's whole life.
 import ../rules/calendar { first_year }
-import ./chart_area { ChartArea }
-import ./chart_keys { ChartKeys }
+import ./chart { Chart, Keys }
 import ./plot { across, tick_size }
 import ./words { dollars, thousands }
 
 // Each quarter has an amount to draw above the line, and one to draw below it.
 pub view BarChart(label: Str, quarters: List<(Int, Int)>) {
-  // The quarter that a finger or the keyboard has moved to.
+  // The quarter that a finger or the keyboard has moved to. It's kept as a position, and not as a
+  // way across, so that the reading stays on its bar when more years squeeze in.
   var picked = 0
 
   live years = max(10, quarters.size.ceil_div(4))
@@ -23,53 +23,55 @@ pub view BarChart(label: Str, quarters: List<(Int, Int)>) {
     @picked = (way * F64(4 * @years)).floor().to_int_clamped(0, max(quarters.size - 1, 0))
   }
 
-  <div class="frame">
-    <ChartArea class="bars" aria-label={label} on.touch={pick_at(value)}>
-      for level in 0..=@levels {
-        y = across(level, @levels)
-        <line class.zero={level == @above} x2="100%" y1="{y}%" y2="{y}%"/>
-        <text class="amount" x="-8" y="{y}%" dy="4">
-          if level > @above { "−" }
-          "${thousands((@above - level).abs() * @tick)}"
-        </text>
-      }
-      for year in 0..@years by @years.ceil_div(5) {
-        <text x="{across(year, @years)}%" y="100%" dy="17">"{first_year + year}"</text>
-      }
-      for i, (up, down) in quarters key i {
-        x = across(i, 4 * @years)
-        width = across(1, 5 * @years)
-        <g>
-          <title>{describe(quarters, i)}</title>
-          <rect
-            class="up"
-            x="{x}%"
-            width="{width}%"
-            y="{across(@above * @tick - up, @height)}%"
-            height="{across(up, @height)}%"
-          />
-          <rect
-            class="down"
-            x="{x}%"
-            width="{width}%"
-            y="{across(@above, @levels)}%"
-            height="{across(down, @height)}%"
-          />
-        </g>
-      }
-    </ChartArea>
-    if not quarters.is_empty() {
-      // A new factory has fewer quarters than the one before it.
-      position = min(@picked, quarters.size - 1)
-      <ChartKeys
-        label="Read the chart: {label}"
-        position={position}
-        last={quarters.size - 1}
-        caption={describe(quarters, position)}
-        on.move={@picked = value}
-      />
+  <Chart
+    class="bars"
+    aria-label={label}
+    keys={keys_at(@picked, label, quarters)}
+    on.step={@picked = value}
+    on.touch={pick_at(value)}
+  >
+    for level in 0..=@levels {
+      y = across(level, @levels)
+      <line class.zero={level == @above} x2="100%" y1="{y}%" y2="{y}%"/>
+      <text class="amount" x="-8" y="{y}%" dy="4">
+        if level > @above { "−" }
+        "${thousands((@above - level).abs() * @tick)}"
+      </text>
     }
-  </div>
+    for year in 0..@years by @years.ceil_div(5) {
+      <text x="{across(year, @years)}%" y="100%" dy="17">"{first_year + year}"</text>
+    }
+    for i, (up, down) in quarters key i {
+      x = across(i, 4 * @years)
+      width = across(1, 5 * @years)
+      <g>
+        <title>{describe(quarters, i)}</title>
+        <rect
+          class="up"
+          x="{x}%"
+          width="{width}%"
+          y="{across(@above * @tick - up, @height)}%"
+          height="{across(up, @height)}%"
+        />
+        <rect
+          class="down"
+          x="{x}%"
+          width="{width}%"
+          y="{across(@above, @levels)}%"
+          height="{across(down, @height)}%"
+        />
+      </g>
+    }
+  </Chart>
+}
+
+fn keys_at(picked: Int, label: Str, quarters: [(Int, Int)]) -> Keys? {
+  if quarters.is_empty() { return none }
+  last = quarters.size - 1
+
+  // A new factory has fewer quarters than the one before it.
+  position = min(picked, last)
+  Keys { label: "Read the chart: {label}", position, last, caption: describe(quarters, position) }
 }
 
 fn describe(quarters: [(Int, Int)], position: Int) -> Text {

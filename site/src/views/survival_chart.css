@@ -1,6 +1,5 @@
-.frame { position: relative; padding: 1.5rem 0.9rem 2.8rem 3.7rem }
+.survival { height: 10.5rem; margin: 1.5rem 0.9rem 2.8rem 3.7rem }
 svg { overflow: visible }
-.survival { display: block; width: 100%; height: 10.5rem }
 text { fill: var(--faded); font-size: 0.72rem; text-anchor: middle }
 .side, .flipped { text-anchor: end }
 .remaining { fill: var(--teal); font-weight: 700 }

@@ -3,12 +3,14 @@ import ../rules/by_parts { ByParts }
 import ../rules/knowledge { Evidence }
 import ../rules/parts { Part, Slot }
 import ../rules/survival { Curve }
-import ./chart_area { ChartArea }
-import ./chart_keys { ChartKeys }
+import ./chart { Chart, Keys }
 import ./plot { across, band, down, staircase, staircase_by_parts, tick_size }
 import ./words { counted, other_company, part_name, percent, thousands }
 
 const ticks = 5
+
+// A reading is at a multiple of this, which is also as far as an arrow key moves it.
+const sittings_a_step = 100
 
 // `promised` marks the end of a warranty, and `customers` is a second curve, made from returns.
 // `part` is given if the chart is of one part, and not of whole chairs.
@@ -19,67 +21,65 @@ pub view SurvivalChart(
   by_parts: ByParts? = none,
   part: Part? = none,
 ) {
-  // How far across the chart the mouse, a finger or the keyboard has gone, from 0 to 1.
+  // How far across the chart the mouse, a finger or the keyboard has gone, from 0 to 1. It isn't
+  // kept in sittings, since the axis grows during a test, and the reading has to stay under the
+  // mouse.
   var pointer: F64? = none
 
   live subject = if part is some(one) { " for {part_name(one)}" } else { "" }
   live reach = max(evidence.curve.reach, max(customers?.reach else 0, by_parts?.reach() else 0))
   live tick = tick_size(max(@reach, max(promised else 0, 20_000)), ticks)
   live width = @tick * ticks
-  live sittings = match @pointer {
-    some(way) => 100 * (way * F64(@width) / 100.0).round().to_int_clamped(0, @width / 100)
-    none => evidence.curve.reach
+  live sittings = @pointer.map(way => nearest_step(way, @width)) else evidence.curve.reach
+  live keys = Keys {
+    label: "Read the survival chart{@subject}",
+    position: @sittings / sittings_a_step,
+    last: @width / sittings_a_step,
+    caption: "{@sittings.with_commas()} sittings",
   }
 
   <figure>
-    <div class="frame">
-      <ChartArea
-        class="survival"
-        aria-label="Survival chart{@subject}"
-        on.touch={@pointer = value}
-        on.pointermove={if not event.touch { @pointer = event.x / event.width }}
-        on.pointerleave={if not event.touch { @pointer = none }}
-      >
-        <Unknown
-          from={across(evidence.curve.reach, @width)}
-          top={down(evidence.curve.last.high)}
-          is_shown={evidence.curve.last.share > 0.0}
-        />
-        <Axes tick={@tick} evidence={evidence}/>
-        <svg viewBox="0 0 100 100" preserveAspectRatio="none">
-          <path class="band" d={band(evidence.curve, @width)}/>
-          <path class="tested" d={staircase(evidence.curve, @width)}/>
-          if by_parts is some(parts) {
-            <path class="by-parts" d={staircase_by_parts(parts, @width)}/>
-          }
-          if customers is some(returns) { <path class="customers" d={staircase(returns, @width)}/> }
-        </svg>
-        if promised is some(end) { <Promise x={across(end, @width)}/> }
-        for i, test in evidence.samples key i {
-          <Marker
-            x={across(test.sittings, @width)}
-            y={down(evidence.curve.at(test.sittings).share)}
-            broken={test.broken}
-          />
-        }
-        if @pointer is not none {
-          <line
-            class="cursor"
-            x1="{across(@sittings, @width)}%"
-            x2="{across(@sittings, @width)}%"
-            y2="100%"
-          />
-        }
-      </ChartArea>
-      <ChartKeys
-        label="Read the survival chart{@subject}"
-        position={@sittings / 100}
-        last={@width / 100}
-        caption="{@sittings.with_commas()} sittings"
-        on.move={@pointer = F64(100 * value) / F64(@width)}
-        on.blur={@pointer = none}
+    <Chart
+      class="survival"
+      aria-label="Survival chart{@subject}"
+      keys={@keys}
+      on.step={@pointer = F64(value * sittings_a_step) / F64(@width)}
+      on.touch={@pointer = value}
+      on.leave={@pointer = none}
+      on.pointermove={if not event.touch { @pointer = event.x / event.width }}
+      on.pointerleave={if not event.touch { @pointer = none }}
+    >
+      <Unknown
+        from={across(evidence.curve.reach, @width)}
+        top={down(evidence.curve.last.high)}
+        is_shown={evidence.curve.last.share > 0.0}
       />
-    </div>
+      <Axes tick={@tick} evidence={evidence}/>
+      <svg viewBox="0 0 100 100" preserveAspectRatio="none">
+        <path class="band" d={band(evidence.curve, @width)}/>
+        <path class="tested" d={staircase(evidence.curve, @width)}/>
+        if by_parts is some(parts) {
+          <path class="by-parts" d={staircase_by_parts(parts, @width)}/>
+        }
+        if customers is some(returns) { <path class="customers" d={staircase(returns, @width)}/> }
+      </svg>
+      if promised is some(end) { <Promise x={across(end, @width)}/> }
+      for i, test in evidence.samples key i {
+        <Marker
+          x={across(test.sittings, @width)}
+          y={down(evidence.curve.at(test.sittings).share)}
+          broken={test.broken}
+        />
+      }
+      if @pointer is not none {
+        <line
+          class="cursor"
+          x1="{across(@sittings, @width)}%"
+          x2="{across(@sittings, @width)}%"
+          y2="100%"
+        />
+      }
+    </Chart>
     <figcaption>
       <Legend part={part} has_customers={customers is not none} has_parts={by_parts is not none}/>
       if customers is none { <p class="hint basis">{basis(evidence)}</p> }
@@ -98,6 +98,12 @@ pub view SurvivalChart(
       }
     </figcaption>
   </figure>
+}
+
+// The sittings to read at this way across a chart that's `width` sittings wide.
+fn nearest_step(way: F64, width: Int) -> Int {
+  steps = way * F64(width) / F64(sittings_a_step)
+  sittings_a_step * steps.round().to_int_clamped(0, width / sittings_a_step)
 }
 
 fn basis(evidence: Evidence) -> Text {
