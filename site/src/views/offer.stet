@@ -35,7 +35,7 @@ pub view Offer() {
         <h2>"The gamble on {session.design.label()}"</h2>
         <p id="coverage">{coverage(session.evidence, @promised)}</p>
       </div>
-      <SurvivalChart evidence={session.evidence} by_parts={session.by_parts} promised={@promised}/>
+      <SurvivalChart evidence={session.evidence} subject={:offer(session.by_parts, @promised)}/>
       <dl class="figures">
         <Chance label="Profit if you're lucky" outcome={@odds.lucky}/>
         <Chance

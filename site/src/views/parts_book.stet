@@ -69,7 +69,7 @@ pub view PartsBook() {
       </select>
     </header>
     if @tried.first_where(((part, _)) => part == @charted) is some((part, evidence)) {
-      <SurvivalChart evidence={evidence} part={part}/>
+      <SurvivalChart evidence={evidence} subject={:part(part)}/>
     }
     <data_table.Table table={@pages} label="Parts">
       view cell(entry, field) {

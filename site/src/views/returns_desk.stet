@@ -47,7 +47,7 @@ view Postmortem(position: Int, model: Model) {
       <Scene market={model.opinion.market} design={model.design} chairs={@in_use.typical_ten()}/>
       <ModelFigures position={position}/>
       <p id="verdict">{verdict(model, @in_use)}</p>
-      <SurvivalChart evidence={@tests} customers={@in_use.curve()}/>
+      <SurvivalChart evidence={@tests} subject={:returns(@in_use.curve())}/>
     </section>
     <div class="letters">
       for i, complaint in complaints(session.factory, position) key i {

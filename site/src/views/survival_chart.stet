@@ -12,27 +12,37 @@ const ticks = 5
 // A reading is at a multiple of this, which is also as far as an arrow key moves it.
 const sittings_a_step = 100
 
-// `promised` marks the end of a warranty, and `customers` is a second curve, made from returns.
-// `part` is given if the chart is of one part, and not of whole chairs.
-pub view SurvivalChart(
-  evidence: Evidence,
-  promised: Int? = none,
-  customers: Curve? = none,
-  by_parts: ByParts? = none,
-  part: Part? = none,
-) {
+// What a chart is of, and what it shows beside its evidence. An offer marks the end of its
+// warranty, and the returns desk sets a model's customers against its tests.
+pub type Subject =
+  | design(ByParts)
+  | offer(ByParts, promised: Int)
+  | part(Part)
+  | returns(customers: Curve)
+
+// The axis has to run this far, for all that's shown beside the evidence.
+fn Subject.reach(self) -> Int {
+  match self {
+    :design(parts) => parts.reach()
+    :offer(parts, promised) => max(parts.reach(), promised)
+    :part(_) => 0
+    :returns(customers) => customers.reach
+  }
+}
+
+pub view SurvivalChart(evidence: Evidence, subject: Subject) {
   // How far across the chart the mouse, a finger or the keyboard has gone, from 0 to 1. It isn't
   // kept in sittings, since the axis grows during a test, and the reading has to stay under the
   // mouse.
   var pointer: F64? = none
 
-  live subject = if part is some(one) { " for {part_name(one)}" } else { "" }
-  live reach = max(evidence.curve.reach, max(customers?.reach else 0, by_parts?.reach() else 0))
-  live tick = tick_size(max(@reach, max(promised else 0, 20_000)), ticks)
+  live for_part = if subject is :part(part) { " for {part_name(part)}" } else { "" }
+  live tick = tick_size(max(max(evidence.curve.reach, subject.reach()), 20_000), ticks)
   live width = @tick * ticks
-  live sittings = @pointer.map(way => nearest_step(way, @width)) else evidence.curve.reach
+  live pointed = @pointer.map(way => nearest_step(way, @width))
+  live sittings = @pointed else evidence.curve.reach
   live keys = Keys {
-    label: "Read the survival chart{@subject}",
+    label: "Read the survival chart{@for_part}",
     position: @sittings / sittings_a_step,
     last: @width / sittings_a_step,
     caption: "{@sittings.with_commas()} sittings",
@@ -41,7 +51,7 @@ pub view SurvivalChart(
   <figure>
     <Chart
       class="survival"
-      aria-label="Survival chart{@subject}"
+      aria-label="Survival chart{@for_part}"
       keys={@keys}
       on.step={@pointer = F64(value * sittings_a_step) / F64(@width)}
       on.touch={@pointer = value}
@@ -58,12 +68,16 @@ pub view SurvivalChart(
       <svg viewBox="0 0 100 100" preserveAspectRatio="none">
         <path class="band" d={band(evidence.curve, @width)}/>
         <path class="tested" d={staircase(evidence.curve, @width)}/>
-        if by_parts is some(parts) {
-          <path class="by-parts" d={staircase_by_parts(parts, @width)}/>
+        match subject {
+          :design(parts) | :offer(parts, _) => <path
+            class="by-parts"
+            d={staircase_by_parts(parts, @width)}
+          />
+          :returns(customers) => <path class="customers" d={staircase(customers, @width)}/>
+          :part(_) => {}
         }
-        if customers is some(returns) { <path class="customers" d={staircase(returns, @width)}/> }
       </svg>
-      if promised is some(end) { <Promise x={across(end, @width)}/> }
+      if subject is :offer(_, promised) { <Promise x={across(promised, @width)}/> }
       for i, test in evidence.samples key i {
         <Marker
           x={across(test.sittings, @width)}
@@ -81,20 +95,18 @@ pub view SurvivalChart(
       }
     </Chart>
     <figcaption>
-      <Legend part={part} has_customers={customers is not none} has_parts={by_parts is not none}/>
-      if customers is none { <p class="hint basis">{basis(evidence)}</p> }
+      <Legend subject={subject}/>
+      if subject is not :returns(_) { <p class="hint basis">{basis(evidence)}</p> }
       <p class="reading">{reading(evidence, @sittings)}</p>
-      if customers is some(returns) and returns.reach > 0 {
-        at = if @pointer is none { returns.reach } else { min(@sittings, returns.reach) }
-        <p class="reading">
-          "After {at.with_commas()} sittings in use: {percent(returns.at(at).share)} standing."
-        </p>
-      }
-      if by_parts is some(parts) {
-        <p class="parts-reading">
-          {reading_by_parts(parts, if @pointer is none { parts.reach() } else { @sittings })}
-        </p>
-        <p class="hint">{other_company}</p>
+      match subject {
+        :design(parts) | :offer(parts, _) => {
+          <p class="parts-reading">{reading_by_parts(parts, @pointed else parts.reach())}</p>
+          <p class="hint">{other_company}</p>
+        }
+        :returns(customers) => if customers.reach > 0 {
+          <p class="reading">{reading_in_use(customers, @pointed else customers.reach)}</p>
+        }
+        :part(_) => {}
       }
     </figcaption>
   </figure>
@@ -130,6 +142,11 @@ fn reading_by_parts(parts: ByParts, sittings: Int) -> Text {
   start = "By its parts, after {sittings.with_commas()} sittings:"
   if not parts.unknown_at(sittings).is_empty() { return "{start} nobody knows." }
   "{start} {percent(parts.share_at(sittings))} standing."
+}
+
+fn reading_in_use(customers: Curve, sittings: Int) -> Text {
+  at = min(sittings, customers.reach)
+  "After {at.with_commas()} sittings in use: {percent(customers.at(at).share)} standing."
 }
 
 view Axes(tick: Int, evidence: Evidence) {
@@ -171,16 +188,18 @@ view Marker(x: F64, y: F64, broken: Slot?) {
   <circle class="marker" data-slot={broken?.name} cx="{x}%" cy="{y}%" r="5.5"/>
 }
 
-view Legend(part: Part?, has_customers: Bool, has_parts: Bool) {
+view Legend(subject: Subject) {
   <p class="legend">
     for slot in Slot.all {
-      if part is none or part?.slot == slot {
-        <span data-slot={slot.name}>"{slot.label} broke"</span>
-      }
+      if subject is :part(part) and part.slot != slot { continue }
+      <span data-slot={slot.name}>"{slot.label} broke"</span>
     }
     <span class="key-standing">"Last seen standing"</span>
     <span class="key-band">"Likely range"</span>
-    if has_parts { <span class="key-parts">"Going by its parts"</span> }
-    if has_customers { <span class="key-customers">"Customers' chairs"</span> }
+    match subject {
+      :design(_) | :offer(_, _) => <span class="key-parts">"Going by its parts"</span>
+      :returns(_) => <span class="key-customers">"Customers' chairs"</span>
+      :part(_) => {}
+    }
   </p>
 }

@@ -35,7 +35,7 @@ pub view TestLab(on.sell) {
             "Set price and warranty"<Icon name={icons.arrow_right}/>
           </button>
         </header>
-        <SurvivalChart evidence={session.evidence} by_parts={session.by_parts}/>
+        <SurvivalChart evidence={session.evidence} subject={:design(session.by_parts)}/>
       </section>
       <Notebook/>
       <PartsBook key={session.factory.seed}/>
