@@ -4,6 +4,7 @@ import widgets/tabs
 import widgets/toasts
 import widgets/tooltips
 import ./navigation { Room }
+import ./questions
 import ./rules/game { Game }
 import ./rules/save { Save }
 import ./session
@@ -16,6 +17,7 @@ import ./views/lost_save { LostSave }
 import ./views/masthead { Masthead }
 import ./views/offer { Offer }
 import ./views/on_sale { OnSale }
+import ./views/other_tab { OtherTab }
 import ./views/returns_desk { ReturnsDesk }
 import ./views/review { Review }
 import ./views/test_lab { TestLab }
@@ -28,10 +30,6 @@ claim never uses Game.launch except [Game.play, Save.replay]
 
 // Nothing starts the clock but its own button.
 claim never uses ticker.start except [ClockButtons]
-
-// The lab is shut whenever the crew isn't in it.
-live is_lab_open = session.stage == :testing
-live room = if navigation.room == :lab and not @is_lab_open { Room.sales } else { navigation.room }
 
 live refunded = session.factory.register.refunded()
 
@@ -59,7 +57,7 @@ view Page() {
         class="ghost icon"
         aria-label="New factory"
         data-tip="New factory"
-        on.click={navigation.ask(:start_over)}
+        on.click={questions.ask(:start_over)}
       >
         <Icon name={icons.rotate_ccw}/>
       </button>
@@ -74,16 +72,12 @@ view Page() {
 
 view Notices() {
   if session.is_stale {
-    <dialog.AlertDialog class="notice" aria-label="Another tab" on.close={navigation.catch_up()}>
-      <h2>"Someone's sitting in your chair"</h2>
-      <p>"This factory has been played in another tab."</p>
-      <button class="primary" on.click={navigation.catch_up()}>"Carry on here"</button>
-    </dialog.AlertDialog>
+    <OtherTab/>
   } else if @is_apologizing and not session.is_saved {
     <LostSave on.close={@is_apologizing = false}/>
   } else if @is_helping {
     <Help on.close={@is_helping = false}/>
-  } else if navigation.is_reviewing and session.factory.models.last() is some(model) {
+  } else if ticker.is_review_due and session.factory.models.last() is some(model) {
     <Review position={session.factory.latest()} model={model} on.close={navigation.go_to(:lab)}/>
   }
 }
@@ -94,8 +88,8 @@ view Rooms() {
       id="rooms"
       aria-label="Factory"
       items={Room.all}
-      selected={@room}
-      disabled={if @is_lab_open { [] } else { [0] }}
+      selected={navigation.room}
+      disabled={if navigation.is_lab_open { [] } else { [Int(Room.lab)] }}
       on.select={navigation.go_to(value)}
     >
       view label(tab) {
@@ -106,7 +100,7 @@ view Rooms() {
       }
     </tabs.Tabs>
     <tabs.Panel id="rooms">
-      match @room {
+      match navigation.room {
         :lab => <TestLab on.sell={navigation.go_to(:sales)}/>
         :sales => <Sales/>
         :returns => <ReturnsDesk/>

@@ -6,7 +6,6 @@ import ./helpers/opening { open_factory }
 import ./rules/game { Game, Move }
 import ./rules/market { Market }
 import ./rules/warranty { Terms }
-import ./views/words { dollars }
 
 with test_tabs
 

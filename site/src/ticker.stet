@@ -1,6 +1,5 @@
 // Makes the days pass, and stops when there's something to decide.
 import widgets/toasts
-import ./navigation
 import ./rules/books { overdraft }
 import ./rules/game { Move, Stage }
 import ./session
@@ -9,11 +8,16 @@ import ./views/words { dollars }
 pub var is_running = false
 pub var is_fast = false
 
+// The clock stopped because a model's sales ended, and the player has yet to read how they went.
+pub var is_review_due = false
+
 pub fn start() { @is_running = true }
 
 pub fn pause() { @is_running = false }
 
 pub fn toggle_speed() { @is_fast = not @is_fast }
+
+pub fn dismiss_review() { @is_review_due = false }
 
 table days_a_tick(stage: Stage) -> Int {
   :testing => 1
@@ -51,7 +55,7 @@ fn pause_at_news(stage: Stage, was_in_credit: Bool) {
   if session.stage != stage {
     pause()
     @is_fast = false
-    if stage == :selling and not session.factory.is_over() { navigation.open_review() }
+    if stage == :selling and not session.factory.is_over() { @is_review_due = true }
   } else if was_in_credit and session.cash < 0 {
     pause()
     warning = "You're overdrawn. The bank closes you below {dollars(-overdraft)}."

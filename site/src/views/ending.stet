@@ -1,7 +1,7 @@
 // After the factory has closed: the last warranties run out, and the secrets are told.
 import ../art/chair { PartIcon }
 import ../art/machine { Machine }
-import ../navigation
+import ../new_factory
 import ../rules/books { overdraft, starting_cash }
 import ../rules/parts { Part, Slot }
 import ../rules/wear { Flaw }
@@ -75,7 +75,7 @@ view Verdict() {
         <div><dt>"Sent back"</dt><dd>{session.factory.register.refunded().with_commas()}</dd></div>
         <div><dt>"Paid in refunds"</dt><dd>{dollars(session.factory.books().refunds)}</dd></div>
       </dl>
-      <button class="primary" on.click={navigation.start_over()}>"Open another factory"</button>
+      <button class="primary" on.click={new_factory.open()}>"Open another factory"</button>
     </div>
   </section>
 }

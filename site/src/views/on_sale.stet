@@ -1,6 +1,6 @@
 // The year in which a model is on sale.
 import ../art/scene { Scene }
-import ../navigation
+import ../questions
 import ../rules/calendar { days_a_month }
 import ../rules/forecast { PartsRisk, percent_back, promised_sittings }
 import ../rules/game { Model, months_of_sales }
@@ -30,7 +30,7 @@ pub view OnSale(position: Int, model: Model) {
         <p class="hint">
           "A change is only for new sales. Every chair keeps the terms that it was sold on."
         </p>
-        <button on.click={navigation.ask(:withdraw)}>"Withdraw this model"</button>
+        <button on.click={questions.ask(:withdraw)}>"Withdraw this model"</button>
       </section>
       <ModelList/>
     </div>
