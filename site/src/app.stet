@@ -25,6 +25,9 @@ import ./views/test_lab { TestLab }
 // No handler or task saves a game without first looking for a newer one.
 claim before Storage.set(_, _, _) { session.is_up_to_date returned true }
 
+// The clock sees every move, so it can't miss one that should stop it.
+claim never uses session.play_until except [ticker.play_until]
+
 // Every launch is a move that's played, or an old one that's loaded.
 claim never uses Game.launch except [Game.play, Save.replay]
 

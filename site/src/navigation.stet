@@ -39,7 +39,7 @@ pub fn reset() {
 }
 
 // A new screen is shown from its top, and doesn't take the second half of a double press.
-fn show_new_screen() {
+pub fn show_new_screen() {
   Window.scroll_to("top")
   double_press.note_navigation()
 }

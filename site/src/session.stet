@@ -37,6 +37,7 @@ pub fn is_up_to_date() -> Bool {
 }
 
 // Plays those of the moves that are allowed, asking after each whether to stop, and then saves.
+// This is for the clock. A button calls `ticker.play`.
 pub fn play_until(moves: [Move], should_stop: fn() -> Bool) {
   if not is_up_to_date() { return }
   play_unsaved(moves, should_stop)
@@ -52,10 +53,6 @@ fn play_unsaved(moves: [Move], should_stop: fn() -> Bool) {
     if should_stop() { break }
   }
 }
-
-pub fn play_all(moves: [Move]) { play_until(moves, () => false) }
-
-pub fn play(move: Move) { play_all([move]) }
 
 fn open(save: Save) {
   @own_save = save

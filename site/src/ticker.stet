@@ -1,4 +1,8 @@
-// Makes the days pass, and stops when there's something to decide.
+// The clock, which makes the days pass. Every move is made through here, since a move can stop it.
+//
+// It stops by itself at the news in `pause_at_news`, and in a tab that's hidden or has fallen
+// behind. The player stops it with Pause, or by leaving the room, or by opening a question or the
+// help.
 import widgets/toasts
 import ./rules/books { overdraft }
 import ./rules/game { Move, Stage }
@@ -34,25 +38,38 @@ task tick {
     // Nobody should come back from another tab to find that they've gone bankrupt.
     if session.is_stale or not Window.is_visible() { pause() }
     speed = if @is_fast { 3 } else { 1 }
-    if @is_running { play(:pass_day, times: speed * days_a_tick(session.stage)) }
+    if @is_running { pass_days(speed * days_a_tick(session.stage)) }
   }
 }
 
-// Plays a move after which the clock may have to stop, and repeats it only until then. The repeats
-// share one save, since writing out a long game for each would freeze the page.
-pub fn play(move: Move, times: Int = 1) {
+// A button makes its move with this, whether or not that can stop the clock.
+pub fn play(move: Move) { play_all([move]) }
+
+pub fn play_all(moves: [Move]) { play_until(moves, () => false) }
+
+// The days end early if the clock stops.
+fn pass_days(days: Int) {
+  play_until(List.filled(days, Move.pass_day), () => not @is_running)
+}
+
+// The moves share one save, since writing out a long game for each would freeze the page.
+fn play_until(moves: [Move], should_stop: fn() -> Bool) {
   stage = session.stage
   var was_in_credit = session.cash >= 0
-  session.play_until(List.filled(times, move), () => {
+  session.play_until(moves, () => {
     pause_at_news(stage, was_in_credit)
     was_in_credit = session.cash >= 0
-    not @is_running
+    should_stop()
   })
 }
 
 // The arguments are from before the latest move.
 fn pause_at_news(stage: Stage, was_in_credit: Bool) {
-  if session.stage != stage {
+  if stage == :testing and session.stage == :selling {
+    // No day may pass after a launch until the player starts the clock, so that a mistaken one can
+    // be taken back. Fast forward stays on.
+    pause()
+  } else if session.stage != stage {
     pause()
     @is_fast = false
     if stage == :selling and not session.factory.is_over() { @is_review_due = true }

@@ -3,6 +3,7 @@ import ../art/chair { PartIcon, Portrait }
 import ../rules/market { Market }
 import ../rules/parts { Part, Slot }
 import ../session
+import ../ticker
 import ./words { dollars }
 
 pub view DrawingBoard() {
@@ -42,7 +43,7 @@ view PartButton(part: Part) {
     aria-label="{part.label}, {@tag}"
     aria-pressed={session.design.part(part.slot) == part}
     disabled={not @is_available}
-    on.click={session.play(:choose(part))}
+    on.click={ticker.play(:choose(part))}
   >
     <PartIcon part={part}/>
     <b>{part.label}</b>

@@ -4,6 +4,7 @@ import extra/data_table
 import ../rules/lab { Lab }
 import ../rules/parts { Slot }
 import ../session
+import ../ticker
 
 // `position` is the design's place in the lab's list.
 data Entry {
@@ -38,7 +39,7 @@ fn entries_of(lab: Lab) -> List<Entry> {
 
 fn put_on_board(position: Int) {
   design = copy session.factory.lab.designs()[position]
-  for part in design.parts() { session.play(:choose(part)) }
+  for part in design.parts() { ticker.play(:choose(part)) }
 }
 
 pub view Notebook() {

@@ -7,6 +7,7 @@ import ../rules/knowledge { Evidence }
 import ../rules/market { Market }
 import ../rules/warranty { Terms }
 import ../session
+import ../ticker
 import ./survival_chart { SurvivalChart }
 import ./terms { TermsFields }
 import ./words { come_back, dollars, not_known_that_far }
@@ -22,8 +23,8 @@ live odds = Forecast(session.design, @opinion, @draft, @months, session.evidence
 live parts_risk = PartsRisk(session.by_parts, @promised)
 
 fn launch() {
-  session.play(:launch(@chosen, @draft))
-  navigation.go_to(:sales)
+  ticker.play(:launch(@chosen, @draft))
+  navigation.show_new_screen()
 }
 
 pub view Offer() {

@@ -6,6 +6,7 @@ import ../rules/forecast { PartsRisk, percent_back, promised_sittings }
 import ../rules/game { Model, months_of_sales }
 import ../rules/returns { InUse }
 import ../session
+import ../ticker
 import ./clock { ClockButtons }
 import ./model_figures { ModelFigures }
 import ./model_list { ModelList }
@@ -24,7 +25,7 @@ pub view OnSale(position: Int, model: Model) {
         <TermsFields
           terms={model.terms}
           opinion={model.opinion}
-          on.change={session.play(:revise(value))}
+          on.change={ticker.play(:revise(value))}
         />
         <Risk promised={promised_sittings(model.opinion.market, model.terms.years)}/>
         <p class="hint">

@@ -15,9 +15,7 @@ live lab = session.factory.lab
 live loadable = min(@lab.free_rigs().size, max(session.cash, 0) / session.design.sample_cost())
 
 fn load_if_idle() {
-  if @lab.is_idle() {
-    session.play_all(@lab.free_rigs().map(rig => Move.load(rig)))
-  }
+  if @lab.is_idle() { ticker.play_all(@lab.free_rigs().map(rig => Move.load(rig))) }
 }
 
 fn stop_all() {
@@ -26,7 +24,7 @@ fn stop_all() {
 
 // A dud can break between the two halves of a double click, which would then buy another.
 fn load(rig: Int, press: PointerEvent) {
-  if press.click_count <= 1 { session.play(:load(rig)) }
+  if press.click_count <= 1 { ticker.play(:load(rig)) }
 }
 
 pub view Rigs() {
@@ -56,7 +54,7 @@ pub view Rigs() {
         <Control
           class="buy"
           is_ready={session.factory.allows(:buy_rig)}
-          on.press={session.play(:buy_rig)}
+          on.press={ticker.play(:buy_rig)}
         >
           if @lab.rigs.size < most_rigs {
             "Buy a rig · {dollars(rig_price)}"
