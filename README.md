@@ -1,83 +1,135 @@
 # The Sitting Machine
 
-Run a chair factory from 1955 to 1965. You pay a mechanical rear end to break your own chairs, and
-then gamble on a warranty, using whatever the unfinished tests have told you.
+This is a game about deciding before you know enough. You run a chair factory from 1955 to 1965, and
+pay a mechanical rear end to break your own chairs. Every day of testing delays the launch, so you
+gamble on a warranty with whatever the unfinished tests have told you. Years later the returns
+arrive, and they fund or sink your next model. The aim is to retire as rich as you can.
 
-It's a page of HTML and SVG, written in Stet. Stet's pages are experimental, and this one has only
-been tried in Chromium.
+## Sell your first chair
 
-    stet run --watch    # serves the page, and needs Node 22.15 or later
-    stet prove          # proves the claims
-    stet test           # runs the tests, some of them in Chromium
+The game is a web page, written in Stet. It has only been tried in Chromium. With Stet and Node
+22.15 or later, run this in the project's folder, and open the address that it prints.
 
-## How to play
+    stet run --watch
 
-1. In the **Test lab**, choose legs, joints and a seat, and load the rigs. The survival chart shows
-   how many chairs are left after so many sittings. Point at any chart to read it, tap it or drag
-   sideways across it, or tab to it and use the arrow keys. Every day of testing costs rent.
-2. In **Sales**, choose homes, cafés or schools, a price and a warranty. A launch stops the tests,
-   and the clock waits until you press "Keep selling", even on fast forward. The model then sells
-   for a year. You can change its terms or withdraw it meanwhile. Part of a month ships nothing, so
-   before you withdraw, you're told when the next shipment is due, and its chairs and sales on
-   today's terms. The page refuses a launch that nobody would order.
-3. Watch the **Returns** and the **Books**, and design the next chair. Buyers pay less for parts that
-   they've been offered before, and less again if your chairs keep coming back.
+Each new factory has suppliers with different hidden flaws, but these figures hold in all of them.
 
-If you withdraw a model before the day of its first shipment, which is from the day of its launch up
-to 29 days later, its market forgets it. Its parts don't count as offered there, unless another
-model that does count had them too. The drawing board's prices, the offer and your next launch's
-orders all go by this, and the question before you withdraw says when buyers will forget. From the
-30th day a model counts, even if nobody ordered it. Either way the days and the rent are spent, the
-stopped tests stay stopped, and the model keeps its number and its place in your list. The summary
-that follows warns of covered chairs only if the model sold some.
+1. Press **Take a seat**. You have $40,000, and the drawing board has a chair with pine legs, bolted
+   joints and a cane seat.
+2. Press **Test 4 samples · $1,040**, and press **Pause** about five seconds later. The survival
+   chart shows how many of the samples still stand after so many sittings.
+3. Press **Set price and warranty**. The offer is to cafés, at $80 with a warranty of 3 years, and
+   it gets 212 orders a month. Beside it is what your test says about the risk.
+4. Press **Launch this chair**, and then **Keep selling**. The year takes about twelve seconds, and
+   its summary says that you sold 2,544 chairs for $203,520.
+5. Press **Design the next chair**, and look in **Returns** and **Books**. How many chairs come back
+   depends on your suppliers, and the last warranty still has three years to run.
 
-Pause and each Stop are buttons of their own. They keep their places, and do nothing when there's
-nothing to stop, so a late press never spends money or starts the clock. Pause, Stop, Load and the
-buttons beside them keep the keyboard's focus when their job is done.
+## What is proved, and what is only tested
 
-A swipe that scrolls the page leaves the price and the warranty alone, wherever it starts, and so
-does a touch that stops the page gliding. A finger sets a slider by a tap, or by dragging sideways.
-The knob follows once the finger has gone 15 pixels, or else when it's lifted. A finger reads a chart
-in the same way, and the reading stays until you tap something else.
+`stet prove` proves these of the game's rules, for every factory and every move.
 
-When a press changes the screen, opens or closes a dialog, or dismisses a toast, a second press on
-the same spot within half a second does nothing. The same spot is anywhere within 24 pixels, and the
-half second runs from the end of the first press. A later press, or one somewhere else, works as
-usual.
+- **A chair fails at its weakest part,** and that part gets the blame. Its life depends only on its
+  factory, design and serial number, and no move changes the suppliers. Each chair that's built goes
+  to exactly one rig or customer.
+- **A stopped test is a survival up to that point.** A sample gets 400 sittings a day. It leaves its
+  rig only when it's stopped, when it has broken and is replaced, at a launch or when the factory
+  closes, and is then noted as it stands. No note is lost or rewritten.
+- **A curve counts each chair once, and only as far as it's been seen.** That holds for a design and
+  for each part. A break counts against the design and just the part that broke, and never if it's
+  still to come or came after its warranty.
+- **Each chair that breaks within its warranty is refunded its price once, and no other is.** No
+  move changes a sale's price, warranty or date, and refunds never exceed sales. A shipment
+  complains of a part just when that part has cost a refund, on a date within the warranty and not
+  after today. A chair counts as covered just while it stands and has warranty left, and a model's
+  worst case is the price paid for those.
+- **A launch sells the design on the board, on the terms that it's given.** The model keeps what its
+  market thought just before the launch. It ships the orders for that opinion and that day's terms
+  every 30 days, and nothing else sells a chair. New terms change only the model on sale.
+- **A model is forgotten just when it's withdrawn within 29 days,** so never once it has sold a
+  chair. An offer's discount is 6% for each part that its market remembers. The game foretells
+  rightly whether a withdrawal would be forgotten, and the date, chairs and sales of the shipment
+  that it would lose, unless the bank closes the factory first.
+- **You pay for what you use.** Cash is $40,000 plus sales, less refunds and costs, and goes by no
+  estimate. Each rig, sample, chair and day's rent is charged once, and nothing else is. A day of
+  testing moves the date on by one and sells nothing, and no test runs while a model is on sale or
+  after the factory has closed.
+- **The bank and the lease end the game** as the rules below say, even in a save that's been edited.
+- **A move is refused just when a rule forbids it,** such as buying a rig without the cash or
+  testing while a model is on sale. A refused move changes nothing.
+- **A save keeps its factory's number and every move that it's given,** in order.
 
-You're bankrupt if you owe more than $20,000. That ends the game at once, and running warranties are
-never paid. Otherwise your score is the cash that's left when the lease and the last warranty have
-ended. A factory may retire owing up to $20,000, ranked Rock Bottom.
+A few things are proved of the page, and they rely on Stet's experimental model of one. It saves
+only after its check for a newer game has passed, and never within a tick's run of days. Only the
+clock's own buttons ask the clock to start. The proofs don't rule out a panic, since a save is
+checked as it's read, and some sums and indexes are checked as the game runs.
 
-Each factory's suppliers hide different flaws, which you're shown at the end. Shipments and refunds
-come in overnight, so the books count those dated 1 January in the year that has just ended.
+Everything else is only tested, by `stet test`.
 
-The game saves itself in the browser. A reload forgets an offer that hasn't been launched, and a
-killed browser can lose its last minute. A tab that has fallen behind another has to catch up before
-it can play, and that cancels any question that it was asking.
+- **The page** is tested for its words, figures and charts, for showing nothing hidden, and for each
+  control making the move that you meant. So are when the clock runs and stops, and all that guards
+  against a slip of the finger. Layout is measured in Chromium from 320 to 1,920 pixels. Touch is
+  emulated, and no real phone has been tried.
+- **What buyers pay and order** is tested, including that the discounts come off and that the offer
+  shows the orders that the launch gets. So are the catalog's prices and how often each market sits.
+- **The wear model** is tested for how each part's life is drawn, for late chairs being like early
+  ones, and for the rigs' curve and the customers' coming out alike.
+- **The estimates** are tested. Their counts of chairs are proved, but not the percentages, the
+  likely range, the product of the parts' shares, the expected refunds or when a figure says "at
+  least".
+- **The reports** are tested. They are each model's totals and its customers' curve, the letters,
+  the books' years and quarters, the score and the rank.
+- **Saving and loading** are tested for storing each move, giving back the same game, owning up to a
+  save that can't be read, and finding another tab's save. Nothing checks that a tick saves only
+  once.
 
-A game that was saved before buyers could forget comes back as it was, so the launches already in it
-keep the orders that they got. Its next launch goes by the rule above, for its earlier models too.
-An older version of the page may not read today's saves rightly, so don't go back to one.
+One test plays 60 whole games beside a plain model of the factory, comparing the books every day,
+and has to reach every kind of ending. Ten more games compare the estimates. Another test checks
+that some testing earns more than none, and more than too much.
 
-If a save can't be read, the page says so in place of its welcome, and opens a new factory. It says
-so on each visit until that factory has been saved, and the old text is then kept as
-`factory.unread`.
+## The rules
 
-## What the figures mean
+### Testing and selling
 
-**A design's curve** rests on its samples and on its sold chairs, from every model and market. A
-refunded chair broke at its sitting. Any other sold chair is a survivor up to today or its
-warranty's end, whichever came first. The lab's and the offer's charts, their likely range and the
-offer's first three outcomes go by it. Only samples get markers and go in the notebook, and Returns
-sets a model's customers against the tests alone. The notebook wraps a name that doesn't fit.
+One crew does both, so a launch stops every test. The clock then waits until you press "Keep
+selling", even on fast forward. The page refuses a launch that nobody would order.
 
-**The parts book**, in the lab, gives each part that you can order a curve of its own, from every
-chair that had it. When another part broke first, this one survived up to and including that
-sitting. Past the most sittings seen, a share is unknown, unless it had reached zero. A part is
-untried until something has sat on it, though its new chairs are already counted. You can chart any
-tried part without changing your design. On a phone, an untried part takes one line, with its name,
-"untried", and its chairs if it has any.
+A model sells for a year, or until the lease ends, and ships every 30 days. Meanwhile you can change
+its terms for later sales, or withdraw it. Part of a month ships nothing, so before you withdraw,
+you're told when the next shipment is due, with its chairs and sales on today's terms. Neither that
+question nor the offer foresees a bankruptcy.
+
+Buyers pay 6% less for each part that their market has been offered before, and less again if your
+chairs keep coming back. But a market forgets a model that you withdraw up to 29 days after its
+launch, before its first shipment, and the question says so. That model's parts then count only if
+one that's remembered had them too. From the 30th day a model counts, even if nobody ordered it.
+Either way it keeps its number and its place in your list, and you get back no days, rent or stopped
+tests. The summary that follows warns of covered chairs only if the model sold some.
+
+### Money and the end
+
+You pay for rigs, samples and chairs, and you pay rent for each day until the factory closes. It
+closes when no model is on sale and it's too late for a new one to ship. Shipments and refunds come
+in overnight, so the books count those dated 1 January in the year that has just ended.
+
+You're bankrupt if you owe more than $20,000, even after the factory has closed. That ends the game
+at once, and running warranties are never paid. Otherwise you retire on the first day that ends with
+the factory closed and no chair covered, and your score is your cash. You may retire owing up to
+$20,000, ranked Rock Bottom. Either ending shows your suppliers' flaws.
+
+### What the figures mean
+
+**A design's curve** is the Kaplan-Meier estimate, with a likely range of 80%. It rests on the
+design's samples and its sold chairs, from every model and market. A refunded chair broke at its
+sitting. Any other sold chair is a survivor up to today or its warranty's end, whichever came first.
+The lab's and the offer's charts go by it, as do the offer's first three outcomes. Only samples get
+markers and go in the notebook, and Returns sets a model's customers against the tests alone.
+
+**The parts book** gives each part that you can order a curve of its own, from every chair that had
+it. When another part broke first, this one survived up to and including that sitting. Past the most
+sittings seen, a share is unknown, unless it had reached zero. A part is untried until something has
+sat on it, though its new chairs are already counted. You can chart any tried part without changing
+your design.
 
 **Going by its parts** multiplies the three parts' shares at each sitting. It's the second line on
 the lab's and the offer's charts, as far as all three are known, and it's the offer's fourth
@@ -91,76 +143,71 @@ parts. Each says "at least" where it isn't known that far.
 **Refunds to come** are what the covered chairs are expected to cost. Each counts for its own price,
 times 1 − (share standing at its warranty's end ÷ share standing at its sittings so far), on its
 design's curve. Past what's known the curve stays level, and the sum says "at least". Each model
-shows its sum, to the nearest dollar, and the worst case, in which every covered chair comes back.
-The total of those rounded sums is beside the cash until the game ends. After a bankruptcy, each
-model still shows what it left owing. Cash, the bank and the score ignore all of these estimates.
+shows its sum to the nearest dollar, even after a bankruptcy, and the worst case, in which every
+covered chair comes back. The total of those rounded sums is beside the cash until the game ends.
+Cash, the bank and the score ignore all of these estimates.
 
-## The rules that it keeps
+### The controls
 
-The proofs cover the game's own rules, which are in rules/. Three things are only tested, whichever
-rule they touch:
+Pause and each Stop are buttons of their own. They keep their places, and do nothing when there's
+nothing to stop. No button that spends money or starts the clock takes those places, so a late press
+does neither. Pause, Stop, Load and the buttons beside them keep the keyboard's focus when their job
+is done.
 
-- **The page.** That means its words, that each chart and figure shows the right thing and nothing
-  hidden, and that each control makes the move that you meant.
-- **What buyers will pay, and how many chairs they order.** That includes taking off the right amount
-  for familiar parts and for your record of returns, and how often each market sits.
-- **The estimates.** The counts of chairs behind a curve are proved, but not the percentages that are
-  made from them (the Kaplan-Meier estimate), their 80% range, or the product of the parts' shares.
+To read a chart, point at it, or tab to it and use the arrow keys. A finger reads a chart or sets a
+slider by a tap or a sideways drag, which takes hold after 15 pixels or at the lift. Its reading
+stays until you tap something else. A price or a warranty changes only when you set it, and never by
+a swipe that scrolls the page, wherever it starts, or by a touch that stops the page gliding.
 
-| Rule | Proved | Also only tested |
-|-|-|-|
-| A chair fails at its weakest part. | It stands until the first of its three parts wears out, and that part gets the blame, on a rig or with a customer. | How each part's life is drawn. |
-| Rigs and customers share one hidden wear model. | A chair's life depends only on its factory, its design and its serial number, and not on where it goes. Each serial number goes to exactly one test or customer, so no chair is skipped or used twice. No move changes the factory's suppliers. | That late chairs are like early ones, and that the rigs' curve and the customers' come out alike. |
-| A test that's stopped early is a survival up to that point. | A sample gets 400 sittings a day. It comes off its rig only when it's stopped, when it's broken and replaced, at a launch, or when the lease closes the factory. It's then noted just as it stands, and no move loses or rewrites a note. A design's results have each of its tests once, finished or not. A chair is counted at every sitting that it reached and at none after, and as a break only if it broke. | That a stopped test counts in the percentages and their range up to its last sitting, and that neither ever rises. |
-| Every chair counts once for its design and once for each of its parts, and only as far as it's been seen. | The counts behind a design's or a part's curve have each sample and sold chair once at each sitting that it has reached, and a sold chair only within its warranty. A break counts for the design, and for just the part that broke. A break that's still to come, or that came after its warranty, doesn't count. | The totals of chairs and breaks, the markers, when a figure says "at least", and which parts it names. |
-| Refunds to come go by each chair's own terms. | A model's worst case is the price paid for each of its chairs that's standing and still covered. Your cash and the bank go by the refunds paid, and by no estimate. | The sum that's expected, that it's between $0 and the worst case, and the total. |
-| Each chair can earn one refund, only within its original warranty. | Each chair that has broken within its warranty is refunded its price once, and no other is. No move changes the price, warranty or date of a sale. Refunds never come to more than sales. A chair counts as covered just while it stands and has warranty left. A shipment brings a complaint about a part just when that part has cost a refund, and the complaint is dated within the warranty and not after today. | Each model's totals. Which complaints become letters, and their exact dates. |
-| A sale gets the terms on offer. | A launch sells the design on the board, to the market and on the terms that it's given. New terms change only the model on sale. That model ships a month's orders every 30 days, on that day's terms, and nothing else sells a chair. | |
-| The orders that the offer shows are the orders that the launch gets. | A model keeps what its market thought of the design just before the launch. Every shipment's orders are worked out from that and from that day's terms, always in the same way. | That the offer's figures are worked out in that way too. |
-| Only a model that's withdrawn before its first shipment is due is forgotten. | A model is forgotten just when it's withdrawn up to 29 days after its launch, and stays so. No model that has sold a chair is ever forgotten. A new offer's discount for familiar parts is 6% for each part that was in a model which that market remembers, and nothing for any other. Asked before a withdrawal, the game says rightly whether the model would be forgotten. | That the discount comes off the prices and the orders. That your record of returns counts as before. |
-| The shipment that you're told a withdrawal loses is the one that would have gone out. | It's due in 1 to 30 days. If the terms stay as they are, nothing else ships first, and it goes out on that day with just those chairs and sales. The exception is a factory that goes bankrupt first, which the question doesn't foresee. | |
-| Every day of testing delays the launch. | A day of testing moves the date on by one, and sells nothing. No sample is on a rig while a model is on sale, or once the lease has closed the factory. | When the page's clock runs and stops. |
-| No day passes between a launch and your starting the clock. | Only the clock's own buttons ever ask it to start, so a launch doesn't. | That it starts only at a press of one, such as "Keep selling". That it's stopped at a launch, and that no day passes while it's stopped. |
-| A price or a warranty changes only when you set it, and never by a scroll or by the second half of a double click. | | All of it, in Chromium, with drawn swipes and at several scroll positions. Touch is emulated, and no real phone has been tried. |
-| Pause and Stop never spend money or start the clock. | Stopping a rig costs nothing, and doesn't move the date. | All that Pause does. That the buttons keep their places and the focus, and that no button that spends or starts takes those places. That's measured in Chromium, at several widths from 320 to 1,920 pixels. |
-| You pay for what you use. | Cash is $40,000 plus sales, less refunds and costs. Each rig, sample and chair is charged once, as is each day's rent until the factory closes, and nothing else is. | The catalog's prices, and the books' split into years and quarters. |
-| The bank or the lease ends the game. | You're bankrupt exactly when you owe over $20,000, even after the factory has closed. Otherwise a model sells until it's withdrawn, or until no shipment is left in its year or in the lease. The factory closes when no model is on sale and it's too late for a new one to ship. You retire on the first day that ends with it closed and no chair covered. | The score and the rank. |
-| A move is taken if it's allowed. | A move is refused just when a rule forbids it, such as buying a rig without the cash or testing while a model is on sale. A refused move changes nothing. | |
-| A saved game comes back as it was. | A save starts empty, and keeps its factory's number and every move that it's given, in order. Even one that's been edited by hand gives a game that obeys the bank and the lease. The page saves only after its check for a newer game has passed. | That each move is recorded and stored, and that loading gives the same game, even from before buyers could forget. That you're told of a save that can't be read. That the check finds another tab's save. Two tabs that save within milliseconds can still lose a move. |
-| The clock saves once a tick, however many days that is. | The loop that plays a tick's days never saves. | That each tick ends with its days saved. Nothing checks that it saves only once. |
+When a press changes the screen, opens or closes a dialog, or dismisses a toast, a second press does
+nothing if it's within 24 pixels, and within half a second of the end of the first.
 
-The proofs don't rule out a panic. A save's factory number, prices and warranties are checked as it's
-read, and a sum or an index that isn't proved to be in range is checked as the game runs. The only
-proofs about the page itself are the check before a save, the loop that never saves and what starts
-the clock, and they rely on Stet's experimental model of a page.
+The notebook wraps a name that doesn't fit. On a phone, an untried part takes one line of the parts
+book, with its name, "untried", and its chairs if it has any.
 
-One test plays 60 whole games beside a plain model of the factory, comparing the books every day,
-and has to reach every kind of ending. Ten more games compare the curves and the refunds to come
-with that model's, which works them out chair by chair. Another test checks that some testing earns more than none, and
-more than too much.
+A tick of the clock has 200 ms. Measured by hand on a desktop machine, one on fast forward in a
+tenth year took about 30 ms, or 90 ms after 24,000 returns. A factory like that will slow the clock
+on a slower device.
 
-The clock's pace is measured by hand. A tick on fast forward has 200 ms. In a tenth year it took
-about 30 ms of work in Chromium on a desktop machine, and about 90 ms in a factory that had had
-24,000 returns. A factory like that will slow the clock on a slower device.
+### Saves
+
+The game saves itself in the browser, after each move or tick. A reload forgets an offer that hasn't
+been launched, and a killed browser can lose its last minute. A tab that has fallen behind another
+has to catch up before it can play, which cancels any question that it was asking. Two tabs that
+save within milliseconds of each other can still lose a move.
+
+If a save can't be read, the page says so in place of its welcome, and opens a new factory. It says
+so on each visit until that factory has been saved, and the old text is then kept as
+`factory.unread`.
+
+In a game that was saved before buyers could forget, the launches keep the orders that they got. Its
+next launch goes by today's rule, for its earlier models too. An older version of the page may
+misread today's saves, so don't go back to one.
 
 ## The code
 
-In site/src, rules/ has the game and its claims, with no vars or views. session.stet, ticker.stet and
-navigation.stet hold the state, views/ has the screens, and art/ has the drawings. finger.stet tells
-a tap or a drag from a scroll, and double_press.stet drops a second press for the whole page.
+All of it is in site/src, where each file's tests are beside it and share those in helpers/.
+
+| Where | What it has |
+|-|-|
+| rules/ | The game and its claims, with no vars or views. Start at game.stet. |
+| session.stet | This tab's game, what's known of it, and its save. |
+| ticker.stet | The clock and what stops it. Every button makes its move with `ticker.play`. |
+| navigation.stet, questions.stet | The room on the screen, and what's asked before a step that can't be undone. |
+| finger.stet, double_press.stet | Telling a tap or a drag from a scroll, and dropping a second press. |
+| views/, art/ | The screens and the drawings. |
 
 Every estimate is made from rules/knowledge.stet's `Knowledge`, which has what's been seen and none
 of the hidden model. No estimate is saved, and no move reads one.
 
 rules/promises.stet says what each move has to do, and rules/plain_factory.tests is the plain model.
-Both repeat the game's numbers on purpose, so a change to a rule has to be made there too. A save is
-a seed and a list of moves, so such a change also changes how old saves play out, unless their moves
-are replayed by the old rule. A save's `old_runs` does that for forgetting. Tests replay old saves,
-as a warning.
+They repeat the game on purpose, as do the slow model in rules/survival.tests and the sums inside
+claims. Keep them apart from the code, and change a rule in both. A save is a seed and a list of
+moves, so a new rule also changes how old saves play out, unless rules/save.stet replays them by the
+old one. Tests replay old saves, as a warning.
 
 The page uses Stet's look, icons, tabs, dialogs, toasts, tooltips and data table. It leaves out
-shortcuts, since there are few commands and each is a button on the screen. The part to chart is
-picked from a plain list and not a combobox, since there are at most 15. Stet has no chart here, so
-those are drawn by hand. It leaves out extra/gestures, which is for panning and zooming a picture
-that takes every touch, since these charts and sliders have to let a swipe scroll the page.
-views/parts_book.css restyles the data table's cards, so it repeats the width at which they begin.
+shortcuts, since each of its few commands is a button, and the combobox, since there are at most 15
+parts to chart. It leaves out extra/gestures, which takes every touch, since a swipe has to scroll
+the page. Stet has no chart here, so those are drawn by hand. views/parts_book.css restyles the data
+table's cards, so it repeats the width at which they begin.

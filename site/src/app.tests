@@ -22,6 +22,31 @@ test "a newcomer is told how to play, and someone coming back can ask" {
   expect text_of(tab, "#date") == "1 Jan 1955"
 }
 
+// It plays by the keys, which are much quicker to test than clicks.
+test "the README's first chair sells as it says, in a factory that's drawn at random" {
+  set_time_limit(2m)
+  var seeds = Set<Text>()
+  for browser in ["home", "work", "school"] {
+    tab = open_tab("/", browser: browser)
+    tab.press_in("Take a seat", "enter")
+    expect text_of(tab, "#cash, .board [aria-pressed=true] b") == "$40,000 | Pine | Bolts | Cane"
+    tab.press_in("Test 4 samples · $1,040", "enter")
+    wait(5s)
+    for button in ["Pause", "Set price and warranty"] { tab.press_in(button, "enter") }
+    expect text_of(tab, ".markets [aria-pressed=true] b, #years, #price") == "Cafés | 3 years | $80"
+    expect text_of(tab, "#orders").starts_with("212 orders a month.")
+    for button in ["Launch this chair", "Keep selling"] { tab.press_in(button, "enter") }
+    wait(12.5s)
+    expect tab.texts(css("dialog[open] dd"))[..2] == ["$203,520", "2,544 sold"]
+    tab.press_in("Design the next chair", "enter")
+    expect tab.is_visible("Drawing board")
+    seeds.add((tab.stored(:local, "factory") else panic("it wasn't saved")).cut(',').0)
+    tab.close()
+  }
+
+  expect seeds.size == 3
+}
+
 fn read_every_room(seed: Seed, moves: [Move]) -> List<Text> {
   tab = open_factory(seed, moves)
   var screens: List<Text> = [tab.screen()]

@@ -40,6 +40,19 @@ test "a launch stops the tests, and sells for twelve months" {
   expect (game.opinion(:cafes).boredom, game.opinion(:homes).boredom) == (18, 0)
 }
 
+// An overdraft would stop the clock partway through the README's example.
+test "the README's first chair sells out its year in credit, in any factory" (
+  seed: Seed,
+  days: u8,
+) {
+  var game = Game(seed)
+  for rig in 0..4 { expect game.play(:load(rig)) }
+  pass_days(edit game, days % 64)
+  expect game.play(:launch(:cafes, Terms { price: 80, years: 3 }))
+  for _ in 0..360 { expect game.play(:pass_day) and game.cash() >= 0 }
+  expect game.stage == :testing and game.books().sales == 203_520
+}
+
 test "new terms are only for later sales" {
   var game = Game(1)
   expect game.play(:launch(:cafes, offer))
