@@ -5,7 +5,7 @@ import ./calendar { days_a_month }
 import ./market { Market, Opinion }
 import ./parts { Design, Part }
 import ./survival { Curve }
-import ./warranty { Terms, Years, warranty_sittings }
+import ./warranty { Terms, warranty_sittings }
 
 pub data Outcome { percent_returned: Int, profit: Int }
 
@@ -19,7 +19,7 @@ pub data Forecast {
   unlucky: Outcome,
 }
 
-pub fn promised_sittings(market: Market, years: Years) -> Int {
+pub fn promised_sittings(market: Market, years: Int) -> Int {
   // The player is told the same limit that a shipment's refunds go by.
   claim result == market.sittings_a_day * (years * 360)
 

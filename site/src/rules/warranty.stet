@@ -13,7 +13,7 @@ pub data Terms { price: Price, years: Years }
 pub Terms is Json
 
 // The sittings that a warranty covers. Both what's promised and what's refunded go by this.
-pub fn warranty_sittings(sittings_a_day: DailySittings, years: Years) -> Int {
+pub fn warranty_sittings(sittings_a_day: DailySittings, years: Int) -> Int {
   claim result == sittings_a_day * (years * 360)
 
   sittings_a_day * days_a_year * years
