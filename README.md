@@ -54,7 +54,7 @@ Each new factory has suppliers with different hidden flaws, but these figures ho
   estimate. Each rig, sample, chair and day's rent is charged once, and nothing else is. A day of
   testing moves the date on by one and sells nothing, and no test runs while a model is on sale or
   after the factory has closed.
-- **The bank and the lease end the game** as the rules below say, even in a save that's been edited.
+- **The bank and the lease end the game** just when the rules below say, even in an edited save.
 - **A move is refused just when a rule forbids it,** such as buying a rig without the cash or
   testing while a model is on sale. A refused move changes nothing.
 - **A save keeps its factory's number and every move that it's given,** in order.
@@ -74,9 +74,9 @@ Everything else is only tested, by `stet test`.
   shows the orders that the launch gets. So are the catalog's prices and how often each market sits.
 - **The wear model** is tested for how each part's life is drawn, for late chairs being like early
   ones, and for the rigs' curve and the customers' coming out alike.
-- **The estimates** are tested. Their counts of chairs are proved, but not the percentages, the
-  likely range, the product of the parts' shares, the expected refunds or when a figure says "at
-  least".
+- **The estimates** are tested. The counts behind a design's or a part's curve are proved, but not
+  the percentages, the likely range, the totals of chairs and breaks, the product of the parts'
+  shares, the expected refunds or when a figure says "at least".
 - **The reports** are tested. They are each model's totals and its customers' curve, the letters,
   the books' years and quarters, the score and the rank.
 - **Saving and loading** are tested for storing each move, giving back the same game, owning up to a
